@@ -1,0 +1,16 @@
+# Notes
+
+## Open questions
+- **Does a solid decoration swallow a tap?** Here it only hides what's under it. A tap on a pillar still goes to the nearest selectable pixel in reach, as a tap on the wall between two cabins should.
+- **Has a see-through decoration any visible pixels?** Here it has none. Its pixels count for whatever shows through it.
+- **Does a loop enclose an object that it cuts through?** The caller decides. Each selectable object with a pixel in the loop is reported, with how many are inside and how many it has.
+
+## Rules that must always hold
+1. What I see is what I hit: each pixel belongs to the topmost shape there that isn't see-through.
+2. A tap right on a selectable object picks that object. Any other tap picks the nearest one in reach.
+3. I can never pick an object that's completely covered, by a tap or by a loop.
+4. A see-through decoration never blocks a tap, or changes any other answer.
+5. Pixel counts are exact, for a whole object and for the part of it inside a loop.
+6. An outline goes all the way around what I can see of my selection, and never paints over it.
+
+## Other rules
