@@ -1,0 +1,13 @@
+// Positions on the pixel grid, where x grows to the right and y grows downward.
+
+// Shapes are placed to 1/256 of a pixel. Within this limit, the product of two distances in those
+// units fits in 64 bits, so deciding which pixels a shape covers never needs to round.
+pub const max_coordinate = 4_000_000
+
+// A length in pixels, or a position that's counted from the buffer's top left corner.
+pub type Pixels = Int where 0 <= it <= max_coordinate
+
+// The pixels whose x is in left..right and whose y is in top..bottom.
+pub data Bounds { left: Pixels, top: Pixels, right: Pixels, bottom: Pixels }
+
+pub fn Bounds.is_empty(self) -> Bool { @left >= @right or @top >= @bottom }

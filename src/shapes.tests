@@ -1,0 +1,53 @@
+// Draws a shape as rows of text with a space between them. A pixel that's visited twice shows as 2.
+fn picture(shape: Shape, width: Pixels, height: Pixels) -> Text {
+  figure = Figure.new(shape, Bounds { left: 0, top: 0, right: width, bottom: height })
+  var visits = List.filled(height, List.filled(width, 0))
+  for band in figure.first_band()..figure.end_band() {
+    figure.scan(band, (y, left, right) => {
+      for x in left..right { visits[y][x] += 1 }
+    })
+  }
+
+  visits.map(row => row.map(mark).join("")).join(" ")
+}
+
+fn mark(visits: Int) -> Text {
+  match visits {
+    0 => "."
+    1 => "#"
+    else => "{visits}"
+  }
+}
+
+test "a rectangle covers the pixels whose centers are in it" {
+  expect picture(:rect(1, 1, 2, 1), 4, 3) == ".... .##. ...."
+  expect picture(:rect(0.6, 0.4, 2, 1), 4, 2) == ".##. ...."
+  expect picture(:rect(0.5, 0.5, 2, 1), 4, 2) == "##.. ...."
+  expect picture(:rect(3, 2, -2, -1), 4, 3) == ".... .##. ...."
+  expect picture(:rect(1.5, 0, 0, 2), 3, 2) == "... ..."
+}
+
+test "a circle leaves out the centers on its rim" {
+  expect picture(:circle(2, 2, 2), 4, 4) == ".##. #### #### .##."
+  expect picture(:circle(1.5, 1.5, 1), 3, 3) == "... .#. ..."
+  expect picture(:circle(0.5, 0.5, 0), 1, 1) == "."
+}
+
+test "shapes are clipped to the buffer, up to the largest" {
+  expect picture(:rect(-5, 1, 7, 9), 3, 2) == "... ##."
+  expect picture(:circle(9, 1, 2), 3, 2) == "... ..."
+  expect picture(:rect(-4e6, -4e6, 8e6, 8e6), 2, 2) == "## ##"
+  expect picture(:circle(-3_999_999, 0, 4e6), 2, 2) == "#. #."
+}
+
+test "a shape that crosses bands covers each row once" {
+  expect picture(:rect(0, 0, 1, 100), 1, 100) == "# ".repeat(100).trim()
+}
+
+test "numbers that can't be drawn are refused" {
+  bad = each(F64.nan(), F64.infinity(), -4_000_001.0, 1e300)
+  expect picture(:rect(bad, 0, 1, 1), 1, 1) fails :out_of_range
+  expect picture(:rect(0, 0, 1, bad), 1, 1) fails :out_of_range
+  expect picture(:circle(0, 0, bad.abs()), 1, 1) fails :out_of_range
+  expect picture(:circle(0, 0, -1), 1, 1) fails :negative_radius
+}
