@@ -5,11 +5,18 @@
 // leave a gap.
 import ./grid { Bounds, Pixels, max_coordinate }
 
+pub data Point { x: F64, y: F64 }
+
 // Coordinates are in pixels, and may be fractional or off the buffer.
 pub type Shape =
   // A negative width or height extends to the left or upward, as a drag may.
   | rect(x: F64, y: F64, width: F64, height: F64)
   | circle(x: F64, y: F64, radius: F64)
+  // The last corner is joined to the first. It may cross itself, and is filled by the nonzero
+  // winding rule, which is the default of SVG and of a canvas.
+  | polygon(List<Point>)
+  // Several rings that are filled together, so that one which runs the other way cuts a hole.
+  | path(List<List<Point>>)
 
 pub type ShapeError = out_of_range | negative_radius
 
@@ -31,8 +38,20 @@ type Units = Int where -max_units <= it <= max_units
 // A shape that has been checked, converted to integers and clipped to a buffer.
 pub type Figure { pub readonly bounds: Bounds, form: Form }
 
-type Form = box | disc(Disc)
+type Form = box | disc(Disc) | edges(List<Edge>)
 type Disc { x: Units, y: Units, radius: Units }
+
+// An edge goes from its upper end at (x, y) to (x + run, y + drop), and crosses the centers of the
+// rows top..bottom.
+type Edge { x: Units, y: Units, run: i32, drop: i32, top: Pixels, bottom: Pixels, winding: i8 }
+
+// An edge's winding applies to the pixels of a row from x on.
+type Crossing { x: Pixels, winding: i8 }
+
+// Working memory that any number of scans can reuse.
+pub type Scratch { crossings: List<List<Crossing>> }
+
+pub fn Scratch.new() -> Scratch { Scratch { crossings: List.filled(band_height, []) } }
 
 pub fn Figure.new(shape: Shape, clip: Bounds) -> Figure fails ShapeError {
   match shape {
@@ -47,6 +66,40 @@ pub fn Figure.new(shape: Shape, clip: Bounds) -> Figure fails ShapeError {
       bounds = pixels_within(clip, x - radius, y - radius, x + radius, y + radius)
       Figure { bounds, form: :disc(Disc { x, y, radius }) }
     }
+    :polygon(corners) => figure_of_rings([corners], clip)
+    :path(rings) => figure_of_rings(rings, clip)
+  }
+}
+
+fn figure_of_rings(rings: [List<Point>], clip: Bounds) -> Figure fails ShapeError {
+  var edges = List<Edge>()
+  var left = max_units, top = max_units, right = -max_units, bottom = -max_units
+  for corners in rings {
+    last = corners.last() else continue
+    var from = (snap(last.x), snap(last.y))
+    for corner in corners {
+      (x, y) = (snap(corner.x), snap(corner.y))
+      (left, top, right, bottom) = (min(left, x), min(top, y), max(right, x), max(bottom, y))
+      edge = Edge.new(from, (x, y), clip)
+      if edge.top < edge.bottom { edges.push(edge) }
+      from = (x, y)
+    }
+  }
+
+  Figure { bounds: pixels_within(clip, left, top, right, bottom), form: :edges(edges) }
+}
+
+fn Edge.new(from: (Units, Units), to: (Units, Units), clip: Bounds) -> Edge {
+  is_downward = from.1 < to.1
+  ((x, y), (lower_x, lower_y)) = if is_downward { (from, to) } else { (to, from) }
+  Edge {
+    x,
+    y,
+    run: i32(lower_x - x),
+    drop: i32(lower_y - y),
+    top: first_pixel_from(y, clip.top, clip.bottom),
+    bottom: first_pixel_from(lower_y, clip.top, clip.bottom),
+    winding: if is_downward { 1 } else { -1 },
   }
 }
 
@@ -80,16 +133,47 @@ pub fn Figure.end_band(self) -> Size { @bounds.bottom.ceil_div(band_height) }
 
 // Calls visit(y, left, right) for each span that the figure covers in one band. No span is empty,
 // and those of one row come from left to right and don't overlap.
-pub inline fn Figure.scan(self, band: Size, visit: fn(Pixels, Pixels, Pixels)) {
-  if @bounds.is_empty() { return }
+pub inline fn Figure.scan(
+  self,
+  band: Size,
+  edit scratch: Scratch,
+  visit: fn(Pixels, Pixels, Pixels),
+) {
   top = max(@bounds.top, band * band_height)
   bottom = min(@bounds.bottom, (band + 1) * band_height)
+  if @bounds.is_empty() or top >= bottom { return }
   match @form {
     :box => for y in top..bottom { visit(y, @bounds.left, @bounds.right) }
     :disc(disc) => for y in top..bottom {
       if disc.span(y, @bounds) is some((left, right)) { visit(y, left, right) }
     }
+    :edges(edges) => {
+      scratch.find_crossings(edges, Bounds { ..@bounds, top, bottom })
+      for y in top..bottom {
+        var winding = 0, left: Pixels = 0
+        for crossing in scratch.crossings[y - top] {
+          if winding == 0 { left = crossing.x }
+          winding += crossing.winding
+          if winding == 0 and left < crossing.x { visit(y, left, crossing.x) }
+        }
+      }
+    }
   }
+}
+
+// Lists where the edges cross each of the window's rows, from left to right.
+fn Scratch.find_crossings(edit self, edges: [Edge], window: Bounds) {
+  edit rows = @crossings[..window.bottom - window.top]
+  for edit row in rows { row.clear() }
+  for edge in edges {
+    for y in max(edge.top, window.top)..min(edge.bottom, window.bottom) {
+      units = edge.x + ((center_of(y) - edge.y) * edge.run).ceil_div(edge.drop)
+      x = first_pixel_from(units, window.left, window.right)
+      rows[y - window.top].push(Crossing { x, winding: edge.winding })
+    }
+  }
+
+  for edit row in rows { row.sort_with((a, b) => a.x < b.x) }
 }
 
 fn Disc.span(self, y: Pixels, clip: Bounds) -> (Pixels, Pixels)? {

@@ -1,9 +1,9 @@
 // Draws a shape as rows of text with a space between them. A pixel that's visited twice shows as 2.
 fn picture(shape: Shape, width: Pixels, height: Pixels) -> Text {
   figure = Figure.new(shape, Bounds { left: 0, top: 0, right: width, bottom: height })
-  var visits = List.filled(height, List.filled(width, 0))
+  var visits = List.filled(height, List.filled(width, 0)), scratch = Scratch.new()
   for band in figure.first_band()..figure.end_band() {
-    figure.scan(band, (y, left, right) => {
+    figure.scan(band, edit scratch, (y, left, right) => {
       for x in left..right { visits[y][x] += 1 }
     })
   }
@@ -49,5 +49,35 @@ test "numbers that can't be drawn are refused" {
   expect picture(:rect(bad, 0, 1, 1), 1, 1) fails :out_of_range
   expect picture(:rect(0, 0, 1, bad), 1, 1) fails :out_of_range
   expect picture(:circle(0, 0, bad.abs()), 1, 1) fails :out_of_range
+  expect picture(:polygon(ring([(0, 0), (0, bad), (1, 1)])), 1, 1) fails :out_of_range
   expect picture(:circle(0, 0, -1), 1, 1) fails :negative_radius
+}
+
+fn ring(corners: [(F64, F64)]) -> List<Point> { corners.map(((x, y)) => Point { x, y }) }
+
+test "triangles that share an edge split its pixels between them" {
+  expect picture(:polygon(ring([(0, 0), (3, 0), (3, 3)])), 3, 3) == "### .## ..#"
+  expect picture(:polygon(ring([(0, 0), (0, 3), (3, 3)])), 3, 3) == "... #.. ##."
+}
+
+test "the longest edge is placed exactly" {
+  expect picture(:polygon(ring([(-4e6, -4e6), (4e6, -4e6), (4e6, 4e6)])), 3, 3) == "### .## ..#"
+}
+
+test "a polygon may cross itself or go around twice" {
+  expect picture(:polygon(ring([(0, 0), (6, 3), (6, 0), (0, 3)])), 6, 3) == "#....# ###### #....#"
+  square = ring([(0, 0), (2, 0), (2, 2), (0, 2)])
+  expect picture(:polygon(square + square), 3, 2) == "##. ##."
+}
+
+test "a ring that runs the other way cuts a hole" {
+  outer = ring([(0, 0), (3, 0), (3, 3), (0, 3)])
+  inner = ring([(1, 1), (2, 1), (2, 2), (1, 2)])
+  expect picture(:path([outer, inner.reversed()]), 3, 3) == "### #.# ###"
+  expect picture(:path([outer, inner]), 3, 3) == "### ### ###"
+}
+
+test "fewer than three corners cover nothing" {
+  corners = ring([(0, 0), (2, 2)]).first_items(each(0..3)).list()
+  expect picture(:polygon(corners), 2, 2) == ".. .."
 }
