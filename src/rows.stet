@@ -1,0 +1,36 @@
+// One row of the buffer, as runs of pixels that have the same owner.
+import ./grid { max_coordinate }
+
+// An object's position in the buffer's list of objects. Unlike the caller's numbers these are
+// dense, so anything that's kept for each object can be a list.
+pub type Owner = u32
+
+pub const background: Owner = 0
+
+pub type Column = u32 where it <= max_coordinate
+
+// A run starts where the one before it ends.
+pub data Run { end: Column, owner: Owner }
+
+pub type Row { pub readonly runs: List<Run> } where has_no_empty_runs(runs)
+
+fn has_no_empty_runs(runs: [Run]) -> Bool {
+  runs.size.all_below(index => start_of(runs, index) < runs[index].end)
+}
+
+fn start_of(runs: [Run], index: Size) -> Column {
+  require index <= runs.size
+
+  if index == 0 { 0 } else { runs[index - 1].end }
+}
+
+pub fn Row.new(take runs: List<Run>) -> Row { Row { runs } }
+
+// The index of the run that has x, or the number of runs if x is beyond them.
+fn Row.index_at(self, x: Int) -> Size { @runs.partition_point(run => run.end <= x) }
+
+// Everything off either end of the row is background.
+pub fn Row.owner_at(self, x: Int) -> Owner {
+  index = @index_at(x)
+  if x >= 0 and index < @runs.size { @runs[index].owner } else { background }
+}
