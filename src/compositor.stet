@@ -1,14 +1,44 @@
-// Flattens the overlapping spans of one row into runs.
+// Flattens a stack of figures into rows of runs.
 //
 // It works from front to back, and keeps a bit for each pixel that's already covered. So a span
 // costs a step for every 64 pixels, however many runs it passes behind, and nothing is sorted.
 import ./grid { Pixels }
 import ./rows { Column, Owner, Row, Run, background }
+import ./shapes { Figure, Scratch, band_height }
+
+pub data Layer { figure: Figure, owner: Owner }
+
+// The figures have to be clipped to this width and height.
+pub fn draw(width: Pixels, height: Pixels, front_to_back: [Layer]) -> List<Row> {
+  var bands = List.filled(height.ceil_div(band_height), List<Size>())
+  for index, layer in front_to_back {
+    for band in layer.figure.first_band()..layer.figure.end_band() { bands[band].push(index) }
+  }
+
+  var drawn = List<Row>(), compositor = Compositor.new(width), scratch = Scratch.new()
+  var strokes = List.filled(band_height, List<Stroke>())
+  for band, indexes in bands {
+    top = band * band_height
+    for index in indexes {
+      layer = front_to_back[index]
+      layer.figure.scan(band, edit scratch, (y, left, right) => {
+        strokes[y - top].push(Stroke { left: u32(left), right: u32(right), owner: layer.owner })
+      })
+    }
+
+    for edit row in strokes.first_items(height - top) {
+      drawn.push(compositor.flatten(row))
+      row.clear()
+    }
+  }
+
+  drawn
+}
 
 // An owner's bid for the pixels left..right.
-pub data Stroke { left: Column, right: Column, owner: Owner }
+type Stroke { left: Column, right: Column, owner: Owner }
 
-pub type Compositor {
+type Compositor {
   words: List<Word>,    // These are all zero between rows.
   owners: List<Owner>,  // One for each pixel, which only means anything where a piece starts.
   runs: List<Run>,
@@ -19,13 +49,13 @@ type Word { covered: u64 = 0, starts: u64 = 0 }
 
 const all_bits = u64.max_value()
 
-pub fn Compositor.new(width: Pixels) -> Compositor {
+fn Compositor.new(width: Pixels) -> Compositor {
   words = List.filled(width.ceil_div(64), Word {})
   Compositor { words, owners: List.filled(width, background), runs: [] }
 }
 
 // Gives each pixel to the first stroke that has it, or else to the background.
-pub fn Compositor.flatten(edit self, front_to_back: [Stroke]) -> Row {
+fn Compositor.flatten(edit self, front_to_back: [Stroke]) -> Row {
   for stroke in front_to_back { @put_behind(stroke) }
   @put_behind(Stroke { left: 0, right: u32(@owners.size), owner: background })
   @take_row()

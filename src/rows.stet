@@ -1,5 +1,5 @@
 // One row of the buffer, as runs of pixels that have the same owner.
-import ./grid { max_coordinate }
+import ./grid { Pixels, max_coordinate }
 
 // An object's position in the buffer's list of objects. Unlike the caller's numbers these are
 // dense, so anything that's kept for each object can be a list.
@@ -33,4 +33,15 @@ fn Row.index_at(self, x: Int) -> Size { @runs.partition_point(run => run.end <= 
 pub fn Row.owner_at(self, x: Int) -> Owner {
   index = @index_at(x)
   if x >= 0 and index < @runs.size { @runs[index].owner } else { background }
+}
+
+// Calls visit(owner, left, right) for the part of each run that's in from..to, from left to right.
+pub inline fn Row.each_run(self, from: Pixels, to: Pixels, visit: fn(Owner, Pixels, Pixels)) {
+  var left = from
+  for run in @runs[@index_at(from)..] {
+    if left >= to { return }
+    right = min(Int(run.end), to)
+    visit(run.owner, left, right)
+    left = right
+  }
 }

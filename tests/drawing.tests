@@ -1,0 +1,50 @@
+import deckpick { PickBuffer }
+import random
+
+import ./plans { id_count, random_plan, rect }
+
+test "later shapes cover earlier ones" {
+  buffer = PickBuffer(20, 10, [rect(7, 0, 0, 10, 10), rect(0, 8, 0, 4, 5, :solid)])
+  expect buffer.object_at(7, 0) == 7 and buffer.object_at(8, 0) == 0
+  expect buffer.object_at(12, 0) is none
+  expect buffer.visible_pixels(7) == 90 and buffer.visible_pixels(0) == 20
+}
+
+test "overlapping parts of one object are counted once" {
+  expect PickBuffer(9, 9, [rect(1, 0, 0, 4, 4), rect(1, 2, 2, 4, 4)]).visible_pixels(1) == 28
+}
+
+test "covered, see-through, distant and unknown objects have no pixels" {
+  buffer = PickBuffer(9, 9, [
+    rect(1, 1, 1, 2, 2),
+    rect(2, 0, 0, 4, 4),
+    rect(3, 0, 0, 9, 9, :see_through),
+    rect(4, 9, 0, 4, 4),
+  ])
+
+  expect [0, 1, 2, 3, 4].map(id => buffer.visible_pixels(id)) == [0, 0, 16, 0, 0]
+}
+
+test "a refused plan names the object that's at fault" {
+  expect PickBuffer(9, 9, [rect(1, 0, 0, 1, 1), rect(2, F64.nan(), 0, 1, 1)]) fails :bad_shape(
+    2,
+    :out_of_range,
+  )
+  expect PickBuffer(9, 9, [
+    rect(5, 0, 0, 1, 1),
+    rect(5, 20, 0, 1, 1, :solid),
+  ]) fails :both_selectable_and_solid(5)
+}
+
+test "every pixel and every count agrees with the plain picture" (seed: u32) {
+  var rng = random.new(seed)
+  plan = random_plan(edit rng)
+  (buffer, picture) = (plan.buffer(), plan.picture())
+  for y in -1..=plan.height {
+    for x in -1..=plan.width { expect buffer.object_at(x, y) == picture.cell(x, y)?.id }
+  }
+
+  for id in 0..id_count {
+    expect buffer.visible_pixels(id) == picture.visible_pixels(id)
+  }
+}

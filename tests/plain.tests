@@ -1,0 +1,54 @@
+// A slow and obvious version of the package, which keeps every pixel and shares none of its code.
+import deckpick { Item, ObjectId, Point, Shape }
+
+pub data Cell { id: ObjectId, is_selectable: Bool }
+pub data Picture { width: Size, height: Size, cells: List<List<Cell?>> }
+
+// Paints each item over the last, by asking about every pixel.
+pub fn Picture.new(width: Size, height: Size, items: [Item]) -> Picture {
+  var cells = List.filled(height, List<Cell?>.filled(width, none))
+  for item in items {
+    if item.role == :see_through { continue }
+    cell = Cell { id: item.id, is_selectable: item.role == :selectable }
+    for y in 0..height {
+      for x in 0..width {
+        if covers(item.shape, x, y) { cells[y][x] = cell }
+      }
+    }
+  }
+
+  Picture { width, height, cells }
+}
+
+pub fn Picture.cell(self, x: Int, y: Int) -> Cell? { try (try @cells.get(y)).get(x) }
+
+pub fn Picture.visible_pixels(self, id: ObjectId) -> Int {
+  @cells.sum(row => row.count(cell => cell?.id == id))
+}
+
+// These floats are exact, since the tests' coordinates are small multiples of 1/256.
+fn covers(shape: Shape, column: Int, row: Int) -> Bool {
+  center = Point { x: F64(column) + 0.5, y: F64(row) + 0.5 }
+  match shape {
+    :rect(x, y, width, height) =>
+      is_between(center.x, x, x + width) and is_between(center.y, y, y + height)
+    :circle(x, y, radius) => (center.x - x).powi(2) + (center.y - y).powi(2) < radius.powi(2)
+    :polygon(corners) => turns_around(center, corners) != 0
+    :path(rings) => rings.sum(corners => turns_around(center, corners)) != 0
+  }
+}
+
+fn is_between(value: F64, a: F64, b: F64) -> Bool { a <= value < b or b <= value < a }
+
+// Adds up the directions of the edges that pass to the right of the point.
+fn turns_around(point: Point, corners: [Point]) -> Int {
+  var turns = 0
+  for index, a in corners {
+    b = corners[(index + 1) % corners.size]
+    side = (b.x - a.x) * (point.y - a.y) - (point.x - a.x) * (b.y - a.y)
+    if a.y <= point.y < b.y and side > 0.0 { turns += 1 }
+    if b.y <= point.y < a.y and side < 0.0 { turns -= 1 }
+  }
+
+  turns
+}

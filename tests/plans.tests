@@ -1,0 +1,80 @@
+// Plans for the other tests to draw.
+import deckpick { Item, ObjectId, PickBuffer, Pixels, Point, Role, Shape }
+import random { Rng }
+
+import ./plain { Picture }
+
+pub fn rect(
+  id: ObjectId,
+  x: F64,
+  y: F64,
+  width: F64,
+  height: F64,
+  role: Role = :selectable,
+) -> Item {
+  Item { id, shape: :rect(x, y, width, height), role }
+}
+
+pub data Plan { width: Pixels, height: Pixels, items: List<Item> }
+
+pub fn Plan.buffer(self) -> PickBuffer { PickBuffer.new(@width, @height, @items) }
+pub fn Plan.picture(self) -> Picture { Picture.new(@width, @height, @items) }
+
+// A random plan's ids are below this. There are few, so that objects often have several parts.
+pub const id_count = 9
+
+// The larger plans cross the compositor's words of 64 pixels, and its bands of 32 rows.
+pub fn random_plan(edit rng: Rng) -> Plan {
+  (width, height) = if rng.chance(0.5) {
+    (rng.below(12), rng.below(12))
+  } else {
+    (rng.between(60, 140), rng.between(30, 70))
+  }
+
+  items = List.filled_by(rng.below(14), _ => {
+    id = rng.below(id_count)
+    role: Role = if rng.chance(0.2) {
+      :see_through
+    } else if id % 3 == 2 {
+      :solid
+    } else {
+      :selectable
+    }
+
+    Item { id, shape: random_shape(edit rng, width, height), role }
+  })
+
+  Plan { width, height, items }
+}
+
+// Half of these are on a grid of half pixels, so that edges often pass right through centers.
+pub fn random_shape(edit rng: Rng, width: Pixels, height: Pixels) -> Shape {
+  area = Area {
+    x: rng.between(0, width),
+    y: rng.between(0, height),
+    spread: rng.between(1, if rng.chance(0.5) { 6 } else { width + 1 }),
+    steps: if rng.chance(0.5) { 2 } else { 256 },
+  }
+
+  point = area.point(edit rng)
+  match rng.below(4) {
+    0 => :rect(point.x, point.y, area.offset(edit rng), area.offset(edit rng))
+    1 => :circle(point.x, point.y, area.offset(edit rng).abs())
+    2 => :polygon(area.ring(edit rng))
+    else => :path(List.filled_by(rng.below(4), _ => area.ring(edit rng)))
+  }
+}
+
+type Area { x: Int, y: Int, spread: Int, steps: Int }
+
+fn Area.offset(self, edit rng: Rng) -> F64 {
+  F64(rng.between(-@spread * @steps, @spread * @steps)) / F64(@steps)
+}
+
+fn Area.point(self, edit rng: Rng) -> Point {
+  Point { x: F64(@x) + @offset(edit rng), y: F64(@y) + @offset(edit rng) }
+}
+
+fn Area.ring(self, edit rng: Rng) -> List<Point> {
+  List.filled_by(rng.below(9), _ => @point(edit rng))
+}
