@@ -8,6 +8,7 @@ pub module
 
 import ./src/compositor { Layer }
 import ./src/grid { Bounds }
+import ./src/nearest
 import ./src/rows { Owner, Row, background }
 import ./src/shapes { Figure }
 
@@ -79,12 +80,32 @@ pub fn PickBuffer.new(width: Pixels, height: Pixels, items: [Item]) -> PickBuffe
 
 // The object that's visible at a pixel, whether or not it's selectable.
 pub fn PickBuffer.object_at(self, x: Int, y: Int) -> ObjectId? {
-  owner = (try @rows.get(y)).owner_at(x)
+  owner = @owner_at(x, y)
   if owner == background { none } else { @objects[owner].id }
+}
+
+fn PickBuffer.owner_at(self, x: Int, y: Int) -> Owner {
+  if 0 <= y < @height { @rows[y].owner_at(x) } else { background }
 }
 
 // This is 0 for an object that's covered, off the buffer, see-through or not in the plan.
 pub fn PickBuffer.visible_pixels(self, id: ObjectId) -> Int {
   owner = @owners.get(id) else return 0
   @objects[owner].visible_pixels
+}
+
+// An object, and the visible pixel of it that's nearest to the tap.
+pub data Hit { id: ObjectId, x: Int, y: Int }
+
+// Finds the selectable object that's visible at a pixel, or else the one with the nearest visible
+// pixel, at most `reach` away in a straight line. A tie goes to the object that's higher in the
+// stack. The tap may be off the buffer.
+pub fn PickBuffer.pick(self, x: Int, y: Int, reach: Pixels) -> Hit? {
+  if not (-reach <= x < @width + reach and -reach <= y < @height + reach) { return none }
+
+  under_tap = @objects[@owner_at(x, y)]
+  if under_tap.is_selectable { return Hit { id: under_tap.id, x, y } }
+
+  found = try nearest.find(@rows, x, y, reach, owner => @objects[owner].is_selectable)
+  Hit { id: @objects[found.owner].id, x: found.x, y: found.y }
 }

@@ -45,3 +45,26 @@ pub inline fn Row.each_run(self, from: Pixels, to: Pixels, visit: fn(Owner, Pixe
     left = right
   }
 }
+
+// The leftmost pixel in from..=to whose owner is wanted.
+pub inline fn Row.first_where(self, from: Int, to: Int, is_wanted: fn(Owner) -> Bool) -> Int? {
+  var x = max(from, 0)
+  for index in @index_at(x)..@runs.size {
+    if x > to { break }
+    if is_wanted(@runs[index].owner) { return x }
+    x = @runs[index].end
+  }
+
+  none
+}
+
+// The rightmost pixel in from..=to whose owner is wanted.
+pub inline fn Row.last_where(self, from: Int, to: Int, is_wanted: fn(Owner) -> Bool) -> Int? {
+  for index in reverse 0..min(@index_at(to) + 1, @runs.size) {
+    x = min(Int(@runs[index].end) - 1, to)
+    if x < max(from, 0) { break }
+    if is_wanted(@runs[index].owner) { return x }
+  }
+
+  none
+}

@@ -1,8 +1,8 @@
 // A slow and obvious version of the package, which keeps every pixel and shares none of its code.
-import deckpick { Item, ObjectId, Point, Shape }
+import deckpick { Hit, Item, ObjectId, Point, Shape }
 
 pub data Cell { id: ObjectId, is_selectable: Bool }
-pub data Picture { width: Size, height: Size, cells: List<List<Cell?>> }
+pub data Picture { width: Size, height: Size, cells: List<List<Cell?>>, stack: List<ObjectId> }
 
 // Paints each item over the last, by asking about every pixel.
 pub fn Picture.new(width: Size, height: Size, items: [Item]) -> Picture {
@@ -17,7 +17,8 @@ pub fn Picture.new(width: Size, height: Size, items: [Item]) -> Picture {
     }
   }
 
-  Picture { width, height, cells }
+  stack = items.filter(item => item.role != :see_through).map(item => item.id)
+  Picture { width, height, cells, stack }
 }
 
 pub fn Picture.cell(self, x: Int, y: Int) -> Cell? { try (try @cells.get(y)).get(x) }
@@ -25,6 +26,23 @@ pub fn Picture.cell(self, x: Int, y: Int) -> Cell? { try (try @cells.get(y)).get
 pub fn Picture.visible_pixels(self, id: ObjectId) -> Int {
   @cells.sum(row => row.count(cell => cell?.id == id))
 }
+
+// Measures to every selectable pixel. Of equally good ones, it takes the first in reading order.
+pub fn Picture.pick(self, tap_x: Int, tap_y: Int, reach: Int) -> Hit? {
+  var in_reach = List<(Int, Hit)>()
+  for y, row in @cells {
+    for x, cell in row {
+      squared = (x - tap_x) * (x - tap_x) + (y - tap_y) * (y - tap_y)
+      if cell is some(shown) and shown.is_selectable and squared <= reach * reach {
+        in_reach.push((squared, Hit { id: shown.id, x, y }))
+      }
+    }
+  }
+
+  (try in_reach.min_by(((squared, hit)) => (squared, -@level_of(hit.id), hit.y, hit.x))).1
+}
+
+fn Picture.level_of(self, id: ObjectId) -> Int { @stack.find_last(id) else panic("it was painted") }
 
 // These floats are exact, since the tests' coordinates are small multiples of 1/256.
 fn covers(shape: Shape, column: Int, row: Int) -> Bool {
