@@ -10,7 +10,7 @@ import ./src/compositor { Layer }
 import ./src/grid { Bounds }
 import ./src/nearest
 import ./src/rows { Owner, Row, background }
-import ./src/shapes { Figure }
+import ./src/shapes { Figure, Scratch }
 
 pub type Pixels = grid.Pixels
 pub type Point = shapes.Point
@@ -55,7 +55,7 @@ type Object { id: ObjectId, is_selectable: Bool, visible_pixels: Int = 0 }
 
 // Draws the items in the order of the visible plan, so that each covers those before it.
 pub fn PickBuffer.new(width: Pixels, height: Pixels, items: [Item]) -> PickBuffer fails PlanError {
-  clip = Bounds { left: 0, top: 0, right: width, bottom: height }
+  clip = Bounds.of_size(width, height)
   var objects: List<Object> = [Object { id: 0, is_selectable: false }]
   var owners = Map<ObjectId, Owner>(), layers = List<Layer>()
   for item in reverse items {
@@ -108,4 +108,33 @@ pub fn PickBuffer.pick(self, x: Int, y: Int, reach: Pixels) -> Hit? {
 
   found = try nearest.find(@rows, x, y, reach, owner => @objects[owner].is_selectable)
   Hit { id: @objects[found.owner].id, x: found.x, y: found.y }
+}
+
+// How many of an object's visible pixels are inside a loop.
+pub data Enclosed { id: ObjectId, pixels_inside: Int, visible_pixels: Int }
+
+// Whether the loop has all that can be seen of the object.
+pub fn Enclosed.is_whole(self) -> Bool { @pixels_inside == @visible_pixels }
+
+// Lists the selectable objects that have a visible pixel inside a loop, in order of id. For a
+// freehand drag, pass the pointer's positions as a polygon. The loop is filled like any other
+// shape.
+pub fn PickBuffer.enclosed_by(self, lasso: Shape) -> List<Enclosed> fails ShapeError {
+  figure = Figure.new(lasso, Bounds.of_size(@width, @height))
+  var counts = List.filled(@objects.size, 0), touched = List<Owner>(), scratch = Scratch.new()
+  for band in figure.first_band()..figure.end_band() {
+    figure.scan(band, edit scratch, (y, from, to) => {
+      @rows[y].each_run(from, to, (owner, left, right) => {
+        if counts[owner] == 0 { touched.push(owner) }
+        counts[owner] += right - left
+      })
+    })
+  }
+
+  touched.retain(owner => @objects[owner].is_selectable)
+  touched.sort_by_int(owner => @objects[owner].id)
+  touched.map(owner => {
+    object = @objects[owner]
+    Enclosed { id: object.id, pixels_inside: counts[owner], visible_pixels: object.visible_pixels }
+  })
 }

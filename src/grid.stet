@@ -10,4 +10,8 @@ pub type Pixels = Int where 0 <= it <= max_coordinate
 // The pixels whose x is in left..right and whose y is in top..bottom.
 pub data Bounds { left: Pixels, top: Pixels, right: Pixels, bottom: Pixels }
 
+pub fn Bounds.of_size(width: Pixels, height: Pixels) -> Bounds {
+  Bounds { left: 0, top: 0, right: width, bottom: height }
+}
+
 pub fn Bounds.is_empty(self) -> Bool { @left >= @right or @top >= @bottom }

@@ -1,6 +1,6 @@
 // Draws a shape as rows of text with a space between them. A pixel that's visited twice shows as 2.
 fn picture(shape: Shape, width: Pixels, height: Pixels) -> Text {
-  figure = Figure.new(shape, Bounds { left: 0, top: 0, right: width, bottom: height })
+  figure = Figure.new(shape, Bounds.of_size(width, height))
   var visits = List.filled(height, List.filled(width, 0)), scratch = Scratch.new()
   for band in figure.first_band()..figure.end_band() {
     figure.scan(band, edit scratch, (y, left, right) => {

@@ -42,7 +42,7 @@ test "taps agree with measuring to every pixel" (seed: u32) {
   }
 }
 
-test "no tap picks an object that's completely covered" (seed: u32) {
+test "no tap or loop picks an object that's completely covered" (seed: u32) {
   var rng = random.new(seed)
   var plan = random_plan(edit rng)
   (hidden, shape) = (id_count, random_shape(edit rng, plan.width, plan.height))
@@ -50,6 +50,7 @@ test "no tap picks an object that's completely covered" (seed: u32) {
   plan.items.push(Item { id: hidden + 1, shape, role: each(:solid, :selectable) })
   buffer = plan.buffer()
   expect buffer.visible_pixels(hidden) == 0
+  expect buffer.enclosed_by(:rect(0, 0, 999, 999)).all(found => found.id != hidden)
   for y in 0..plan.height by 3 {
     for x in 0..plan.width by 3 { expect buffer.pick(x, y, 4)?.id != hidden }
   }
@@ -66,6 +67,8 @@ test "see-through decorations change nothing, whatever ids they have" (seed: u32
 
   plan.items.push(rect(0, 0, 0, 999, 999, :see_through))
   decorated = plan.buffer()
+  lasso = random_shape(edit rng, plan.width, plan.height)
+  expect decorated.enclosed_by(lasso) == bare.enclosed_by(lasso)
   for id in 0..id_count {
     expect decorated.visible_pixels(id) == bare.visible_pixels(id)
   }

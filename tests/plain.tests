@@ -1,5 +1,5 @@
 // A slow and obvious version of the package, which keeps every pixel and shares none of its code.
-import deckpick { Hit, Item, ObjectId, Point, Shape }
+import deckpick { Enclosed, Hit, Item, ObjectId, Point, Shape }
 
 pub data Cell { id: ObjectId, is_selectable: Bool }
 pub data Picture { width: Size, height: Size, cells: List<List<Cell?>>, stack: List<ObjectId> }
@@ -43,6 +43,21 @@ pub fn Picture.pick(self, tap_x: Int, tap_y: Int, reach: Int) -> Hit? {
 }
 
 fn Picture.level_of(self, id: ObjectId) -> Int { @stack.find_last(id) else panic("it was painted") }
+
+pub fn Picture.enclosed_by(self, lasso: Shape) -> List<Enclosed> {
+  var inside = Map<ObjectId, Int>()
+  for y, row in @cells {
+    for x, cell in row {
+      if cell is some(shown) and shown.is_selectable and covers(lasso, x, y) {
+        inside.increment(shown.id)
+      }
+    }
+  }
+
+  inside.keys().sorted().map(id => {
+    Enclosed { id, pixels_inside: inside[id], visible_pixels: @visible_pixels(id) }
+  })
+}
 
 // These floats are exact, since the tests' coordinates are small multiples of 1/256.
 fn covers(shape: Shape, column: Int, row: Int) -> Bool {

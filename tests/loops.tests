@@ -1,0 +1,51 @@
+import deckpick { Enclosed, PickBuffer, Point, Shape }
+import random
+
+import ./plans { random_plan, random_shape, rect }
+
+// Three cabins in a row. A pillar hides 4 pixels of the first.
+fn cabins() -> PickBuffer {
+  rooms: List<deckpick.Item> = [
+    rect(1, 0, 0, 10, 10),
+    rect(2, 10, 0, 10, 10),
+    rect(3, 20, 0, 10, 10),
+  ]
+  PickBuffer(30, 10, rooms + [rect(9, 4, 4, 2, 2, :solid)])
+}
+
+fn drag(positions: [(F64, F64)]) -> Shape { :polygon(positions.map(((x, y)) => Point { x, y })) }
+
+test "a loop reports whole and cut cabins, and no pillars" {
+  found = cabins().enclosed_by(:rect(13, 12, -20, -20))
+  expect found == [
+    Enclosed { id: 1, pixels_inside: 96, visible_pixels: 96 },
+    Enclosed { id: 2, pixels_inside: 30, visible_pixels: 100 },
+  ]
+
+  expect found.map(cabin => cabin.is_whole()) == [true, false]
+}
+
+test "circling twice counts each pixel once" {
+  lap = [(10.0, 0.0), (20.0, 0.0), (20.0, 10.0), (10.0, 10.0)]
+  expect cabins().enclosed_by(drag(lap.repeat(2)))
+    == [Enclosed { id: 2, pixels_inside: 100, visible_pixels: 100 }]
+}
+
+test "a drag that has only just begun encloses nothing" {
+  positions = [(5.0, 5.0), (25.0, 6.0)]
+  expect cabins().enclosed_by(drag(positions[..each(0..3)])).is_empty()
+}
+
+test "a loop with a position that isn't a number is refused" {
+  expect cabins().enclosed_by(drag([(0, 0), (9, 0), (F64.nan(), 9)])) fails :out_of_range
+}
+
+test "loops agree with asking about every pixel" (seed: u32) {
+  var rng = random.new(seed)
+  plan = random_plan(edit rng)
+  (buffer, picture) = (plan.buffer(), plan.picture())
+  for _ in 0..10 {
+    lasso = random_shape(edit rng, plan.width, plan.height)
+    expect buffer.enclosed_by(lasso) == picture.enclosed_by(lasso)
+  }
+}
