@@ -9,6 +9,7 @@ pub module
 import ./src/compositor { Layer }
 import ./src/grid { Bounds }
 import ./src/nearest
+import ./src/regions { Region }
 import ./src/rows { Owner, Row, background }
 import ./src/shapes { Figure, Scratch }
 
@@ -16,6 +17,7 @@ pub type Pixels = grid.Pixels
 pub type Point = shapes.Point
 pub type Shape = shapes.Shape
 pub type ShapeError = shapes.ShapeError
+pub type Span = regions.Span
 
 // The caller's own number for an object, such as a cabin number. None is reserved.
 pub type ObjectId = Int
@@ -51,7 +53,12 @@ pub type PickBuffer {
   owners: Map<ObjectId, Owner>,
 } where rows.size == height
 
-type Object { id: ObjectId, is_selectable: Bool, visible_pixels: Int = 0 }
+type Object {
+  id: ObjectId,
+  is_selectable: Bool,
+  visible_pixels: Int = 0,
+  bounds: Bounds = Bounds.of_nothing(),  // All of its runs are in here.
+}
 
 // Draws the items in the order of the visible plan, so that each covers those before it.
 pub fn PickBuffer.new(width: Pixels, height: Pixels, items: [Item]) -> PickBuffer fails PlanError {
@@ -65,7 +72,9 @@ pub fn PickBuffer.new(width: Pixels, height: Pixels, items: [Item]) -> PickBuffe
     owner = owners.get_or_insert(item.id, u32(objects.size))
     if owner == objects.size { objects.push(Object { id: item.id, is_selectable }) }
     if objects[owner].is_selectable != is_selectable { fail :both_selectable_and_solid(item.id) }
-    if not figure.bounds.is_empty() { layers.push(Layer { figure, owner }) }
+    if figure.bounds.is_empty() { continue }
+    objects[owner].bounds.include(figure.bounds)
+    layers.push(Layer { figure, owner })
   }
 
   drawn = compositor.draw(width, height, layers)
@@ -137,4 +146,45 @@ pub fn PickBuffer.enclosed_by(self, lasso: Shape) -> List<Enclosed> fails ShapeE
     object = @objects[owner]
     Enclosed { id: object.id, pixels_inside: counts[owner], visible_pixels: object.visible_pixels }
   })
+}
+
+// Traces around the visible pixels of the selected objects, taken together. The outline is every
+// other pixel of the buffer that's within `thickness` of one of them, both across and down. Its
+// spans are in reading order, and don't overlap. An id with no visible pixels adds nothing.
+pub fn PickBuffer.outline(self, selection: [ObjectId], thickness: Pixels = 1) -> List<Span> {
+  @region_of(selection).surround(thickness, @width, @height).into_spans()
+}
+
+// Paints the outline onto an image of the buffer's size, whose rows follow each other with no gaps.
+pub fn PickBuffer.paint_outline<Color: Plain>(
+  self,
+  edit image: [Color],
+  selection: [ObjectId],
+  color: Color,
+  thickness: Pixels = 1,
+) {
+  require image.size == @width * @height, "the image has to be the same size as the buffer"
+
+  for span in @outline(selection, thickness) {
+    row_start = span.y * @width
+    image[row_start + span.left..row_start + span.right].fill(color)
+  }
+}
+
+fn PickBuffer.region_of(self, selection: [ObjectId]) -> Region {
+  var is_selected = List.filled(@objects.size, false), bounds = Bounds.of_nothing()
+  for id in selection {
+    owner = @owners.get(id) else continue
+    is_selected[owner] = true
+    bounds.include(@objects[owner].bounds)
+  }
+
+  var region = Region.new()
+  for y in bounds.top..bounds.bottom {
+    @rows[y].each_run(bounds.left, bounds.right, (owner, left, right) => {
+      if is_selected[owner] { region.add(Span { y, left, right }) }
+    })
+  }
+
+  region
 }

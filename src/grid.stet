@@ -15,3 +15,13 @@ pub fn Bounds.of_size(width: Pixels, height: Pixels) -> Bounds {
 }
 
 pub fn Bounds.is_empty(self) -> Bool { @left >= @right or @top >= @bottom }
+
+// These are inside out, so that including any other bounds gives just those.
+pub fn Bounds.of_nothing() -> Bounds {
+  Bounds { left: max_coordinate, top: max_coordinate, right: 0, bottom: 0 }
+}
+
+pub fn Bounds.include(edit self, other: Bounds) {
+  (@left, @top) = (min(@left, other.left), min(@top, other.top))
+  (@right, @bottom) = (max(@right, other.right), max(@bottom, other.bottom))
+}

@@ -69,6 +69,7 @@ test "see-through decorations change nothing, whatever ids they have" (seed: u32
   decorated = plan.buffer()
   lasso = random_shape(edit rng, plan.width, plan.height)
   expect decorated.enclosed_by(lasso) == bare.enclosed_by(lasso)
+  expect decorated.outline([0, 1, 2]) == bare.outline([0, 1, 2])
   for id in 0..id_count {
     expect decorated.visible_pixels(id) == bare.visible_pixels(id)
   }

@@ -1,5 +1,5 @@
 // A slow and obvious version of the package, which keeps every pixel and shares none of its code.
-import deckpick { Enclosed, Hit, Item, ObjectId, Point, Shape }
+import deckpick { Enclosed, Hit, Item, ObjectId, Point, Shape, Span }
 
 pub data Cell { id: ObjectId, is_selectable: Bool }
 pub data Picture { width: Size, height: Size, cells: List<List<Cell?>>, stack: List<ObjectId> }
@@ -57,6 +57,34 @@ pub fn Picture.enclosed_by(self, lasso: Shape) -> List<Enclosed> {
   inside.keys().sorted().map(id => {
     Enclosed { id, pixels_inside: inside[id], visible_pixels: @visible_pixels(id) }
   })
+}
+
+// Stamps a square on each selected pixel, and then reads off the marks on the other pixels.
+pub fn Picture.outline(self, selection: [ObjectId], thickness: Int) -> List<Span> {
+  is_selected = @cells.map(row => row.map(cell => cell is some(shown) and selection.has(shown.id)))
+  var is_near = List.filled(@height, List.filled(@width, false))
+  for y in 0..@height {
+    for x in 0..@width {
+      if not is_selected[y][x] { continue }
+      for near_y in max(y - thickness, 0)..min(y + thickness + 1, @height) {
+        is_near[near_y][max(x - thickness, 0)..min(x + thickness + 1, @width)].fill(true)
+      }
+    }
+  }
+
+  var spans = List<Span>()
+  for y in 0..@height {
+    for x in 0..@width {
+      if is_selected[y][x] or not is_near[y][x] { continue }
+      if edit spans.last() is some(last) and last.y == y and last.right == x {
+        last.right += 1
+      } else {
+        spans.push(Span { y, left: x, right: x + 1 })
+      }
+    }
+  }
+
+  spans
 }
 
 // These floats are exact, since the tests' coordinates are small multiples of 1/256.
