@@ -1,0 +1,41 @@
+// Times each call on a whole ship.
+import deckpick { ObjectId, PickBuffer, Point, Shape }
+import math { tau }
+import random
+import extra/timing
+
+import ./ship
+
+// A wobbly drag of 500 positions around the middle of the screen.
+fn lasso(radius: F64) -> Shape {
+  :polygon(List.filled_by(500, step => {
+    angle = tau * F64(step) / 500.0
+    distance = radius * (1.0 + 0.05 * (angle * 17.0).sin())
+    Point { x: 1920.0 + 1.7 * distance * angle.cos(), y: 1080.0 + distance * angle.sin() }
+  }))
+}
+
+fn main() {
+  items = ship.items()
+  buffer = PickBuffer(ship.width, ship.height, items)
+  var rng = random.new(1)
+  taps = timing.inputs(List.filled_by(10_000, _ => (rng.below(ship.width), rng.below(ship.height))))
+  cabins = List.filled_by(ship.cabin_count, cabin => cabin)
+  (small_loop, large_loop) = (timing.inputs([lasso(100)]), timing.inputs([lasso(1000)]))
+  (plan, one_cabin) = (timing.inputs([items]), timing.inputs(cabins))
+  far_apart = timing.inputs([[0, ship.cabin_count - 1]])
+  every_cabin = timing.inputs([cabins])
+
+  report = timing.run((edit bench) => {
+    bench.time("draw", plan, all => PickBuffer(ship.width, ship.height, all).visible_pixels(0))
+    bench.time("tap, reach 24", taps, ((x, y)) => buffer.pick(x, y, 24))
+    bench.time("small loop", small_loop, shape => buffer.enclosed_by(shape).size)
+    bench.time("screen-wide loop", large_loop, shape => buffer.enclosed_by(shape).size)
+    bench.time("outline one cabin", one_cabin, cabin => buffer.outline([cabin], 2).size)
+    bench.time("outline two, far apart", far_apart, both => buffer.outline(both, 2).size)
+    bench.time("outline every cabin", every_cabin, all => buffer.outline(all, 2).size)
+  })
+
+  Console.print("{items.size} shapes on {ship.width} by {ship.height} pixels")
+  Console.print(report.text())
+}

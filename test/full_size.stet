@@ -1,0 +1,50 @@
+// Checks a whole ship and the largest buffers against answers that were worked out by hand.
+import deckpick { Hit, Item, PickBuffer, Point }
+
+import ../bench/ship
+
+fn main() {
+  check_ship()
+  check_inset_rect(4_000_000, 3)
+  check_inset_rect(3, 4_000_000)
+  check_inset_rect(70_000, 70_000)  // This one's count doesn't fit in 32 bits.
+}
+
+fn check(is_right: Bool, what: Str) {
+  if not is_right { panic("wrong answer for {what}") }
+}
+
+fn check_ship() {
+  buffer = PickBuffer(ship.width, ship.height, ship.items())
+  (wall, door, icon) = (22, 28, 52)
+  for cabin in 0..ship.cabin_count {
+    check(buffer.visible_pixels(cabin) == 34 * 22 - wall - door - icon, "a cabin's pixels")
+    check(buffer.visible_pixels(ship.door_id(cabin)) == door, "a door's pixels")
+    check(buffer.visible_pixels(ship.icon_id(cabin)) == icon, "an icon's pixels")
+
+    (x, y) = ship.corner_of(cabin)
+    check(buffer.pick(x + 22, y + 7, 24)?.id == cabin, "a tap on a label, beside an icon")
+    check(buffer.pick(x + 23, y + 7, 24)?.id == ship.icon_id(cabin), "a tap on an icon")
+    check(buffer.pick(x, y + 9, 24) == Hit { id: cabin, x: x + 1, y: y + 9 }, "a tap on a wall")
+  }
+
+  found = buffer.enclosed_by(:polygon(List.filled_by(100_000, step => {
+    angle = F64(step) / 1000.0
+    Point { x: 1920.0 + 2200.0 * angle.cos(), y: 1080.0 + 2200.0 * angle.sin() }
+  })))
+
+  check(found.count(each => each.is_whole()) == 3 * ship.cabin_count, "a loop of 16 laps")
+}
+
+// Draws one rectangle that leaves a margin of a pixel all around.
+fn check_inset_rect(width: deckpick.Pixels, height: deckpick.Pixels) {
+  item = Item { id: 1, shape: :rect(1, 1, F64(width - 2), F64(height - 2)) }
+  buffer = PickBuffer(width, height, [item])
+  area = (width - 2) * (height - 2)
+  check(buffer.visible_pixels(1) == area, "a large count")
+  check(buffer.enclosed_by(item.shape)[0].pixels_inside == area, "a large loop")
+  check(buffer.pick(width, height, 3) == Hit { id: 1, x: width - 2, y: height - 2 }, "a far tap")
+
+  margin = buffer.outline([1]).sum(span => span.right - span.left)
+  check(margin == width * height - area, "a large outline")
+}
