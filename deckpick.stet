@@ -8,7 +8,7 @@ pub module
 
 import ./src/compositor { Layer }
 import ./src/grid { Bounds }
-import ./src/nearest
+import ./src/nearest { squared_distance }
 import ./src/regions { Region }
 import ./src/rows { Owner, Row, background }
 import ./src/shapes { Figure, Scratch }
@@ -51,7 +51,11 @@ pub type PickBuffer {
   rows: List<Row>,
   objects: List<Object>,  // By Owner: the background, and then the objects from the top down.
   owners: Map<ObjectId, Owner>,
-} where rows.size == height
+}
+  where rows.size == height
+    and rows.all(row => row.width() == width)
+    and objects.size > 0
+    and not objects[background].is_selectable
 
 type Object {
   id: ObjectId,
@@ -110,6 +114,27 @@ pub data Hit { id: ObjectId, x: Int, y: Int }
 // pixel, at most `reach` away in a straight line. A tie goes to the object that's higher in the
 // stack. The tap may be off the buffer.
 pub fn PickBuffer.pick(self, x: Int, y: Int, reach: Pixels) -> Hit? {
+  // A direct hit beats anything nearby.
+  claim if @is_selectable_at(x, y) { result is some(hit) and hit.x == x and hit.y == y }
+
+  // Nothing is picked unless it's showing, selectable and in reach.
+  claim if result is some(hit) {
+    @object_at(hit.x, hit.y) == hit.id
+      and @is_selectable_at(hit.x, hit.y)
+      and squared_distance(hit.x, hit.y, x, y) <= reach * reach
+  }
+
+  // No selectable pixel in reach is missed, or passed over for one that's further away.
+  claim every other_y in 0..@height {
+    every other_x in 0..@width {
+      if @is_selectable_at(other_x, other_y)
+          and squared_distance(other_x, other_y, x, y) <= reach * reach {
+        result is some(hit)
+          and squared_distance(hit.x, hit.y, x, y) <= squared_distance(other_x, other_y, x, y)
+      }
+    }
+  }
+
   if not (-reach <= x < @width + reach and -reach <= y < @height + reach) { return none }
 
   under_tap = @objects[@owner_at(x, y)]
@@ -117,6 +142,10 @@ pub fn PickBuffer.pick(self, x: Int, y: Int, reach: Pixels) -> Hit? {
 
   found = try nearest.find(@rows, x, y, reach, owner => @objects[owner].is_selectable)
   Hit { id: @objects[found.owner].id, x: found.x, y: found.y }
+}
+
+fn PickBuffer.is_selectable_at(self, x: Int, y: Int) -> Bool {
+  @objects.get(@owner_at(x, y)) is some(object) and object.is_selectable
 }
 
 // How many of an object's visible pixels are inside a loop.

@@ -11,6 +11,10 @@ pub data Candidate { distance_squared: Int, owner: Owner, y: Int, x: Int }
 
 Candidate is Ordered
 
+pub spec fn squared_distance(x0: Int, y0: Int, x1: Int, y1: Int) -> Int {
+  (x0 - x1) * (x0 - x1) + (y0 - y1) * (y0 - y1)
+}
+
 type Search { x: TapCoordinate, y: TapCoordinate, reach: Pixels, best: Candidate? = none }
 
 pub fn find(
@@ -20,9 +24,20 @@ pub fn find(
   reach: Pixels,
   is_wanted: fn(Owner) -> Bool,
 ) -> Candidate? {
+  claim Search { x, y, reach, best: result }.is_sound(image, is_wanted)
+  claim every row_y, row in image {
+    Search { x, y, reach, best: result }.has_settled(row, row_y, is_wanted)
+  }
+
   var search = Search { x, y, reach }
   last_row = image.size - 1
-  for rise in max(0, max(-y, y - last_row))..=min(reach, max(y, last_row - y)) {
+  for rise in max(0, max(-y, y - last_row))..min(reach, max(y, last_row - y)) + 1 {
+    invariant search.x == x and search.y == y and search.reach == reach
+    invariant search.is_sound(image, is_wanted)
+    invariant every row_y, row in image {
+      if y - rise < row_y < y + rise { search.has_settled(row, row_y, is_wanted) }
+    }
+
     if rise * rise > search.radius_squared() { break }
     search.try_row(image, y - rise, is_wanted)
     if rise > 0 { search.try_row(image, y + rise, is_wanted) }
@@ -35,17 +50,66 @@ fn Search.radius_squared(self) -> Int { @best?.distance_squared else (@reach * @
 
 // Only the closest wanted pixel on each side of the tap can be a row's best.
 fn Search.try_row(edit self, image: [Row], y: Int, is_wanted: fn(Owner) -> Bool) {
+  claim if (old self).is_sound(image, is_wanted) {
+    @is_sound(image, is_wanted) and if 0 <= y < image.size { @has_settled(image[y], y, is_wanted) }
+  }
+
+  claim if old @best is some(before) {
+    @best is some(best) and best.distance_squared <= before.distance_squared
+  }
+
   row = image.get(y) else return
   room = @radius_squared() - (y - @y) * (y - @y)
   if room < 0 { return }
   half_width = room.isqrt()
+  prove every x in 0..row.width() {
+    if squared_distance(x, y, @x, @y) <= @radius_squared() {
+      @x - half_width <= x <= @x + half_width
+    }
+  } by {
+    squares_grow(half_width + 1, x - @x)
+    squares_grow(-half_width - 1, x - @x)
+  }
+
   if row.last_where(@x - half_width, @x, is_wanted) is some(x) { @offer(row, x, y) }
   if row.first_where(@x, @x + half_width, is_wanted) is some(x) { @offer(row, x, y) }
 }
 
 fn Search.offer(edit self, row: Row, x: Int, y: Int) {
+  // The best is then as near as any pixel that's beyond this one, as seen from the tap.
+  claim every other in 0..row.width() {
+    if other <= x <= @x or @x <= x <= other {
+      @best is some(best) and best.distance_squared <= squared_distance(other, y, @x, @y)
+    }
+  } by {
+    squares_grow(x - @x, other - @x)
+  }
+
   distance_squared = (x - @x) * (x - @x) + (y - @y) * (y - @y)
   candidate = Candidate { distance_squared, owner: row.owner_at(x), y, x }
   if @best is some(best) and best <= candidate { return }
   @best = candidate
+}
+
+// The best candidate is a wanted pixel that's in reach.
+spec fn Search.is_sound(self, image: [Row], is_wanted: fn(Owner) -> Bool) -> Bool {
+  best = @best else return true
+  0 <= best.y < image.size
+    and best.owner == image[best.y].owner_at(best.x)
+    and is_wanted(best.owner)
+    and best.distance_squared == squared_distance(best.x, best.y, @x, @y)
+    and best.distance_squared <= @reach * @reach
+}
+
+// No wanted pixel of this row that's in reach is nearer than the best candidate.
+spec fn Search.has_settled(self, row: Row, y: Int, is_wanted: fn(Owner) -> Bool) -> Bool {
+  every x in 0..row.width() {
+    if is_wanted(row.owner_at(x)) and squared_distance(x, y, @x, @y) <= @reach * @reach {
+      @best is some(best) and best.distance_squared <= squared_distance(x, y, @x, @y)
+    }
+  }
+}
+
+proof fn squares_grow(near: Int, far: Int) {
+  claim if 0 <= near <= far or far <= near <= 0 { near * near <= far * far }
 }

@@ -26,11 +26,24 @@ fn start_of(runs: [Run], index: Size) -> Column {
 
 pub fn Row.new(take runs: List<Run>) -> Row { Row { runs } }
 
+pub fn Row.width(self) -> Column { start_of(@runs, @runs.size) }
+
 // The index of the run that has x, or the number of runs if x is beyond them.
-fn Row.index_at(self, x: Int) -> Size { @runs.partition_point(run => run.end <= x) }
+fn Row.index_at(self, x: Int) -> Size {
+  claim result <= @runs.size
+  claim every index, run in @runs { (index < result) == (run.end <= x) }
+
+  @runs.partition_point(run => run.end <= x)
+}
 
 // Everything off either end of the row is background.
 pub fn Row.owner_at(self, x: Int) -> Owner {
+  claim every index, run in @runs {
+    if start_of(@runs, index) <= x < run.end { result == run.owner }
+  }
+
+  claim 0 <= x < @width() or result == background
+
   index = @index_at(x)
   if x >= 0 and index < @runs.size { @runs[index].owner } else { background }
 }
@@ -48,6 +61,11 @@ pub inline fn Row.each_run(self, from: Pixels, to: Pixels, visit: fn(Owner, Pixe
 
 // The leftmost pixel in from..=to whose owner is wanted.
 pub inline fn Row.first_where(self, from: Int, to: Int, is_wanted: fn(Owner) -> Bool) -> Int? {
+  claim if result is some(found) { from <= found <= to and is_wanted(@owner_at(found)) }
+  claim every other in max(from, 0)..@width() {
+    if other <= to and is_wanted(@owner_at(other)) { result is some(found) and found <= other }
+  }
+
   var x = max(from, 0)
   for index in @index_at(x)..@runs.size {
     if x > to { break }
@@ -60,7 +78,16 @@ pub inline fn Row.first_where(self, from: Int, to: Int, is_wanted: fn(Owner) -> 
 
 // The rightmost pixel in from..=to whose owner is wanted.
 pub inline fn Row.last_where(self, from: Int, to: Int, is_wanted: fn(Owner) -> Bool) -> Int? {
+  claim if result is some(found) { from <= found <= to and is_wanted(@owner_at(found)) }
+  claim every other in max(from, 0)..@width() {
+    if other <= to and is_wanted(@owner_at(other)) { result is some(found) and found >= other }
+  }
+
   for index in reverse 0..min(@index_at(to) + 1, @runs.size) {
+    invariant every other in 0..@width() {
+      if other <= to and is_wanted(@owner_at(other)) { @index_at(other) < index }
+    }
+
     x = min(Int(@runs[index].end) - 1, to)
     if x < max(from, 0) { break }
     if is_wanted(@runs[index].owner) { return x }
