@@ -81,8 +81,6 @@ fn Search.offer(edit self, row: Row, x: Int, y: Int) {
     if other <= x <= @x or @x <= x <= other {
       @best is some(best) and best.distance_squared <= squared_distance(other, y, @x, @y)
     }
-  } by {
-    squares_grow(x - @x, other - @x)
   }
 
   distance_squared = (x - @x) * (x - @x) + (y - @y) * (y - @y)
