@@ -81,3 +81,8 @@ test "fewer than three corners cover nothing" {
   corners = ring([(0, 0), (2, 2)]).first_items(each(0..3)).list()
   expect picture(:polygon(corners), 2, 2) == ".. .."
 }
+
+test "coordinates are rounded to the nearest 1/256 of a pixel" {
+  expect picture(:rect(0.501, 0, 1, 1), 2, 1) == "#."
+  expect picture(:rect(0.502, 0, 1, 1), 2, 1) == ".#"
+}

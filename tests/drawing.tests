@@ -1,4 +1,4 @@
-import deckpick { PickBuffer }
+import deckpick { PickBuffer, PlanError }
 import random
 
 import ./plans { id_count, random_plan, rect }
@@ -34,6 +34,16 @@ test "a refused plan names the object that's at fault" {
     rect(5, 0, 0, 1, 1),
     rect(5, 20, 0, 1, 1, :solid),
   ]) fails :both_selectable_and_solid(5)
+}
+
+fn message(error: PlanError) -> Text { "{error}" }
+
+test "a refusal says what to mend" {
+  expect message(:bad_shape(2, :out_of_range))
+    == "object 2 can't be drawn: a coordinate isn't a number from -4000000 to 4000000"
+  expect message(:bad_shape(2, :negative_radius))
+    == "object 2 can't be drawn: a circle's radius is negative"
+  expect message(:both_selectable_and_solid(5)) == "object 5 has both selectable and solid parts"
 }
 
 test "every pixel and every count agrees with the plain picture" (seed: u32) {
