@@ -14,3 +14,10 @@
 6. An outline goes all the way around what I can see of my selection, and never paints over it.
 
 ## Other rules
+- A tap's reach passes over walls and other solid objects. It's measured between the centers of pixels.
+- For breaking a tie, an object with several parts is as high in the stack as its topmost part that isn't see-through, even if that part is covered or off the buffer.
+- If several pixels of the picked object are equally near, the hit has the first in reading order.
+- See-through items are skipped unread, so a bad coordinate in one doesn't get the plan refused.
+- A solid object can be outlined and counted by its id, though no tap or loop returns it.
+- An outline is cut off at the buffer's edge, and doesn't run along it.
+- A polygon or a loop with fewer than three corners covers nothing, and isn't an error.

@@ -1,3 +1,76 @@
 # deckpick
 
-A Stet package that draws a deck plan's object numbers into a hidden run-length buffer, to resolve taps, count what a loop encloses and outline a selection.
+A Stet package for picking the right cabin on a crowded deck plan. It draws each shape's number into a hidden run-length buffer, in the stacking order of your visible plan. From that buffer alone, it resolves imprecise taps, counts what a dragged loop encloses, and outlines what's visible of a selection.
+
+## Using it
+
+Add this folder to your program with `stet add DIR ship/deckpick`.
+
+```stet
+import ship/deckpick { Item, PickBuffer }
+
+fn main() {
+  // List the shapes from back to front.
+  buffer = PickBuffer(200, 100, [
+    Item { id: 8101, shape: :rect(10, 10, 40, 30) },
+    Item { id: 8102, shape: :rect(50, 10, 40, 30) },
+    Item { id: 1, shape: :rect(48, 10, 4, 30), role: :solid },
+    Item { id: 2, shape: :circle(30, 25, 12), role: :see_through },
+  ])
+
+  // This tap is just below the first cabin. It prints "8101 has 1140 visible pixels".
+  if buffer.pick(30, 44, reach: 8) is some(hit) {
+    Console.print("{hit.id} has {buffer.visible_pixels(hit.id)} visible pixels")
+  }
+
+  // This drag cuts through the first cabin, and has all of the second. It prints "[8102]".
+  found = buffer.enclosed_by(:rect(40, 0, 60, 50))
+  selection = found.filter(cabin => cabin.is_whole()).map(cabin => cabin.id)
+  Console.print("{selection}")
+
+  var image = List.filled(200 * 100, u32(0))
+  buffer.paint_outline(edit image, selection, u32(0xff8800ff), thickness: 2)
+}
+```
+
+demo/main.stet is a longer example, with polygons and a freehand loop, which prints its plan and outline as text. Build it with `stet build demo/main.stet -o tmp/demo`, and run `tmp/demo`.
+
+| Call | What it does |
+|-|-|
+| `PickBuffer(width, height, items)` | Draws the plan. A buffer never changes, so draw a new one after an edit, a pan or a zoom. |
+| `pick(x, y, reach)` | Returns the selectable object at that pixel, or else the nearest within `reach` pixels. A tie goes to the one that's higher in the stack. |
+| `object_at(x, y)` | Returns the object at exactly that pixel, selectable or not. |
+| `visible_pixels(id)` | Counts the pixels that show an object. |
+| `enclosed_by(shape)` | Lists the selectable objects with a pixel in a loop, in order of id, with how many of their pixels are in it. |
+| `outline(selection, thickness)` | Returns the spans of pixels just outside what's visible of the selection. Corners are square, and selected objects that touch share an outline. |
+| `paint_outline(edit image, selection, color, thickness)` | Fills those spans in an image of the buffer's size, with pixels of any plain type. |
+
+**Roles.** An item is `:selectable` unless you say otherwise. A `:solid` one hides what's under it but can't be picked. A `:see_through` one has no pixels in the buffer. Items with the same id are parts of one object, which can't be both selectable and solid.
+
+**Shapes** are `:rect(x, y, width, height)`, `:circle(x, y, radius)`, `:polygon(points)` and `:path(rings)`. The last two are filled by the nonzero winding rule, as in SVG, so a ring that runs the other way cuts a hole. Apply your own pan and zoom first, and pass curves and thick lines as polygons.
+
+**Pixels.** Coordinates are floats, in pixels from the top left, and are rounded to 1/256. A shape covers a pixel if the pixel's center is inside it. A center that's exactly on a left or top edge is inside, and one on a right or bottom edge or a circle's rim is outside.
+
+**Limits.** To keep the arithmetic exact, coordinates and radii have to be within ±4,000,000. A plan or a loop fails if it has one that isn't, a NaN or a negative radius. A width, height, reach or thickness is from 0 to 4,000,000.
+
+## Speed
+
+bench/main.stet draws a ship of 8,000 cabins, with their walls, doors, icons and labels: 40,020 shapes on 3840 by 2160 pixels. These times are for one x86-64 core, and the whole benchmark peaks at 32 MB.
+
+| Job | Time |
+|-|-:|
+| Draw the buffer | 8.5 ms |
+| A tap, with a reach of 24 | 0.8 µs |
+| A loop that's 340 pixels across, or most of the screen | 29 µs, or 1.5 ms |
+| An outline around one cabin, or all 8,000 | 2 µs, or 3 ms |
+
+## What's proved, and what's tested
+
+These are **proved** of every call of `pick` that returns, in terms of what the buffer holds:
+- A tap on a selectable object's pixel picks that object.
+- Whatever is picked is selectable, and has a pixel in the buffer that's within reach.
+- If any selectable pixel is within reach, something is picked, and no such pixel is nearer.
+
+**Drawing the buffer is only tested.** So it's only tested that covered objects and see-through decorations get no pixels. The same goes for pixel counts, ties, loops and outlines, and for the absence of panics. The tests compare random plans with a plain version that paints every pixel (tests/plain.tests). test/full_size.stet checks the whole ship, and the widest and tallest buffers, against answers that were worked out by hand.
+
+**Checked at run time:** each row's runs are in order and fill its width exactly. A size, reach or thickness that's out of range panics, and so does an image of the wrong size.

@@ -19,7 +19,7 @@ pub type Shape = shapes.Shape
 pub type ShapeError = shapes.ShapeError
 pub type Span = regions.Span
 
-// The caller's own number for an object, such as a cabin number. None is reserved.
+// The caller's own number for an object, such as a cabin number. Any Int will do, even 0.
 pub type ObjectId = Int
 
 pub type Role =
@@ -177,9 +177,9 @@ pub fn PickBuffer.enclosed_by(self, lasso: Shape) -> List<Enclosed> fails ShapeE
   })
 }
 
-// Traces around the visible pixels of the selected objects, taken together. The outline is every
-// other pixel of the buffer that's within `thickness` of one of them, both across and down. Its
-// spans are in reading order, and don't overlap. An id with no visible pixels adds nothing.
+// Traces around the visible pixels of the selected objects, taken together. The outline has each
+// unselected pixel that's within `thickness` of a selected one, both across and down. Its spans are
+// in reading order, and don't overlap. An id with no visible pixels adds nothing.
 pub fn PickBuffer.outline(self, selection: [ObjectId], thickness: Pixels = 1) -> List<Span> {
   @region_of(selection).surround(thickness, @width, @height).into_spans()
 }
