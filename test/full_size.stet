@@ -1,10 +1,11 @@
 // Checks a whole ship and the largest buffers against answers that were worked out by hand.
-import deckpick { Hit, Item, PickBuffer, Point }
+import deckpick { Enclosed, Hit, Item, PickBuffer, Point }
 
 import ../bench/ship
 
 fn main() {
   check_ship()
+  check_many_objects()
   check_inset_rect(4_000_000, 3)
   check_inset_rect(3, 4_000_000)
   check_inset_rect(70_000, 70_000)  // This one's count doesn't fit in 32 bits.
@@ -34,6 +35,23 @@ fn check_ship() {
   })))
 
   check(found.count(each => each.is_whole()) == 3 * ship.cabin_count, "a loop of 16 laps")
+}
+
+// Draws more objects than 16 bits can number, each on a pixel of its own, with a gap to its right.
+fn check_many_objects() {
+  (columns, rows) = (70_000, 4)
+  buffer = PickBuffer(3 * columns, rows, List.filled_by(columns * rows, id => {
+    Item { id, shape: :rect(F64(id % columns * 3), F64(id / columns), 1, 1) }
+  }))
+
+  found = buffer.enclosed_by(:rect(0, 0, F64(3 * columns), F64(rows)))
+  check(found.size == columns * rows, "a loop around many objects")
+  for id, each in found {
+    (x, y) = (id % columns * 3, id / columns)
+    check(each == Enclosed { id, pixels_inside: 1, visible_pixels: 1 }, "one of many counts")
+    check(buffer.object_at(x, y) == id, "one of many pixels")
+    check(buffer.pick(x + 1, y, 1) == Hit { id, x, y }, "a tap beside one of many objects")
+  }
 }
 
 // Draws one rectangle that leaves a margin of a pixel all around.

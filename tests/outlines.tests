@@ -1,5 +1,7 @@
 import deckpick { ObjectId, PickBuffer, Pixels }
 import random
+import sim
+import tasks
 
 import ./plans { id_count, random_plan, rect }
 
@@ -35,6 +37,32 @@ test "the thinnest outline is nothing, and the thickest is everything else" {
   buffer = PickBuffer(4, 4, [rect(1, 0, 1, 1, 1)])
   expect painted(buffer, [1], 0) == ".... .... .... ...."
   expect painted(buffer, [1], 4_000_000) == "#### .### #### ####"
+}
+
+test "an outline of any thickness has no gap, and goes no further" {
+  buffer = PickBuffer(1, 301, [rect(1, 0, 150, 1, 1)])
+  for thickness in 0..=160 {
+    rows = List.filled_by(301, y => y).filter(y => 0 < (y - 150).abs() <= thickness)
+    expect buffer.outline([1], thickness).map(span => Int(span.y)) == rows
+  }
+}
+
+// Says whether painting onto an image with this many pixels gets through without a panic.
+fn can_paint(buffer: PickBuffer, size: Size) -> Bool {
+  tasks.isolated(() => {
+    var image = List.filled(size, 0)
+    buffer.paint_outline(edit image, [1], 1)
+  }) catch _ {
+    return false
+  }
+
+  true
+}
+
+test "an image that's larger or smaller than the buffer is refused" {
+  sim.allow_panics(1)
+  size = each(0, 19, 20, 21, 25, 40)
+  expect can_paint(PickBuffer(5, 4, [rect(1, 0, 0, 1, 1)]), size) == (size == 20)
 }
 
 test "outlines agree with stamping around every pixel" (seed: u32) {
