@@ -2,9 +2,11 @@
 //
 // It works from front to back, and keeps a bit for each pixel that's already covered. So a span
 // costs a step for every 64 pixels, however many runs it passes behind, and nothing is sorted.
-import ./grid { Pixels }
-import ./rows { Column, Owner, Row, Run, background }
+import ./grid { Pixels, max_coordinate }
+import ./rows { Column, Owner, Row, Run, background, start_of }
 import ./shapes { Figure, Scratch, band_height }
+
+part proofs/compositor
 
 pub data Layer { figure: Figure, owner: Owner }
 
@@ -38,14 +40,26 @@ pub fn draw(width: Pixels, height: Pixels, front_to_back: [Layer]) -> List<Row> 
 // An owner's bid for the pixels left..right.
 type Stroke { left: Column, right: Column, owner: Owner }
 
+// The owner of the first stroke that has this pixel.
+spec fn winner(strokes: [Stroke], x: Int) -> Owner? {
+  last = strokes.last() else return none
+  winner(strokes[..strokes.size - 1], x)
+    else if last.left <= x < last.right { last.owner } else { none }
+}
+
 type Compositor {
-  words: List<Word>,    // These are all zero between rows.
+  words: List<Word>,
   owners: List<Owner>,  // One for each pixel, which only means anything where a piece starts.
   runs: List<Run>,
-}
+} where owners.size <= max_coordinate and words.size == owners.size.ceil_div(64)
 
 // The state of 64 pixels. A bit in `starts` marks the first pixel of a stroke's visible piece.
 type Word { covered: u64 = 0, starts: u64 = 0 }
+
+// This is its state between rows.
+spec fn Compositor.is_clear(self) -> Bool {
+  every word in @words { word.covered == 0 and word.starts == 0 }
+}
 
 const all_bits = u64.max_value()
 
@@ -56,39 +70,172 @@ fn Compositor.new(width: Pixels) -> Compositor {
 
 // Gives each pixel to the first stroke that has it, or else to the background.
 fn Compositor.flatten(edit self, front_to_back: [Stroke]) -> Row {
-  for stroke in front_to_back { @put_behind(stroke) }
-  @put_behind(Stroke { left: 0, right: u32(@owners.size), owner: background })
+  proved require @is_clear(), every stroke in front_to_back { stroke.right <= @owners.size }
+  claim @is_clear() and @owners.size == old @owners.size and result.width() == @owners.size
+  claim every x in 0..@owners.size {
+    result.owner_at(x) == (winner(front_to_back, x) else background)
+  }
+
+  spec width = @owners.size
+  for done, stroke in front_to_back {
+    invariant @owners.size == width and @holds(front_to_back[..done])
+
+    @put_behind(stroke, proof_only(front_to_back[..done]))
+    prove front_to_back[..done] + [stroke] == front_to_back[..done + 1]
+  }
+
+  rest = Stroke { left: 0, right: u32(@owners.size), owner: background }
+  @put_behind(rest, proof_only(front_to_back))
+  prove every x in 0..width {
+    winner(front_to_back + [rest], x) == (winner(front_to_back, x) else background)
+  }
+
+  prove every x in 0..width {
+    piece_owner(@words, @owners, x) == winner(front_to_back + [rest], x)
+  }
+
   @take_row()
 }
 
-inline fn Compositor.put_behind(edit self, stroke: Stroke) {
-  if stroke.left >= stroke.right { return }
+inline fn Compositor.put_behind(edit self, stroke: Stroke, in_front: ProofOnly<List<Stroke>>) {
+  proved require stroke.right <= @owners.size and @holds(in_front)
+  claim @owners.size == old @owners.size and @holds(in_front + [stroke])
+
+  prove every x in -1..@words.size * 64 {
+    winner(in_front + [stroke], x)
+      == (winner(in_front, x)
+        else if stroke.left <= x < stroke.right { stroke.owner } else { none })
+  }
+
+  if stroke.left < stroke.right { @mark(stroke) }
+}
+
+inline fn Compositor.mark(edit self, stroke: Stroke) {
+  proved require stroke.left < stroke.right <= @owners.size
+  claim @has_marked(old self, stroke, @words.size * 64)
+
   (first, last) = (Int(stroke.left), Int(stroke.right) - 1)
   var mask = all_bits <<% (first % 64), carry: u64 = 0
-  for index in first / 64..=last / 64 {
-    if index == last / 64 { mask &= all_bits >> (63 - last % 64) }
-    edit word = @words[index]
-    visible = mask & ~word.covered
+  proof masks(first % 64, last % 64)
+  for index in first / 64..last / 64 + 1 {
+    invariant @has_marked(old self, stroke, index * 64)
+    invariant every bit in 0..64 { has_bit(mask, bit) == (first <= index * 64 + bit) }
+    invariant carry == if stroke.shows_at(old @words, index * 64 - 1) { 1 } else { 0 }
 
-    // A piece starts at each visible pixel whose left neighbor isn't visible.
-    starts = visible & ~((visible <<% 1) | carry)
-    word.covered |= mask
-    word.starts |= starts
-    each_bit(starts, bit => { @owners[index * 64 + bit] = stroke.owner })
-    (mask, carry) = (all_bits, visible >> 63)
+    spec before = self
+    if index == last / 64 { mask &= all_bits >> (63 - last % 64) }
+    prove every bit in 0..64 { has_bit(mask, bit) == (first <= index * 64 + bit <= last) }
+    prove every bit in 0..64 {
+      has_bit(@words[index].covered, bit) == is_covered(old @words, index * 64 + bit)
+    }
+
+    starts = @words[index].cover(mask, edit carry)
+    prove every bit in 0..64 {
+      has_bit(starts, bit) == stroke.starts_at(old @words, index * 64 + bit)
+    }
+
+    set_each(edit @owners, index * 64, starts, stroke.owner)
+    mask = all_bits
+  }
+}
+
+// Covers the mask's pixels, and returns those that start a piece. The carry is 1 if the stroke was
+// visible at the last pixel of the word before.
+inline fn Word.cover(edit self, mask: u64, edit carry: u64) -> u64 {
+  proved require carry <= 1
+  spec hidden = old @covered
+  claim every bit in 0..64 {
+    has_bit(@covered, bit) == (has_bit(hidden, bit) or has_bit(mask, bit))
+  }
+
+  claim every bit in 0..64 {
+    has_bit(@starts, bit) == (has_bit(old @starts, bit) or has_bit(result, bit))
+  }
+
+  claim every bit in 0..64 {
+    has_bit(result, bit)
+      == (has_bit(mask, bit)
+        and not has_bit(hidden, bit)
+        and if bit == 0 {
+          old carry == 0
+        } else {
+          has_bit(hidden, bit - 1) or not has_bit(mask, bit - 1)
+        })
+  }
+
+  claim carry == if has_bit(mask, 63) and not has_bit(hidden, 63) { 1 } else { 0 }
+
+  visible = mask & ~@covered
+
+  // A piece starts at each visible pixel whose left neighbor isn't visible.
+  starts = visible & ~((visible <<% 1) | carry)
+  @covered |= mask
+  @starts |= starts
+  carry = visible >> 63
+  starts
+}
+
+// Gives the owner to the pixel at `base + bit`, for each bit that's set.
+inline fn set_each(edit owners: [Owner], base: Size, bits: u64, owner: Owner) {
+  proved require every bit in 0..64 {
+    if has_bit(bits, bit) { base + bit < owners.size }
+  }
+
+  claim owners.size == old owners.size
+  claim every x in 0..owners.size {
+    owners[x] == if has_bit(bits, x - base) { owner } else { (old owners)[x] }
+  }
+
+  var rest = bits
+  while rest != 0 {
+    invariant owners.size == old owners.size
+    invariant every bit in 0..64 {
+      if has_bit(rest, bit) { has_bit(bits, bit) }
+    }
+
+    invariant every x in 0..owners.size {
+      owners[x]
+        == if has_bit(bits, x - base) and not has_bit(rest, x - base) {
+          owner
+        } else {
+          (old owners)[x]
+        }
+    }
+
+    owners[base + take_lowest(edit rest)] = owner
   }
 }
 
 // Reads the pieces from left to right, joining those with the same owner, and clears the row.
 fn Compositor.take_row(edit self) -> Row {
+  proved require every x in @owners.size..@words.size * 64 { not is_start(@words, x) }
+  claim @is_clear() and @owners.size == old @owners.size and result.width() == @owners.size
+  claim every x in 0..@owners.size {
+    result.owner_at(x) == piece_owner(old @words, old @owners, x)
+  }
+
   var owner = @owners.first() else return Row.new([])
   @runs.clear()
   for index, word in @words {
-    each_bit(word.starts, bit => {
-      x = index * 64 + bit
+    invariant @has_read(owner, index * 64)
+
+    var rest = word.starts
+    spec var done = 0
+    while rest != 0 {
+      invariant 0 <= done <= 64 and @has_read(owner, index * 64 + done)
+      invariant every bit in 0..64 {
+        has_bit(rest, bit) == (bit >= done and has_bit(word.starts, bit))
+      }
+
+      x = index * 64 + take_lowest(edit rest)
+      prove is_start(@words, x)
+      proof piece_goes_on(@words, @owners, index * 64 + done, x)
       if @owners[x] != owner { @runs.push(Run { end: u32(x), owner }) }
       owner = @owners[x]
-    })
+      spec done = x - index * 64 + 1
+    }
+
+    proof piece_goes_on(@words, @owners, index * 64 + done, index * 64 + 64)
   }
 
   @runs.push(Run { end: u32(@owners.size), owner })
@@ -96,11 +243,19 @@ fn Compositor.take_row(edit self) -> Row {
   Row.new(@runs)
 }
 
-// Visits the position of each bit that's set, from the lowest.
-inline fn each_bit(bits: u64, visit: fn(Int)) {
-  var rest = bits
-  while rest != 0 {
-    visit(rest.trailing_zeros())
-    rest &= rest - 1
+// Clears the lowest bit that's set, and returns its position.
+inline fn take_lowest(edit bits: u64) -> Int {
+  proved require bits != 0
+  claim has_bit(old bits, result) and bits < old bits
+  claim every bit in 0..64 {
+    if has_bit(old bits, bit) { bit >= result }
   }
+
+  claim every bit in 0..64 {
+    has_bit(bits, bit) == (has_bit(old bits, bit) and bit != result)
+  }
+
+  lowest = bits.trailing_zeros()
+  bits &= bits - 1
+  lowest
 }

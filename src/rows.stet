@@ -18,7 +18,7 @@ fn has_no_empty_runs(runs: [Run]) -> Bool {
   runs.size.all_below(index => start_of(runs, index) < runs[index].end)
 }
 
-fn start_of(runs: [Run], index: Size) -> Column {
+pub fn start_of(runs: [Run], index: Size) -> Column {
   require index <= runs.size
 
   if index == 0 { 0 } else { runs[index - 1].end }
