@@ -10,8 +10,8 @@ import ./src/compositor { Layer }
 import ./src/grid { Bounds }
 import ./src/nearest { squared_distance }
 import ./src/regions { Region }
-import ./src/rows { Owner, Row, background }
-import ./src/shapes { Figure, Scratch }
+import ./src/rows { Owner, Row, Stroke, background }
+import ./src/shapes { Figure, Scratch, band_height }
 
 pub type Pixels = grid.Pixels
 pub type Point = shapes.Point
@@ -160,13 +160,23 @@ pub fn Enclosed.is_whole(self) -> Bool { @pixels_inside == @visible_pixels }
 pub fn PickBuffer.enclosed_by(self, lasso: Shape) -> List<Enclosed> fails ShapeError {
   figure = Figure.new(lasso, Bounds.of_size(@width, @height))
   var counts = List.filled(@objects.size, 0), touched = List<Owner>(), scratch = Scratch.new()
+  var lists = List.filled(band_height, List<Stroke>())
   for band in figure.first_band()..figure.end_band() {
-    figure.scan(band, edit scratch, (y, from, to) => {
-      @rows[y].each_run(from, to, (owner, left, right) => {
-        if counts[owner] == 0 { touched.push(owner) }
-        counts[owner] += right - left
-      })
-    })
+    figure.scan(band, edit scratch, edit lists)
+    for row, edit strokes in lists {
+      for stroke in strokes {
+        @rows[band * band_height + row].each_run(
+          stroke.left,
+          stroke.right,
+          (owner, left, right) => {
+            if counts[owner] == 0 { touched.push(owner) }
+            counts[owner] += right - left
+          },
+        )
+      }
+
+      strokes.clear()
+    }
   }
 
   touched.retain(owner => @objects[owner].is_selectable)

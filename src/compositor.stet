@@ -3,7 +3,7 @@
 // It works from front to back, and keeps a bit for each pixel that's already covered. So a span
 // costs a step for every 64 pixels, however many runs it passes behind, and nothing is sorted.
 import ./grid { Pixels, max_coordinate }
-import ./rows { Column, Owner, Row, Run, background, start_of }
+import ./rows { Column, Owner, Row, Run, Stroke, background, start_of }
 import ./shapes { Figure, Scratch, band_height }
 
 part proofs/compositor
@@ -23,9 +23,7 @@ pub fn draw(width: Pixels, height: Pixels, front_to_back: [Layer]) -> List<Row> 
     top = band * band_height
     for index in indexes {
       layer = front_to_back[index]
-      layer.figure.scan(band, edit scratch, (y, left, right) => {
-        strokes[y - top].push(Stroke { left: u32(left), right: u32(right), owner: layer.owner })
-      })
+      layer.figure.scan(band, edit scratch, edit strokes, layer.owner)
     }
 
     for edit row in strokes.first_items(height - top) {
@@ -37,14 +35,10 @@ pub fn draw(width: Pixels, height: Pixels, front_to_back: [Layer]) -> List<Row> 
   drawn
 }
 
-// An owner's bid for the pixels left..right.
-type Stroke { left: Column, right: Column, owner: Owner }
-
 // The owner of the first stroke that has this pixel.
 spec fn winner(strokes: [Stroke], x: Int) -> Owner? {
   last = strokes.last() else return none
-  winner(strokes[..strokes.size - 1], x)
-    else if last.left <= x < last.right { last.owner } else { none }
+  winner(strokes[..strokes.size - 1], x) else if last.has(x) { last.owner } else { none }
 }
 
 type Compositor {
@@ -84,7 +78,7 @@ fn Compositor.flatten(edit self, front_to_back: [Stroke]) -> Row {
     prove front_to_back[..done] + [stroke] == front_to_back[..done + 1]
   }
 
-  rest = Stroke { left: 0, right: u32(@owners.size), owner: background }
+  rest = Stroke.new(0, @owners.size, background)
   @put_behind(rest, proof_only(front_to_back))
   prove every x in 0..width {
     winner(front_to_back + [rest], x) == (winner(front_to_back, x) else background)
@@ -103,8 +97,7 @@ inline fn Compositor.put_behind(edit self, stroke: Stroke, in_front: ProofOnly<L
 
   prove every x in -1..@words.size * 64 {
     winner(in_front + [stroke], x)
-      == (winner(in_front, x)
-        else if stroke.left <= x < stroke.right { stroke.owner } else { none })
+      == (winner(in_front, x) else if stroke.has(x) { stroke.owner } else { none })
   }
 
   if stroke.left < stroke.right { @mark(stroke) }
@@ -120,7 +113,7 @@ inline fn Compositor.mark(edit self, stroke: Stroke) {
   for index in first / 64..last / 64 + 1 {
     invariant @has_marked(old self, stroke, index * 64)
     invariant every bit in 0..64 { has_bit(mask, bit) == (first <= index * 64 + bit) }
-    invariant carry == if stroke.shows_at(old @words, index * 64 - 1) { 1 } else { 0 }
+    invariant carry == if shows_at(stroke, old @words, index * 64 - 1) { 1 } else { 0 }
 
     spec before = self
     if index == last / 64 { mask &= all_bits >> (63 - last % 64) }
@@ -131,7 +124,7 @@ inline fn Compositor.mark(edit self, stroke: Stroke) {
 
     starts = @words[index].cover(mask, edit carry)
     prove every bit in 0..64 {
-      has_bit(starts, bit) == stroke.starts_at(old @words, index * 64 + bit)
+      has_bit(starts, bit) == starts_at(stroke, old @words, index * 64 + bit)
     }
 
     set_each(edit @owners, index * 64, starts, stroke.owner)

@@ -16,6 +16,8 @@ pub fn Bounds.of_size(width: Pixels, height: Pixels) -> Bounds {
 
 pub fn Bounds.is_empty(self) -> Bool { @left >= @right or @top >= @bottom }
 
+pub spec fn Bounds.has(self, x: Int, y: Int) -> Bool { @left <= x < @right and @top <= y < @bottom }
+
 // These are inside out, so that including any other bounds gives just those.
 pub fn Bounds.of_nothing() -> Bounds {
   Bounds { left: max_coordinate, top: max_coordinate, right: 0, bottom: 0 }

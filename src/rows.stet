@@ -12,6 +12,15 @@ pub type Column = u32 where it <= max_coordinate
 // A run starts where the one before it ends.
 pub data Run { end: Column, owner: Owner }
 
+// An owner's bid for the pixels left..right.
+pub data Stroke { left: Column, right: Column, owner: Owner }
+
+pub fn Stroke.new(left: Pixels, right: Pixels, owner: Owner) -> Stroke {
+  Stroke { left: u32(left), right: u32(right), owner }
+}
+
+pub spec fn Stroke.has(self, x: Int) -> Bool { @left <= x < @right }
+
 pub type Row { pub readonly runs: List<Run> } where has_no_empty_runs(runs)
 
 fn has_no_empty_runs(runs: [Run]) -> Bool {

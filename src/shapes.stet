@@ -4,6 +4,9 @@
 // edge goes to the shape on its right or below it, so shapes that share an edge neither overlap nor
 // leave a gap.
 import ./grid { Bounds, Pixels, max_coordinate }
+import ./rows { Owner, Stroke, background }
+
+part proofs/shapes
 
 pub data Point { x: F64, y: F64 }
 
@@ -37,6 +40,17 @@ type Units = Int where -max_units <= it <= max_units
 
 // A shape that has been checked, converted to integers and clipped to a buffer.
 pub type Figure { pub readonly bounds: Bounds, form: Form }
+  claim if @form is :edges(edges) { are_closed(edges) }
+
+pub spec fn Figure.covers(self, x: Int, y: Int) -> Bool {
+  opaque
+
+  @bounds.has(x, y) and match @form {
+    :box => true
+    :disc(disc) => disc.covers(x, y)
+    :edges(edges) => winding_at(edges, x, y) != 0
+  }
+}
 
 type Form = box | disc(Disc) | edges(List<Edge>)
 type Disc { x: Units, y: Units, radius: Units }
@@ -49,7 +63,7 @@ type Edge { x: Units, y: Units, run: i32, drop: i32, top: Pixels, bottom: Pixels
 type Crossing { x: Pixels, winding: i8 }
 
 // Working memory that any number of scans can reuse.
-pub type Scratch { crossings: List<List<Crossing>> }
+pub type Scratch { crossings: List<List<Crossing>> } where crossings.size == band_height
 
 pub fn Scratch.new() -> Scratch { Scratch { crossings: List.filled(band_height, []) } }
 
@@ -75,13 +89,20 @@ fn figure_of_rings(rings: [List<Point>], clip: Bounds) -> Figure fails ShapeErro
   var edges = List<Edge>()
   var left = max_units, top = max_units, right = -max_units, bottom = -max_units
   for corners in rings {
+    invariant are_closed(edges)
+
     last = corners.last() else continue
     var from = (snap(last.x), snap(last.y))
+    spec start = from
     for corner in corners {
+      invariant every edge in edges { edge.drop > 0 }
+      invariant every row in 0..max_coordinate {
+        net_winding(edges, row) == direction(start.1, from.1, row, clip)
+      }
+
       (x, y) = (snap(corner.x), snap(corner.y))
       (left, top, right, bottom) = (min(left, x), min(top, y), max(right, x), max(bottom, y))
-      edge = Edge.new(from, (x, y), clip)
-      if edge.top < edge.bottom { edges.push(edge) }
+      add_edge(edit edges, from, (x, y), clip)
       from = (x, y)
     }
   }
@@ -89,7 +110,23 @@ fn figure_of_rings(rings: [List<Point>], clip: Bounds) -> Figure fails ShapeErro
   Figure { bounds: pixels_within(clip, left, top, right, bottom), form: :edges(edges) }
 }
 
+inline fn add_edge(edit edges: List<Edge>, from: (Units, Units), to: (Units, Units), clip: Bounds) {
+  proved require every edge in edges { edge.drop > 0 }
+  claim every edge in edges { edge.drop > 0 }
+  claim every row in 0..max_coordinate {
+    net_winding(edges, row) == net_winding(old edges, row) + direction(from.1, to.1, row, clip)
+  }
+
+  edge = Edge.new(from, to, clip)
+  if edge.top < edge.bottom { edges.push(edge) }
+}
+
 fn Edge.new(from: (Units, Units), to: (Units, Units), clip: Bounds) -> Edge {
+  claim if result.top < result.bottom { result.drop > 0 }
+  claim every row in 0..max_coordinate {
+    result.winding_in(row) == direction(from.1, to.1, row, clip)
+  }
+
   is_downward = from.1 < to.1
   ((x, y), (lower_x, lower_y)) = if is_downward { (from, to) } else { (to, from) }
   Edge {
@@ -131,58 +168,244 @@ pub const band_height = 32
 pub fn Figure.first_band(self) -> Size { @bounds.top / band_height }
 pub fn Figure.end_band(self) -> Size { @bounds.bottom.ceil_div(band_height) }
 
-// Calls visit(y, left, right) for each span that the figure covers in one band. No span is empty,
-// and those of one row come from left to right and don't overlap.
+// Adds a stroke for each span that the figure covers in one band, to a list for each of its rows.
 pub inline fn Figure.scan(
   self,
-  band: Size,
+  band: Pixels,
   edit scratch: Scratch,
-  visit: fn(Pixels, Pixels, Pixels),
+  edit lists: [List<Stroke>],
+  owner: Owner = background,
 ) {
-  top = max(@bounds.top, band * band_height)
-  bottom = min(@bounds.bottom, (band + 1) * band_height)
-  if @bounds.is_empty() or top >= bottom { return }
-  match @form {
-    :box => for y in top..bottom { visit(y, @bounds.left, @bounds.right) }
-    :disc(disc) => for y in top..bottom {
-      if disc.span(y, @bounds) is some((left, right)) { visit(y, left, right) }
+  require lists.size == band_height
+  claim lists.size == band_height
+  claim every row in 0..band_height {
+    @is_traced((old lists)[row], lists[row], band * band_height + row, owner)
+  }
+
+  first = band * band_height
+  (top, bottom) = (max(@bounds.top, first), min(@bounds.bottom, first + band_height))
+  prove every row in 0..band_height {
+    if @bounds.is_empty() or not top <= first + row < bottom {
+      @is_traced(lists[row], lists[row], first + row, owner)
     }
-    :edges(edges) => {
-      scratch.find_crossings(edges, Bounds { ..@bounds, top, bottom })
-      for y in top..bottom {
-        var winding = 0, left: Pixels = 0
-        for crossing in scratch.crossings[y - top] {
-          if winding == 0 { left = crossing.x }
-          winding += crossing.winding
-          if winding == 0 and left < crossing.x { visit(y, left, crossing.x) }
-        }
+  }
+
+  if @bounds.is_empty() or top >= bottom { return }
+  if @form is :edges(edges) {
+    scratch.find_crossings(edges, Bounds { ..@bounds, top, bottom })
+  }
+
+  for y in top..bottom {
+    invariant lists.size == band_height
+    invariant every row in 0..band_height {
+      if top <= first + row < y {
+        @is_traced((old lists)[row], lists[row], first + row, owner)
+      } else {
+        lists[row] == (old lists)[row]
       }
     }
+
+    @scan_row(y, scratch.crossings[y - top], edit lists[y - first], owner)
+  }
+}
+
+// `after` is `before` and then some strokes with this owner, which have just the pixels that the
+// figure covers in row y. They go from left to right and don't overlap, and none is empty.
+pub spec fn Figure.is_traced(
+  self,
+  before: [Stroke],
+  after: [Stroke],
+  y: Int,
+  owner: Owner,
+) -> Bool {
+  @is_traced_to(before, after, y, owner, @bounds.right)
+}
+
+spec fn Figure.is_traced_to(
+  self,
+  before: [Stroke],
+  after: [Stroke],
+  y: Int,
+  owner: Owner,
+  end: Int,
+) -> Bool {
+  before.is_prefix_of(after)
+    and (every i in before.size..after.size {
+      after[i].owner == owner and after[i].left < after[i].right <= end
+    })
+    and (every j in before.size..after.size {
+      every i in before.size..j { after[i].right <= after[j].left }
+    })
+    and (every i in before.size..after.size {
+      every x in Int(after[i].left)..after[i].right { @covers(x, y) }
+    })
+    and (every x in 0..end {
+      if @covers(x, y) {
+        any i in before.size..after.size { after[i].has(x) }
+      }
+    })
+}
+
+inline fn Figure.scan_row(
+  self,
+  y: Pixels,
+  crossings: [Crossing],
+  edit strokes: List<Stroke>,
+  owner: Owner,
+) {
+  proved require not @bounds.is_empty() and @bounds.top <= y < @bounds.bottom
+  proved require if @form is :edges(edges) {
+    are_crossings(crossings, edges, y, @bounds.left, @bounds.right) and go_rightward(crossings)
+  }
+
+  claim @is_traced(old strokes, strokes, y, owner)
+
+  match @form {
+    :box => strokes.push(Stroke.new(@bounds.left, @bounds.right, owner))
+    :disc(disc) => if disc.span(y, @bounds) is some((left, right)) {
+      strokes.push(Stroke.new(left, right, owner))
+    }
+    :edges(_) => @sweep(y, crossings, edit strokes, owner)
+  }
+}
+
+// Adds a stroke for each stretch between the crossings where the winding isn't zero.
+inline fn Figure.sweep(
+  self,
+  y: Pixels,
+  crossings: [Crossing],
+  edit strokes: List<Stroke>,
+  owner: Owner,
+) {
+  proved require go_rightward(crossings) and crossings.sum(each => each.winding) == 0
+  proved require every each in crossings { each.x <= @bounds.right }
+  proved require every x in 0..@bounds.right { @covers(x, y) == (winding_from(crossings, x) != 0) }
+  claim @is_traced(old strokes, strokes, y, owner)
+
+  var winding = 0, left: Pixels = 0
+  spec var reached = 0
+  for done, crossing in crossings {
+    invariant winding == crossings[..done].sum(each => each.winding)
+    invariant -128 * done <= winding <= 128 * done
+    invariant reached == if done == 0 { 0 } else { crossings[done - 1].x }
+    invariant left <= reached
+    invariant @is_traced_to(
+      old strokes,
+      strokes,
+      y,
+      owner,
+      if winding == 0 { reached } else { left },
+    )
+    invariant if winding != 0 {
+      every x in left..reached { @covers(x, y) }
+    }
+
+    prove every x in reached..crossing.x { @covers(x, y) == (winding != 0) } by {
+      winding_between(crossings, done, x)
+    }
+
+    if winding == 0 { left = crossing.x }
+    winding += crossing.winding
+    if winding == 0 and left < crossing.x { strokes.push(Stroke.new(left, crossing.x, owner)) }
+    spec reached = crossing.x
+  }
+
+  prove every x in reached..@bounds.right { not @covers(x, y) } by {
+    winding_between(crossings, crossings.size, x)
   }
 }
 
 // Lists where the edges cross each of the window's rows, from left to right.
 fn Scratch.find_crossings(edit self, edges: [Edge], window: Bounds) {
-  edit rows = @crossings[..window.bottom - window.top]
-  for edit row in rows { row.clear() }
-  for edge in edges {
+  require window.top <= window.bottom <= window.top + band_height
+  proved require window.left < window.right, every edge in edges { edge.drop > 0 }
+  claim every row in 0..window.bottom - window.top {
+    are_crossings(@crossings[row], edges, window.top + row, window.left, window.right)
+      and go_rightward(@crossings[row])
+  }
+
+  row_count = window.bottom - window.top
+  for row in 0..row_count { @crossings[row].clear() }
+  for done, edge in edges {
+    invariant every row in 0..row_count {
+      are_crossings(@crossings[row], edges[..done], window.top + row, window.left, window.right)
+    }
+
+    spec before = @crossings
     for y in max(edge.top, window.top)..min(edge.bottom, window.bottom) {
-      units = edge.x + ((center_of(y) - edge.y) * edge.run).ceil_div(edge.drop)
-      x = first_pixel_from(units, window.left, window.right)
-      rows[y - window.top].push(Crossing { x, winding: edge.winding })
+      invariant every row in 0..row_count {
+        @crossings[row]
+          == if edge.top <= window.top + row < min(y, edge.bottom) {
+            before[row] + [edge.crossing(window.top + row, window)]
+          } else {
+            before[row]
+          }
+      }
+
+      @crossings[y - window.top].push(edge.crossing(y, window))
+    }
+
+    prove edges[..done + 1] == edges[..done] + [edge]
+    prove every row in 0..row_count {
+      are_crossings(@crossings[row], edges[..done + 1], window.top + row, window.left, window.right)
+    } by {
+      one_more_edge(before[row], edges[..done], edge, window.top + row, window)
     }
   }
 
-  for edit row in rows { row.sort_with((a, b) => a.x < b.x) }
+  for row in 0..row_count {
+    invariant every other in 0..row_count {
+      are_crossings(@crossings[other], edges, window.top + other, window.left, window.right)
+    }
+
+    invariant every other in 0..row { go_rightward(@crossings[other]) }
+
+    spec before = @crossings[row]
+    @crossings[row].sort_with((a, b) => a.x < b.x)
+    proof order_is_ignored(
+      @crossings[row],
+      before,
+      edges,
+      window.top + row,
+      window.left,
+      window.right,
+    )
+  }
+}
+
+inline fn Edge.crossing(self, y: Pixels, window: Bounds) -> Crossing {
+  proved require @drop > 0 and window.left < window.right
+  claim result.winding == @winding and window.left <= result.x <= window.right
+  claim every x in window.left..window.right { (result.x <= x) == @is_left_of(x, y) }
+
+  offset = ((center_of(y) - @y) * @run).ceil_div(@drop)
+  prove every x in window.left..window.right {
+    (@x + offset <= center(x)) == @is_left_of(x, y)
+  } by {
+    rounds_up((center(y) - @y) * @run, @drop, offset, center(x) - @x)
+  }
+
+  Crossing { x: first_pixel_from(@x + offset, window.left, window.right), winding: @winding }
 }
 
 fn Disc.span(self, y: Pixels, clip: Bounds) -> (Pixels, Pixels)? {
+  claim if result is some((from, to)) { clip.left <= from < to <= clip.right }
+  claim every x in clip.left..clip.right {
+    @covers(x, y) == (result is some((from, to)) and from <= x < to)
+  }
+
   rise = center_of(y) - @y
   room = @radius * @radius - rise * rise
   if room <= 0 { return none }
 
   // This is the greatest distance whose square is less than room, since the rim is outside.
   half_width = (room - 1).isqrt()
+  prove every x in clip.left..clip.right {
+    @covers(x, y) == (-half_width <= center(x) - @x <= half_width)
+  } by {
+    within_root(room, half_width, center(x) - @x)
+  }
+
   left = first_pixel_from(@x - half_width, clip.left, clip.right)
   right = first_pixel_from(@x + half_width + 1, clip.left, clip.right)
   if left < right { (left, right) } else { none }

@@ -3,9 +3,13 @@ fn picture(shape: Shape, width: Pixels, height: Pixels) -> Text {
   figure = Figure.new(shape, Bounds.of_size(width, height))
   var visits = List.filled(height, List.filled(width, 0)), scratch = Scratch.new()
   for band in figure.first_band()..figure.end_band() {
-    figure.scan(band, edit scratch, (y, left, right) => {
-      for x in left..right { visits[y][x] += 1 }
-    })
+    var lists = List.filled(band_height, List<Stroke>())
+    figure.scan(band, edit scratch, edit lists)
+    for row, strokes in lists {
+      for stroke in strokes {
+        for x in stroke.left..stroke.right { visits[band * band_height + row][x] += 1 }
+      }
+    }
   }
 
   visits.map(row => row.map(mark).join("")).join(" ")

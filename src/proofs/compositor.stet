@@ -21,12 +21,12 @@ spec fn Compositor.holds(self, strokes: [Stroke]) -> Bool {
   }
 }
 
-spec fn Stroke.shows_at(self, words: [Word], x: Int) -> Bool {
-  @left <= x < @right and not is_covered(words, x)
+spec fn shows_at(stroke: Stroke, words: [Word], x: Int) -> Bool {
+  stroke.has(x) and not is_covered(words, x)
 }
 
-spec fn Stroke.starts_at(self, words: [Word], x: Int) -> Bool {
-  @shows_at(words, x) and not @shows_at(words, x - 1)
+spec fn starts_at(stroke: Stroke, words: [Word], x: Int) -> Bool {
+  shows_at(stroke, words, x) and not shows_at(stroke, words, x - 1)
 }
 
 // The stroke has been put behind what was there before, but only to the left of `end`.
@@ -34,16 +34,15 @@ spec fn Compositor.has_marked(self, before: Compositor, stroke: Stroke, end: Int
   @words.size == before.words.size
     and @owners.size == before.owners.size
     and (every x in 0..@words.size * 64 {
-      is_covered(@words, x)
-        == (is_covered(before.words, x) or (x < end and stroke.left <= x < stroke.right))
+      is_covered(@words, x) == (is_covered(before.words, x) or (x < end and stroke.has(x)))
     })
     and (every x in 0..@words.size * 64 {
       is_start(@words, x)
-        == (is_start(before.words, x) or (x < end and stroke.starts_at(before.words, x)))
+        == (is_start(before.words, x) or (x < end and starts_at(stroke, before.words, x)))
     })
     and (every x, owner in @owners {
       owner
-        == if x < end and stroke.starts_at(before.words, x) {
+        == if x < end and starts_at(stroke, before.words, x) {
           stroke.owner
         } else {
           before.owners[x]
