@@ -10,29 +10,120 @@ part proofs/compositor
 
 pub data Layer { figure: Figure, owner: Owner }
 
-// The figures have to be clipped to this width and height.
+// The owner of the first layer that covers this pixel.
+pub spec fn top_owner(layers: [Layer], x: Int, y: Int) -> Owner? {
+  last = layers.last() else return none
+  top_owner(layers[..layers.size - 1], x, y) else last.owner_at(x, y)
+}
+
+spec fn Layer.owner_at(self, x: Int, y: Int) -> Owner? {
+  if @figure.covers(x, y) { @owner } else { none }
+}
+
+pub spec fn are_clipped(layers: [Layer], width: Int, height: Int) -> Bool {
+  every layer in layers {
+    layer.figure.bounds.right <= width and layer.figure.bounds.bottom <= height
+  }
+}
+
 pub fn draw(width: Pixels, height: Pixels, front_to_back: [Layer]) -> List<Row> {
-  var bands = List.filled(height.ceil_div(band_height), List<Size>())
-  for index, layer in front_to_back {
-    for band in layer.figure.first_band()..layer.figure.end_band() { bands[band].push(index) }
+  proved require are_clipped(front_to_back, width, height)
+  claim result.size == height and every row in result { row.width() == width }
+  claim every y, row in result {
+    every x in 0..width {
+      row.owner_at(x) == (top_owner(front_to_back, x, y) else background)
+    }
   }
 
   var drawn = List<Row>(), compositor = Compositor.new(width), scratch = Scratch.new()
-  var strokes = List.filled(band_height, List<Stroke>())
+  var lists = List.filled(band_height, List<Stroke>())
+  bands = group_by_band(front_to_back, height)
   for band, indexes in bands {
-    top = band * band_height
-    for index in indexes {
-      layer = front_to_back[index]
-      layer.figure.scan(band, edit scratch, edit strokes, layer.owner)
-    }
+    invariant lists.size == band_height and drawn.size == min(band * band_height, height)
+    invariant compositor.is_clear() and compositor.owners.size == width
+    invariant every y, row in drawn { is_drawn(row, width, front_to_back, y) }
 
-    for edit row in strokes.first_items(height - top) {
-      drawn.push(compositor.flatten(row))
-      row.clear()
+    top = band * band_height
+    scan_band(front_to_back, indexes, band, edit scratch, edit lists)
+    for row in 0..min(band_height, height - top) {
+      invariant drawn.size == top + row
+      invariant compositor.is_clear() and compositor.owners.size == width
+      invariant every y, each in drawn { is_drawn(each, width, front_to_back, y) }
+
+      prove are_scanned(lists[row], front_to_back, indexes, top + row)
+      proof band_is_enough(lists[row], front_to_back, band, top + row, width, height)
+      flat = compositor.flatten(lists[row])
+      prove is_drawn(flat, width, front_to_back, top + row)
+      drawn.push(flat)
     }
   }
 
   drawn
+}
+
+// Lists the indexes of the layers that reach into each band.
+fn group_by_band(layers: [Layer], height: Pixels) -> List<List<Size>> {
+  proved require every layer in layers { layer.figure.bounds.bottom <= height }
+  claim result.size == height.ceil_div(band_height)
+  claim every band, indexes in result { indexes == in_band(layers, layers.size, band) }
+
+  var bands = List.filled(height.ceil_div(band_height), List<Size>())
+  for index, layer in layers {
+    invariant bands.size == height.ceil_div(band_height)
+    invariant every band, indexes in bands { indexes == in_band(layers, index, band) }
+
+    for band in layer.figure.first_band()..layer.figure.end_band() {
+      invariant bands.size == height.ceil_div(band_height)
+      invariant every other, indexes in bands {
+        indexes == in_band(layers, if other < band { index + 1 } else { index }, other)
+      }
+
+      bands[band].push(index)
+    }
+  }
+
+  bands
+}
+
+// Fills each list with the strokes that some of the layers have in one row of a band.
+fn scan_band(
+  layers: [Layer],
+  indexes: [Size],
+  band: Pixels,
+  edit scratch: Scratch,
+  edit lists: [List<Stroke>],
+) {
+  require lists.size == band_height
+  proved require every index in indexes { index < layers.size }
+  claim lists.size == band_height
+  claim every row in 0..band_height {
+    are_scanned(lists[row], layers, indexes, band * band_height + row)
+  }
+
+  for edit strokes in lists { strokes.clear() }
+  for done, index in indexes {
+    invariant lists.size == band_height
+    invariant every row in 0..band_height {
+      are_scanned(lists[row], layers, indexes[..done], band * band_height + row)
+    }
+
+    spec before = lists
+    layer = layers[index]
+    layer.figure.scan(band, edit scratch, edit lists, layer.owner)
+    prove indexes[..done + 1] == indexes[..done] + [index]
+    prove every row in 0..band_height {
+      are_scanned(lists[row], layers, indexes[..done + 1], band * band_height + row)
+    } by {
+      one_more_layer(
+        before[row],
+        lists[row],
+        layers,
+        indexes[..done],
+        index,
+        band * band_height + row,
+      )
+    }
+  }
 }
 
 // The owner of the first stroke that has this pixel.

@@ -1,4 +1,4 @@
-// What the compositor's bits mean partway through a row.
+// What the compositor's bits and lists mean partway through its work.
 part of compositor
 
 spec fn is_covered(words: [Word], x: Int) -> Bool {
@@ -83,4 +83,90 @@ proof fn piece_goes_on(words: [Word], owners: [Owner], from: Int, to: Int) {
   claim every x in from..to {
     piece_owner(words, owners, x) == piece_owner(words, owners, max(from - 1, 0))
   }
+}
+
+spec fn is_drawn(row: Row, width: Int, layers: [Layer], y: Int) -> Bool {
+  row.width() == width and every x in 0..Int(row.width()) {
+    row.owner_at(x) == (top_owner(layers, x, y) else background)
+  }
+}
+
+// The indexes below `count` of the layers that reach into a band.
+spec fn in_band(layers: [Layer], count: Int, band: Int) -> [Int] {
+  decreases max(count, 0)
+  claim every index in result { 0 <= index < layers.size }
+
+  if not 0 < count <= layers.size { return [] }
+  figure = layers[count - 1].figure
+  earlier = in_band(layers, count - 1, band)
+  if figure.first_band() <= band < figure.end_band() { earlier + [count - 1] } else { earlier }
+}
+
+// This is top_owner, for just some of the layers.
+spec fn top_among(layers: [Layer], indexes: [Int], x: Int, y: Int) -> Owner? {
+  last = indexes.last() else return none
+  top_among(layers, indexes[..indexes.size - 1], x, y)
+    else if 0 <= last < layers.size { layers[last].owner_at(x, y) } else { none }
+}
+
+// The strokes are what these layers have in row y.
+spec fn are_scanned(strokes: [Stroke], layers: [Layer], indexes: [Int], y: Int) -> Bool {
+  opaque
+
+  (every stroke in strokes {
+    any layer in layers { stroke.right <= layer.figure.bounds.right }
+  }) and (every x in 0..max_coordinate { winner(strokes, x) == top_among(layers, indexes, x, y) })
+}
+
+proof fn one_more_layer(
+  before: [Stroke],
+  after: [Stroke],
+  layers: [Layer],
+  indexes: [Int],
+  index: Int,
+  y: Int,
+) {
+  require 0 <= index < layers.size and are_scanned(before, layers, indexes, y)
+  require layers[index].figure.is_traced(before, after, y, layers[index].owner)
+  claim are_scanned(after, layers, indexes + [index], y)
+
+  layer = layers[index]
+  prove after[..before.size] == before
+  prove every x in 0..max_coordinate {
+    winner(after, x) == (winner(before, x) else layer.owner_at(x, y))
+  } by {
+    winner_of_tail(after, before.size, layer.owner, x)
+  }
+}
+
+proof fn winner_of_tail(strokes: [Stroke], from: Int, owner: Owner, x: Int) {
+  require 0 <= from <= strokes.size, every i in from..strokes.size { strokes[i].owner == owner }
+  claim winner(strokes, x)
+    == (winner(strokes[..from], x)
+      else if any i in from..strokes.size { strokes[i].has(x) } { owner } else { none })
+
+  if from < strokes.size { winner_of_tail(strokes[..strokes.size - 1], from, owner, x) }
+}
+
+proof fn band_is_enough(
+  strokes: [Stroke],
+  layers: [Layer],
+  band: Int,
+  y: Int,
+  width: Pixels,
+  height: Pixels,
+) {
+  require band * band_height <= y < (band + 1) * band_height and are_clipped(layers, width, height)
+  require are_scanned(strokes, layers, in_band(layers, layers.size, band), y)
+  claim every stroke in strokes { stroke.right <= width }
+  claim every x in 0..width { winner(strokes, x) == top_owner(layers, x, y) } by {
+    others_miss_band(layers, layers.size, band, x, y)
+  }
+}
+
+proof fn others_miss_band(layers: [Layer], count: Int, band: Int, x: Int, y: Int) {
+  require 0 <= count <= layers.size and band * band_height <= y < (band + 1) * band_height
+  claim top_among(layers, in_band(layers, count, band), x, y) == top_owner(layers[..count], x, y)
+
+  if count > 0 { others_miss_band(layers, count - 1, band, x, y) }
 }
