@@ -6,7 +6,7 @@
 import ./grid { Bounds, Pixels, max_coordinate }
 import ./rows { Owner, Stroke, background }
 
-part proofs/shapes
+part geometry, proofs/shapes
 
 pub data Point { x: F64, y: F64 }
 
@@ -67,7 +67,19 @@ pub type Scratch { crossings: List<List<Crossing>> } where crossings.size == ban
 
 pub fn Scratch.new() -> Scratch { Scratch { crossings: List.filled(band_height, []) } }
 
+// The figure has just the shape's pixels that are in the clip.
+pub spec fn Figure.is_of(self, shape: Shape, clip: Bounds) -> Bool {
+  @bounds.right <= clip.right
+    and @bounds.bottom <= clip.bottom
+    and every y in clip.top..clip.bottom {
+      every x in clip.left..clip.right { @covers(x, y) == shape.covers(x, y) }
+    }
+}
+
 pub fn Figure.new(shape: Shape, clip: Bounds) -> Figure fails ShapeError {
+  claim succeeds == shape.is_valid()
+  claim if succeeds { result.is_of(shape, clip) }
+
   match shape {
     :rect(x, y, width, height) => {
       (x0, y0, x1, y1) = (snap(x), snap(y), snap(x + width), snap(y + height))
@@ -78,7 +90,16 @@ pub fn Figure.new(shape: Shape, clip: Bounds) -> Figure fails ShapeError {
       if size < 0.0 { fail :negative_radius }
       (x, y, radius) = (snap(center_x), snap(center_y), snap(size))
       bounds = pixels_within(clip, x - radius, y - radius, x + radius, y + radius)
-      Figure { bounds, form: :disc(Disc { x, y, radius }) }
+      disc = Disc { x, y, radius }
+      prove every row in clip.top..clip.bottom {
+        every column in clip.left..clip.right {
+          if disc.covers(column, row) { bounds.has(column, row) }
+        }
+      } by {
+        within_radius(center(column) - x, center(row) - y, radius)
+      }
+
+      Figure { bounds, form: :disc(disc) }
     }
     :polygon(corners) => figure_of_rings([corners], clip)
     :path(rings) => figure_of_rings(rings, clip)
@@ -86,28 +107,90 @@ pub fn Figure.new(shape: Shape, clip: Bounds) -> Figure fails ShapeError {
 }
 
 fn figure_of_rings(rings: [List<Point>], clip: Bounds) -> Figure fails ShapeError {
-  var edges = List<Edge>()
-  var left = max_units, top = max_units, right = -max_units, bottom = -max_units
-  for corners in rings {
-    invariant are_closed(edges)
-
-    last = corners.last() else continue
-    var from = (snap(last.x), snap(last.y))
-    spec start = from
-    for corner in corners {
-      invariant every edge in edges { edge.drop > 0 }
-      invariant every row in 0..max_coordinate {
-        net_winding(edges, row) == direction(start.1, from.1, row, clip)
+  claim succeeds == every corners in rings { are_in_range(corners) }
+  claim if succeeds {
+    result.bounds.right <= clip.right
+      and result.bounds.bottom <= clip.bottom
+      and every y in clip.top..clip.bottom {
+        every x in clip.left..clip.right { result.covers(x, y) == (total_turns(rings, x, y) != 0) }
       }
+  }
 
-      (x, y) = (snap(corner.x), snap(corner.y))
-      (left, top, right, bottom) = (min(left, x), min(top, y), max(right, x), max(bottom, y))
-      add_edge(edit edges, from, (x, y), clip)
-      from = (x, y)
+  var edges = List<Edge>(), extent = Extent {}
+  for done, corners in rings {
+    invariant are_closed(edges)
+    invariant every i in 0..done { are_in_range(rings[i]) and extent.has_all(rings[i]) }
+    invariant every y in clip.top..clip.bottom {
+      every x in clip.left..clip.right {
+        winding_at(edges, x, y) == total_turns(rings[..done], x, y)
+      }
+    }
+
+    add_ring(edit edges, edit extent, corners, clip)
+  }
+
+  bounds = pixels_within(clip, extent.left, extent.top, extent.right, extent.bottom)
+  prove every y in clip.top..clip.bottom {
+    every x in clip.left..clip.right {
+      if not bounds.has(x, y) { total_turns(rings, x, y) == 0 }
+    }
+  } by {
+    no_turns_outside(rings, extent, x, y)
+  }
+
+  Figure { bounds, form: :edges(edges) }
+}
+
+// The box around some corners, which starts inside out.
+type Extent {
+  left: Units = max_units,
+  top: Units = max_units,
+  right: Units = -max_units,
+  bottom: Units = -max_units,
+}
+
+inline fn add_ring(edit edges: List<Edge>, edit extent: Extent, corners: [Point], clip: Bounds)
+    fails ShapeError {
+  proved require are_closed(edges)
+  claim succeeds == are_in_range(corners)
+  claim if succeeds {
+    are_closed(edges) and extent.has_all(corners) and extent.includes(old extent)
+  }
+
+  claim if succeeds {
+    every y in clip.top..clip.bottom {
+      every x in clip.left..clip.right {
+        winding_at(edges, x, y) == winding_at(old edges, x, y) + turns_around(corners, x, y)
+      }
     }
   }
 
-  Figure { bounds: pixels_within(clip, left, top, right, bottom), form: :edges(edges) }
+  last = corners.last() else return
+  var from = (snap(last.x), snap(last.y))
+  for done, corner in corners {
+    spec previous = corners[if done == 0 { corners.size - 1 } else { done - 1 }]
+
+    invariant from.0 == units(previous.x) and from.1 == units(previous.y)
+    invariant are_in_range(corners[..done])
+      and extent.has_all(corners[..done])
+      and extent.includes(old extent)
+    invariant every edge in edges { edge.drop > 0 }
+    invariant every row in 0..max_coordinate {
+      net_winding(edges, row) == direction(units(last.y), from.1, row, clip)
+    }
+
+    invariant every y in clip.top..clip.bottom {
+      every x in clip.left..clip.right {
+        winding_at(edges, x, y) == winding_at(old edges, x, y) + turns_before(corners, done, x, y)
+      }
+    }
+
+    to = (snap(corner.x), snap(corner.y))
+    (extent.left, extent.right) = (min(extent.left, to.0), max(extent.right, to.0))
+    (extent.top, extent.bottom) = (min(extent.top, to.1), max(extent.bottom, to.1))
+    add_edge(edit edges, from, to, clip)
+    from = to
+  }
 }
 
 inline fn add_edge(edit edges: List<Edge>, from: (Units, Units), to: (Units, Units), clip: Bounds) {
@@ -115,6 +198,13 @@ inline fn add_edge(edit edges: List<Edge>, from: (Units, Units), to: (Units, Uni
   claim every edge in edges { edge.drop > 0 }
   claim every row in 0..max_coordinate {
     net_winding(edges, row) == net_winding(old edges, row) + direction(from.1, to.1, row, clip)
+  }
+
+  claim every y in clip.top..clip.bottom {
+    every x in clip.left..clip.right {
+      winding_at(edges, x, y)
+        == winding_at(old edges, x, y) + side_turn(from.0, from.1, to.0, to.1, center(x), center(y))
+    }
   }
 
   edge = Edge.new(from, to, clip)
@@ -125,6 +215,13 @@ fn Edge.new(from: (Units, Units), to: (Units, Units), clip: Bounds) -> Edge {
   claim if result.top < result.bottom { result.drop > 0 }
   claim every row in 0..max_coordinate {
     result.winding_in(row) == direction(from.1, to.1, row, clip)
+  }
+
+  claim every row in clip.top..clip.bottom {
+    every column in clip.left..clip.right {
+      result.winding_at(column, row)
+        == side_turn(from.0, from.1, to.0, to.1, center(column), center(row))
+    }
   }
 
   is_downward = from.1 < to.1
@@ -141,15 +238,20 @@ fn Edge.new(from: (Units, Units), to: (Units, Units), clip: Bounds) -> Edge {
 }
 
 fn snap(coordinate: F64) -> Units fails ShapeError {
-  units = (coordinate * F64(units_per_pixel)).round_half_ceiling()
-  units.to_int(-max_units, max_units) else fail :out_of_range
+  claim if coordinate.abs() <= 4_000_000.0 { succeeds }
+  claim if succeeds {
+    coordinate.abs() <= 4_000_000.01 and (coordinate < 0.0 or result >= 0)
+  }
+
+  rounded = (coordinate * F64(units_per_pixel)).round_half_ceiling()
+  rounded.to_int(-max_units, max_units) else fail :out_of_range
 }
 
 fn center_of(pixel: Pixels) -> Int { pixel * units_per_pixel + half_pixel }
 
 // The first pixel whose center is at or after a position, clipped to low..=high.
-fn first_pixel_from(units: Int, low: Pixels, high: Pixels) -> Pixels {
-  min(max((units - half_pixel).ceil_div(units_per_pixel), low), high)
+fn first_pixel_from(position: Int, low: Pixels, high: Pixels) -> Pixels {
+  min(max((position - half_pixel).ceil_div(units_per_pixel), low), high)
 }
 
 fn pixels_within(clip: Bounds, left: Int, top: Int, right: Int, bottom: Int) -> Bounds {

@@ -90,3 +90,9 @@ test "coordinates are rounded to the nearest 1/256 of a pixel" {
   expect picture(:rect(0.501, 0, 1, 1), 2, 1) == "#."
   expect picture(:rect(0.502, 0, 1, 1), 2, 1) == ".#"
 }
+
+// The claims take snap's rounding as given.
+test "any coordinate is rounded to the nearest unit, and a half goes up" (nearest: Units) {
+  offset = each(-0.5, -0.499, 0.0, 0.499)
+  expect snap((F64(nearest) + offset) / 256.0) == nearest
+}

@@ -1,8 +1,6 @@
 // What edges and crossings mean, and the arithmetic that scanning relies on.
 part of shapes
 
-spec fn center(pixel: Int) -> Int { pixel * 256 + 128 }
-
 spec fn Disc.covers(self, x: Int, y: Int) -> Bool {
   (center(x) - @x) * (center(x) - @x) + (center(y) - @y) * (center(y) - @y) < @radius * @radius
 }
@@ -106,4 +104,73 @@ proof fn rounds_up(amount: Int, divisor: Int, quotient: Int, other: Int) {
 proof fn within_root(room: Int, root: Int, distance: Int) {
   require root >= 0 and root * root < room <= (root + 1) * (root + 1)
   claim (distance * distance < room) == (-root <= distance <= root)
+}
+
+spec fn Extent.has_all(self, corners: [Point]) -> Bool {
+  every corner in corners {
+    @left <= units(corner.x) <= @right and @top <= units(corner.y) <= @bottom
+  }
+}
+
+spec fn Extent.includes(self, other: Extent) -> Bool {
+  @left <= other.left and @top <= other.top and @right >= other.right and @bottom >= other.bottom
+}
+
+spec fn Extent.has_pixel(self, x: Int, y: Int) -> Bool {
+  @left <= center(x) < @right and @top <= center(y) < @bottom
+}
+
+spec fn total_turns(rings: [List<Point>], x: Int, y: Int) -> Int {
+  rings.sum(corners => turns_around(corners, x, y))
+}
+
+// The turns of the sides that end at the first `count` corners.
+spec fn turns_before(corners: [Point], count: Int, x: Int, y: Int) -> Int {
+  decreases max(count, 0)
+  claim result == range_list(0, count).sum(index => turn(corners, index, x, y))
+
+  if count <= 0 {
+    0
+  } else {
+    turns_before(corners, count - 1, x, y) + turn(corners, count - 1, x, y)
+  }
+}
+
+proof fn no_turns_outside(rings: [List<Point>], extent: Extent, x: Int, y: Int) {
+  require every corners in rings { extent.has_all(corners) }
+  claim extent.has_pixel(x, y) or total_turns(rings, x, y) == 0
+
+  if extent.has_pixel(x, y) { return }
+  prove every corners in rings { turns_around(corners, x, y) == 0 } by {
+    if corners.size > 0 { turns_cancel(corners, corners.size, extent, x, y) }
+  }
+}
+
+// Every side passes to the left of a pixel that's to the right of the ring, so only where they
+// start and end matters. None passes to the left of any other pixel outside it.
+proof fn turns_cancel(corners: [Point], count: Int, extent: Extent, x: Int, y: Int) {
+  require 0 < count <= corners.size and extent.has_all(corners) and not extent.has_pixel(x, y)
+  claim turns_before(corners, count, x, y)
+    == if center(x) >= extent.right {
+      Int(center(y) < units(corners[count - 1].y))
+        - Int(center(y) < units(corners[corners.size - 1].y))
+    } else {
+      0
+    }
+
+  if count > 1 { turns_cancel(corners, count - 1, extent, x, y) }
+  (from, to) = (corners[if count == 1 { corners.size - 1 } else { count - 2 }], corners[count - 1])
+  beside_a_side(units(from.x), units(from.y), units(to.x), units(to.y), center(x), center(y))
+}
+
+proof fn beside_a_side(x0: Int, y0: Int, x1: Int, y1: Int, x: Int, y: Int) {
+  claim if x < min(x0, x1) or (y < y0) == (y < y1) { side_turn(x0, y0, x1, y1, x, y) == 0 }
+  claim if x >= max(x0, x1) { side_turn(x0, y0, x1, y1, x, y) == Int(y < y1) - Int(y < y0) }
+}
+
+proof fn within_radius(across: Int, down: Int, radius: Int) {
+  require radius >= 0
+  claim if across * across + down * down < radius * radius {
+    -radius < across < radius and -radius < down < radius
+  }
 }

@@ -1,0 +1,71 @@
+// Which shapes are valid, and which pixels they cover. The claims are stated in these terms, so
+// this asks about one pixel at a time, and shares nothing with the scanner but its rounding.
+part of shapes
+
+pub spec fn Shape.is_valid(self) -> Bool {
+  opaque
+
+  match self {
+    :rect(x, y, width, height) =>
+      is_in_range(x) and is_in_range(y) and is_in_range(x + width) and is_in_range(y + height)
+    :circle(x, y, radius) =>
+      is_in_range(x) and is_in_range(y) and is_in_range(radius) and not radius < 0.0
+    :polygon(corners) => are_in_range(corners)
+    :path(rings) => every corners in rings { are_in_range(corners) }
+  }
+}
+
+spec fn are_in_range(corners: [Point]) -> Bool {
+  every corner in corners { is_in_range(corner.x) and is_in_range(corner.y) }
+}
+
+pub spec fn Shape.covers(self, column: Int, row: Int) -> Bool {
+  opaque
+
+  match self {
+    :rect(x, y, width, height) => is_between(center(column), units(x), units(x + width))
+      and is_between(center(row), units(y), units(y + height))
+    :circle(x, y, radius) =>
+      square(center(column) - units(x)) + square(center(row) - units(y)) < square(units(radius))
+    :polygon(corners) => turns_around(corners, column, row) != 0
+    :path(rings) => rings.sum(corners => turns_around(corners, column, row)) != 0
+  }
+}
+
+spec fn is_between(value: Int, a: Int, b: Int) -> Bool { a <= value < b or b <= value < a }
+
+spec fn square(value: Int) -> Int { value * value }
+
+// The winding number of a ring around a pixel's center.
+spec fn turns_around(corners: [Point], column: Int, row: Int) -> Int {
+  opaque
+
+  range_list(0, corners.size).sum(index => turn(corners, index, column, row))
+}
+
+// This is 1 if the side that ends at this corner goes down through the pixel's center or to its
+// left, and -1 if it goes up there.
+spec fn turn(corners: [Point], index: Int, column: Int, row: Int) -> Int {
+  opaque
+
+  to = corners.get(index) else return 0
+  from = corners[if index == 0 { corners.size - 1 } else { index - 1 }]
+  side_turn(units(from.x), units(from.y), units(to.x), units(to.y), center(column), center(row))
+}
+
+spec fn side_turn(x0: Int, y0: Int, x1: Int, y1: Int, x: Int, y: Int) -> Int {
+  opaque
+
+  if y0 <= y < y1 and (y - y0) * (x1 - x0) <= (x - x0) * (y1 - y0) { return 1 }
+  if y1 <= y < y0 and (y - y1) * (x0 - x1) <= (x - x1) * (y0 - y1) { return -1 }
+  0
+}
+
+// These two are in 256ths of a pixel.
+spec fn center(pixel: Int) -> Int { pixel * 256 + 128 }
+
+spec fn units(coordinate: F64) -> Int {
+  snap(coordinate) catch _ { 0 }
+}
+
+spec fn is_in_range(coordinate: F64) -> Bool { snap(coordinate) succeeds }
