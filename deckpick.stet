@@ -6,12 +6,14 @@
 
 pub module
 
-import ./src/compositor { Layer }
+import ./src/compositor { Layer, are_clipped, top_owner }
 import ./src/grid { Bounds }
 import ./src/nearest { squared_distance }
 import ./src/regions { Region }
 import ./src/rows { Owner, Row, Stroke, background }
 import ./src/shapes { Figure, Scratch, band_height }
+
+part src/stack, src/terms, src/proofs/deckpick
 
 pub type Pixels = grid.Pixels
 pub type Point = shapes.Point
@@ -51,44 +53,43 @@ pub type PickBuffer {
   rows: List<Row>,
   objects: List<Object>,  // By Owner: the background, and then the objects from the top down.
   owners: Map<ObjectId, Owner>,
+  counts: List<Int>,  // How many pixels each Owner has.
 }
   where rows.size == height
     and rows.all(row => row.width() == width)
     and objects.size > 0
     and not objects[background].is_selectable
+  claim are_indexed(@objects, @owners) and are_within(@objects, @width, @height)
+  claim every y, row in @rows {
+    every x in 0..@width { may_own(@objects, row.owner_at(x), x, y) }
+  }
 
 type Object {
   id: ObjectId,
   is_selectable: Bool,
-  visible_pixels: Int = 0,
   bounds: Bounds = Bounds.of_nothing(),  // All of its runs are in here.
 }
 
 // Draws the items in the order of the visible plan, so that each covers those before it.
 pub fn PickBuffer.new(width: Pixels, height: Pixels, items: [Item]) -> PickBuffer fails PlanError {
-  clip = Bounds.of_size(width, height)
-  var objects: List<Object> = [Object { id: 0, is_selectable: false }]
-  var owners = Map<ObjectId, Owner>(), layers = List<Layer>()
-  for item in reverse items {
-    if item.role == :see_through { continue }
-    figure = Figure.new(item.shape, clip) catch reason { fail :bad_shape(item.id, reason) }
-    is_selectable = item.role == :selectable
-    owner = owners.get_or_insert(item.id, u32(objects.size))
-    if owner == objects.size { objects.push(Object { id: item.id, is_selectable }) }
-    if objects[owner].is_selectable != is_selectable { fail :both_selectable_and_solid(item.id) }
-    if figure.bounds.is_empty() { continue }
-    objects[owner].bounds.include(figure.bounds)
-    layers.push(Layer { figure, owner })
-  }
+  // Every valid plan is drawn, and no other.
+  claim succeeds == is_valid_plan(items)
+  claim if succeeds { result.width == width and result.height == height }
 
+  // What I see is what I hit.
+  claim if succeeds { result.shows(items) }
+
+  // The objects are ranked as they're stacked.
+  claim if succeeds { result.is_ranked_as(items) }
+
+  Stack { objects, owners, layers } = Stack.new(items, width, height)
   drawn = compositor.draw(width, height, layers)
+  var counts = List.filled(objects.size, 0)
   for row in drawn {
-    row.each_run(0, width, (owner, left, right) => {
-      objects[owner].visible_pixels += right - left
-    })
+    row.each_run(0, width, (owner, left, right) => { counts[owner] += right - left })
   }
 
-  PickBuffer { width, height, rows: drawn, objects, owners }
+  PickBuffer { width, height, rows: drawn, objects, owners, counts }
 }
 
 // The object that's visible at a pixel, whether or not it's selectable.
@@ -104,7 +105,7 @@ fn PickBuffer.owner_at(self, x: Int, y: Int) -> Owner {
 // This is 0 for an object that's covered, off the buffer, see-through or not in the plan.
 pub fn PickBuffer.visible_pixels(self, id: ObjectId) -> Int {
   owner = @owners.get(id) else return 0
-  @objects[owner].visible_pixels
+  @counts[owner]
 }
 
 // An object, and the visible pixel of it that's nearest to the tap.
@@ -183,7 +184,7 @@ pub fn PickBuffer.enclosed_by(self, lasso: Shape) -> List<Enclosed> fails ShapeE
   touched.sort_by_int(owner => @objects[owner].id)
   touched.map(owner => {
     object = @objects[owner]
-    Enclosed { id: object.id, pixels_inside: counts[owner], visible_pixels: object.visible_pixels }
+    Enclosed { id: object.id, pixels_inside: counts[owner], visible_pixels: @counts[owner] }
   })
 }
 

@@ -1,0 +1,62 @@
+// Checks a plan, numbers its objects from the top down, and turns its items into layers.
+part of deckpick
+
+type Stack {
+  objects: List<Object> = [Object { id: 0, is_selectable: false }],
+  owners: Map<ObjectId, Owner> = Map(),
+  layers: List<Layer> = [],
+}
+
+fn Stack.new(items: [Item], width: Pixels, height: Pixels) -> Stack fails PlanError {
+  claim succeeds == is_valid_plan(items)
+  claim if succeeds { are_numbered(result.objects, result.owners, items, 0) }
+  claim if succeeds {
+    are_layered(result.layers, result.objects, items, 0, width, height)
+  }
+
+  var stack = Stack {}
+  for at, item in reverse items {
+    invariant are_numbered(stack.objects, stack.owners, items, at)
+    invariant are_layered(stack.layers, stack.objects, items, at, width, height)
+    invariant every i in at..items.size {
+      if items[i].is_drawn() { items[i].shape.is_valid() }
+    }
+
+    if item.role == :see_through { continue }
+    figure = Figure.new(item.shape, Bounds.of_size(width, height)) catch reason {
+      fail :bad_shape(item.id, reason)
+    }
+
+    owner = stack.number(items, at)
+    if figure.bounds.is_empty() { continue }
+    stack.objects[owner].bounds.include(figure.bounds)
+    stack.layers.push(Layer { figure, owner })
+  }
+
+  stack
+}
+
+// Finds the owner for the item at this position, and adds one if its id is new.
+inline fn Stack.number(edit self, items: [Item], at: Size) -> Owner fails PlanError {
+  proved require at < items.size
+    and items[at].is_drawn()
+    and are_numbered(@objects, @owners, items, at + 1)
+  claim if fails { not is_valid_plan(items) }
+  claim if succeeds {
+    are_numbered(@objects, @owners, items, at) and stands_for(@objects, result, items[at])
+  }
+
+  claim (old @objects).is_prefix_of(@objects)
+  claim every i in old @objects.size..@objects.size { @objects[i].bounds == Bounds.of_nothing() }
+
+  (id, is_selectable) = (items[at].id, items[at].role == :selectable)
+  prove @owners.has(id) or level_of(items, id) == at
+  owner = @owners.get_or_insert(id, u32(@objects.size))
+  if owner == @objects.size { @objects.push(Object { id, is_selectable }) }
+  if @objects[owner].is_selectable != is_selectable {
+    prove items[level_of(items, id)].role != items[at].role
+    fail :both_selectable_and_solid(id)
+  }
+
+  owner
+}

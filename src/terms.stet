@@ -1,0 +1,47 @@
+// The words in which the package's claims are stated.
+part of deckpick
+
+spec fn Item.is_drawn(self) -> Bool { @role != :see_through }
+
+// Apart from what's see-through, the shapes are valid, and each id has one role.
+spec fn is_valid_plan(items: [Item]) -> Bool {
+  every item in items {
+    if item.is_drawn() {
+      item.shape.is_valid() and every other in items {
+        if other.is_drawn() and other.id == item.id { other.role == item.role }
+      }
+    }
+  }
+}
+
+// The position of the topmost item that covers a pixel and isn't see-through.
+spec fn top_item(items: [Item], x: Int, y: Int) -> Int? {
+  items.find_last_where(item => item.is_drawn() and item.shape.covers(x, y))
+}
+
+// Each pixel has the id and role of its top item, and is empty if there's none.
+spec fn PickBuffer.shows(self, items: [Item]) -> Bool {
+  every y in 0..@height {
+    every x in 0..@width {
+      if top_item(items, x, y) is some(top) {
+        @object_at(x, y) == items[top].id
+          and @is_selectable_at(x, y) == (items[top].role == :selectable)
+      } else {
+        @object_at(x, y) is none and not @is_selectable_at(x, y)
+      }
+    }
+  }
+}
+
+// The position of an object's topmost part that isn't see-through.
+spec fn level_of(items: [Item], id: Int) -> Int {
+  items.find_last_where(item => item.is_drawn() and item.id == id) else -1
+}
+
+spec fn PickBuffer.is_ranked_as(self, items: [Item]) -> Bool {
+  every id, rank in @owners {
+    every other_id, other_rank in @owners {
+      (rank < other_rank) == (level_of(items, id) > level_of(items, other_id))
+    }
+  }
+}
