@@ -125,13 +125,20 @@ pub fn PickBuffer.pick(self, x: Int, y: Int, reach: Pixels) -> Hit? {
       and squared_distance(hit.x, hit.y, x, y) <= reach * reach
   }
 
-  // No selectable pixel in reach is missed, or passed over for one that's further away.
+  // No selectable pixel in reach is missed, or passed over for one that's further away. A tie
+  // goes to the first owner, and then to its first pixel in reading order.
   claim every other_y in 0..@height {
     every other_x in 0..@width {
       if @is_selectable_at(other_x, other_y)
           and squared_distance(other_x, other_y, x, y) <= reach * reach {
         result is some(hit)
-          and squared_distance(hit.x, hit.y, x, y) <= squared_distance(other_x, other_y, x, y)
+          and (squared_distance(hit.x, hit.y, x, y), @owner_at(hit.x, hit.y), hit.y, hit.x)
+            <= (
+              squared_distance(other_x, other_y, x, y),
+              @owner_at(other_x, other_y),
+              other_y,
+              other_x,
+            )
       }
     }
   }
@@ -141,13 +148,15 @@ pub fn PickBuffer.pick(self, x: Int, y: Int, reach: Pixels) -> Hit? {
   under_tap = @objects[@owner_at(x, y)]
   if under_tap.is_selectable { return Hit { id: under_tap.id, x, y } }
 
-  found = try nearest.find(@rows, x, y, reach, owner => @objects[owner].is_selectable)
+  found = try nearest.find(@rows, x, y, reach, owner => @is_selectable(owner))
   Hit { id: @objects[found.owner].id, x: found.x, y: found.y }
 }
 
-fn PickBuffer.is_selectable_at(self, x: Int, y: Int) -> Bool {
-  @objects.get(@owner_at(x, y)) is some(object) and object.is_selectable
+fn PickBuffer.is_selectable(self, owner: Owner) -> Bool {
+  @objects.get(owner) is some(object) and object.is_selectable
 }
+
+fn PickBuffer.is_selectable_at(self, x: Int, y: Int) -> Bool { @is_selectable(@owner_at(x, y)) }
 
 // How many of an object's visible pixels are inside a loop.
 pub data Enclosed { id: ObjectId, pixels_inside: Int, visible_pixels: Int }

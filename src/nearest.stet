@@ -54,9 +54,7 @@ fn Search.try_row(edit self, image: [Row], y: Int, is_wanted: fn(Owner) -> Bool)
     @is_sound(image, is_wanted) and if 0 <= y < image.size { @has_settled(image[y], y, is_wanted) }
   }
 
-  claim if old @best is some(before) {
-    @best is some(best) and best.distance_squared <= before.distance_squared
-  }
+  claim if old @best is some(before) { @best is some(best) and best <= before }
 
   row = image.get(y) else return
   room = @radius_squared() - (y - @y) * (y - @y)
@@ -76,11 +74,9 @@ fn Search.try_row(edit self, image: [Row], y: Int, is_wanted: fn(Owner) -> Bool)
 }
 
 fn Search.offer(edit self, row: Row, x: Int, y: Int) {
-  // The best is then as near as any pixel that's beyond this one, as seen from the tap.
+  // The best is then as good as this pixel, and any that's beyond it, as seen from the tap.
   claim every other in 0..row.width() {
-    if other <= x <= @x or @x <= x <= other {
-      @best is some(best) and best.distance_squared <= squared_distance(other, y, @x, @y)
-    }
+    if other <= x <= @x or @x <= x <= other { @has_as_good_as(row, other, y) }
   }
 
   distance_squared = (x - @x) * (x - @x) + (y - @y) * (y - @y)
@@ -99,13 +95,19 @@ spec fn Search.is_sound(self, image: [Row], is_wanted: fn(Owner) -> Bool) -> Boo
     and best.distance_squared <= @reach * @reach
 }
 
-// No wanted pixel of this row that's in reach is nearer than the best candidate.
+// No wanted pixel of this row that's in reach is better than the best candidate.
 spec fn Search.has_settled(self, row: Row, y: Int, is_wanted: fn(Owner) -> Bool) -> Bool {
   every x in 0..row.width() {
     if is_wanted(row.owner_at(x)) and squared_distance(x, y, @x, @y) <= @reach * @reach {
-      @best is some(best) and best.distance_squared <= squared_distance(x, y, @x, @y)
+      @has_as_good_as(row, x, y)
     }
   }
+}
+
+spec fn Search.has_as_good_as(self, row: Row, x: Int, y: Int) -> Bool {
+  @best is some(best)
+    and (best.distance_squared, best.owner, best.y, best.x)
+      <= (squared_distance(x, y, @x, @y), row.owner_at(x), y, x)
 }
 
 proof fn squares_grow(near: Int, far: Int) {

@@ -23,6 +23,12 @@ test "a tap on a wall goes to the nearer cabin, and a tie to the upper one" {
   expect PickBuffer(11, 5, [east, west, wall]).pick(5, 2, 9)?.id == 1
 }
 
+test "in a tie, an object is as high as its topmost part that isn't see-through" {
+  (west, east) = (rect(1, 0, 0, 1, 1), rect(2, 2, 0, 1, 1))
+  expect PickBuffer(3, 1, [west, east, rect(1, 50, 0, 1, 1)]).pick(1, 0, 1)?.id == 1
+  expect PickBuffer(3, 1, [west, east, rect(1, 0, 0, 1, 1, :see_through)]).pick(1, 0, 1)?.id == 2
+}
+
 test "a tap may be anywhere off the buffer" {
   buffer = PickBuffer(4, 4, [rect(1, -9, -9, 30, 30)])
   expect buffer.pick(-3, 7, 5) == Hit { id: 1, x: 0, y: 3 } and buffer.pick(-3, 7, 4) is none
