@@ -7,11 +7,12 @@
 pub module
 
 import ./src/compositor { Layer, are_clipped, top_owner }
-import ./src/grid { Bounds }
+import ./src/grid { Bounds, count_pixels, counts_agree }
 import ./src/nearest { squared_distance }
 import ./src/regions { Region }
 import ./src/rows { Owner, Row, Stroke, background }
 import ./src/shapes { Figure, Scratch, band_height }
+import ./src/tally { Tally, is_owner }
 
 part src/stack, src/terms, src/proofs/deckpick
 
@@ -63,6 +64,10 @@ pub type PickBuffer {
   claim every y, row in @rows {
     every x in 0..@width { may_own(@objects, row.owner_at(x), x, y) }
   }
+  claim @counts.size == @objects.size
+  claim every owner, count in @counts {
+    count == count_pixels(@width, @height, (x, y) => is_owner(@rows, owner, x, y))
+  }
 
 type Object {
   id: ObjectId,
@@ -84,12 +89,8 @@ pub fn PickBuffer.new(width: Pixels, height: Pixels, items: [Item]) -> PickBuffe
 
   Stack { objects, owners, layers } = Stack.new(items, width, height)
   drawn = compositor.draw(width, height, layers)
-  var counts = List.filled(objects.size, 0)
-  for row in drawn {
-    row.each_run(0, width, (owner, left, right) => { counts[owner] += right - left })
-  }
-
-  PickBuffer { width, height, rows: drawn, objects, owners, counts }
+  totals = Tally.of_image(drawn, width, objects.size)
+  PickBuffer { width, height, rows: drawn, objects, owners, counts: totals.counts }
 }
 
 // The object that's visible at a pixel, whether or not it's selectable.
@@ -104,6 +105,16 @@ fn PickBuffer.owner_at(self, x: Int, y: Int) -> Owner {
 
 // This is 0 for an object that's covered, off the buffer, see-through or not in the plan.
 pub fn PickBuffer.visible_pixels(self, id: ObjectId) -> Int {
+  // The count is exact.
+  claim result == count_pixels(@width, @height, (x, y) => @object_at(x, y) == id)
+
+  spec counted = @owners.get(id).map(owner => Int(owner)) else -1
+  proof counts_agree(
+    @width,
+    @height,
+    (x, y) => @object_at(x, y) == id,
+    (x, y) => is_owner(@rows, counted, x, y),
+  )
   owner = @owners.get(id) else return 0
   @counts[owner]
 }

@@ -27,3 +27,21 @@ pub fn Bounds.include(edit self, other: Bounds) {
   (@left, @top) = (min(@left, other.left), min(@top, other.top))
   (@right, @bottom) = (max(@right, other.right), max(@bottom, other.bottom))
 }
+
+// How many pixels of a grid pass a test.
+pub spec fn count_pixels(width: Pixels, height: Pixels, passes: fn(Int, Int) -> Bool) -> Int {
+  range_list(0, height).sum(y => range_list(0, width).count(x => passes(x, y)))
+}
+
+pub proof fn counts_agree(
+  width: Pixels,
+  height: Pixels,
+  one: fn(Int, Int) -> Bool,
+  other: fn(Int, Int) -> Bool,
+) {
+  require every y in 0..height {
+    every x in 0..width { one(x, y) == other(x, y) }
+  }
+
+  claim count_pixels(width, height, one) == count_pixels(width, height, other)
+}

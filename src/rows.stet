@@ -57,6 +57,19 @@ pub fn Row.owner_at(self, x: Int) -> Owner {
   if x >= 0 and index < @runs.size { @runs[index].owner } else { background }
 }
 
+// The runs that have the pixels from this one on.
+pub inline fn Row.runs_from(self, from: Pixels) -> [Run] {
+  claim if result.last() is some(last) { last.end == @width() } else { from >= @width() }
+  claim every index, run in result {
+    start = if index == 0 { from } else { Int(result[index - 1].end) }
+    start < run.end
+      and @owner_at(start) == run.owner
+      and every x in start..run.end { @owner_at(x) == run.owner }
+  }
+
+  @runs[@index_at(from)..]
+}
+
 // Calls visit(owner, left, right) for the part of each run that's in from..to, from left to right.
 pub inline fn Row.each_run(self, from: Pixels, to: Pixels, visit: fn(Owner, Pixels, Pixels)) {
   var left = from
