@@ -7,11 +7,11 @@
 pub module
 
 import ./src/compositor { Layer, are_clipped, top_owner }
-import ./src/grid { Bounds, count_pixels, counts_agree }
+import ./src/grid { Bounds, count_is_positive, count_pixels, counts_agree }
 import ./src/nearest { squared_distance }
 import ./src/regions { Region }
-import ./src/rows { Owner, Row, Stroke, background }
-import ./src/shapes { Figure, Scratch, band_height }
+import ./src/rows { Owner, Row, background }
+import ./src/shapes { Figure }
 import ./src/tally { Tally, is_owner }
 
 part src/stack, src/terms, src/proofs/deckpick
@@ -179,32 +179,56 @@ pub fn Enclosed.is_whole(self) -> Bool { @pixels_inside == @visible_pixels }
 // freehand drag, pass the pointer's positions as a polygon. The loop is filled like any other
 // shape.
 pub fn PickBuffer.enclosed_by(self, lasso: Shape) -> List<Enclosed> fails ShapeError {
-  figure = Figure.new(lasso, Bounds.of_size(@width, @height))
-  var counts = List.filled(@objects.size, 0), touched = List<Owner>(), scratch = Scratch.new()
-  var lists = List.filled(band_height, List<Stroke>())
-  for band in figure.first_band()..figure.end_band() {
-    figure.scan(band, edit scratch, edit lists)
-    for row, edit strokes in lists {
-      for stroke in strokes {
-        @rows[band * band_height + row].each_run(
-          stroke.left,
-          stroke.right,
-          (owner, left, right) => {
-            if counts[owner] == 0 { touched.push(owner) }
-            counts[owner] += right - left
-          },
-        )
-      }
+  claim succeeds == lasso.is_valid()
+  claim if succeeds {
+    every i in 1..result.size { result[i - 1].id < result[i].id }
+  }
 
-      strokes.clear()
+  // Whatever is listed is selectable and shows inside the loop, and both of its counts are exact.
+  claim if succeeds {
+    every found in result { @is_enclosed(found, lasso) }
+  }
+
+  // Nothing that's selectable and shows inside the loop is left out.
+  claim if succeeds {
+    every y in 0..@height {
+      every x in 0..@width {
+        if lasso.covers(x, y) and @is_selectable_at(x, y) {
+          any found in result { @object_at(x, y) == found.id }
+        }
+      }
     }
   }
 
-  touched.retain(owner => @objects[owner].is_selectable)
+  figure = Figure.new(lasso, Bounds.of_size(@width, @height))
+  inside = Tally.of_figure(@rows, @width, @objects.size, figure)
+  prove every owner in 1..@objects.size {
+    @is_count_inside(inside.counts[owner], owner, lasso)
+  } by {
+    counts_by_id(self, inside.counts[owner], owner, figure, lasso)
+  }
+
+  var touched = inside.touched.filter(owner => @is_selectable(owner))
   touched.sort_by_int(owner => @objects[owner].id)
+  prove every j in 0..touched.size {
+    every i in 0..j { touched[i] != touched[j] }
+  }
+
+  prove every owner in touched { @is_selectable(owner) and inside.counts[owner] > 0 }
+  prove every y in 0..@height {
+    every x in 0..@width {
+      if lasso.covers(x, y) and @is_selectable_at(x, y) { touched.has(@owner_at(x, y)) }
+    }
+  } by {
+    if lasso.covers(x, y) and @is_selectable_at(x, y) { prove inside.counts[@owner_at(x, y)] > 0 }
+  }
+
   touched.map(owner => {
-    object = @objects[owner]
-    Enclosed { id: object.id, pixels_inside: counts[owner], visible_pixels: @counts[owner] }
+    Enclosed {
+      id: @objects[owner].id,
+      pixels_inside: inside.counts[owner],
+      visible_pixels: @counts[owner],
+    }
   })
 }
 

@@ -45,3 +45,21 @@ pub proof fn counts_agree(
 
   claim count_pixels(width, height, one) == count_pixels(width, height, other)
 }
+
+pub proof fn count_is_positive(width: Pixels, height: Pixels, passes: fn(Int, Int) -> Bool) {
+  claim count_pixels(width, height, passes) >= 0
+  claim (count_pixels(width, height, passes) > 0) == any y in 0..height {
+    any x in 0..width { passes(x, y) }
+  }
+
+  if height > 0 {
+    count_is_positive(width, height - 1, passes)
+    row_count_is_positive(width, height - 1, passes)
+  }
+}
+
+proof fn row_count_is_positive(width: Pixels, y: Pixels, passes: fn(Int, Int) -> Bool) {
+  claim (range_list(0, width).count(x => passes(x, y)) > 0) == any x in 0..width { passes(x, y) }
+
+  if width > 0 { row_count_is_positive(width - 1, y, passes) }
+}

@@ -45,3 +45,17 @@ spec fn PickBuffer.is_ranked_as(self, items: [Item]) -> Bool {
     }
   }
 }
+
+spec fn PickBuffer.is_enclosed(self, found: Enclosed, lasso: Shape) -> Bool {
+  found.visible_pixels == count_pixels(@width, @height, (x, y) => @object_at(x, y) == found.id)
+    and found.pixels_inside == count_pixels(
+      @width,
+      @height,
+      (x, y) => lasso.covers(x, y) and @object_at(x, y) == found.id,
+    )
+    and any y in 0..@height {
+      any x in 0..@width {
+        lasso.covers(x, y) and @object_at(x, y) == found.id and @is_selectable_at(x, y)
+      }
+    }
+}
