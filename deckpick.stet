@@ -9,7 +9,7 @@ pub module
 import ./src/compositor { Layer, are_clipped, top_owner }
 import ./src/grid { Bounds, count_is_positive, count_pixels, counts_agree }
 import ./src/nearest { squared_distance }
-import ./src/regions { Region }
+import ./src/regions { Region, are_in_order, has_pixel }
 import ./src/rows { Owner, Row, background }
 import ./src/shapes { Figure }
 import ./src/tally { Tally, is_owner }
@@ -236,7 +236,25 @@ pub fn PickBuffer.enclosed_by(self, lasso: Shape) -> List<Enclosed> fails ShapeE
 // unselected pixel that's within `thickness` of a selected one, both across and down. Its spans are
 // in reading order, and don't overlap. An id with no visible pixels adds nothing.
 pub fn PickBuffer.outline(self, selection: [ObjectId], thickness: Pixels = 1) -> List<Span> {
-  @region_of(selection).surround(thickness, @width, @height).into_spans()
+  claim are_in_order(result) and every span in result { span.y < @height and span.right <= @width }
+
+  // It goes all the way around what's visible of the selection, and never over it.
+  claim every y in 0..@height {
+    every x in 0..@width {
+      has_pixel(result, x, y) == @is_on_outline(selection, thickness, x, y)
+    }
+  }
+
+  selected = @region_of(selection)
+  around = selected.surround(thickness, @width, @height)
+  prove every y in 0..@height {
+    every x in 0..@width {
+      around.has(x, y) == @is_on_outline(selection, thickness, x, y)
+    }
+  }
+
+  proof regions.spans_are_within(around, @width, @height)
+  around.into_spans()
 }
 
 // Paints the outline onto an image of the buffer's size, whose rows follow each other with no gaps.
@@ -249,26 +267,40 @@ pub fn PickBuffer.paint_outline<Color: Plain>(
 ) {
   require image.size == @width * @height, "the image has to be the same size as the buffer"
 
-  for span in @outline(selection, thickness) {
-    row_start = span.y * @width
-    image[row_start + span.left..row_start + span.right].fill(color)
+  // The outline gets the color, and every other pixel is left alone.
+  claim image.size == old image.size and every y in 0..@height {
+    every x in 0..@width {
+      at = y * @width + x
+      identical(
+        image[at],
+        if @is_on_outline(selection, thickness, x, y) { color } else { (old image)[at] },
+      )
+    }
   }
+
+  regions.paint(edit image, @width, @height, @outline(selection, thickness), color)
 }
 
 fn PickBuffer.region_of(self, selection: [ObjectId]) -> Region {
+  claim result.is_within(@width, @height)
+  claim every y: Pixels {
+    every x: Pixels { result.has(x, y) == @is_selected_at(selection, x, y) }
+  }
+
   var is_selected = List.filled(@objects.size, false), bounds = Bounds.of_nothing()
-  for id in selection {
+  for done, id in selection {
+    invariant is_selected.size == @objects.size
+      and bounds.right <= @width
+      and bounds.bottom <= @height
+    invariant every owner, object in @objects {
+      is_selected[owner] == (owner != background and selection[..done].has(object.id))
+        and if is_selected[owner] { bounds.includes(object.bounds) }
+    }
+
     owner = @owners.get(id) else continue
     is_selected[owner] = true
     bounds.include(@objects[owner].bounds)
   }
 
-  var region = Region.new()
-  for y in bounds.top..bounds.bottom {
-    @rows[y].each_run(bounds.left, bounds.right, (owner, left, right) => {
-      if is_selected[owner] { region.add(Span { y, left, right }) }
-    })
-  }
-
-  region
+  Region.of_owners(@rows, bounds, is_selected)
 }

@@ -18,6 +18,10 @@ pub fn Bounds.is_empty(self) -> Bool { @left >= @right or @top >= @bottom }
 
 pub spec fn Bounds.has(self, x: Int, y: Int) -> Bool { @left <= x < @right and @top <= y < @bottom }
 
+pub spec fn Bounds.includes(self, other: Bounds) -> Bool {
+  @left <= other.left and @top <= other.top and @right >= other.right and @bottom >= other.bottom
+}
+
 // These are inside out, so that including any other bounds gives just those.
 pub fn Bounds.of_nothing() -> Bounds {
   Bounds { left: max_coordinate, top: max_coordinate, right: 0, bottom: 0 }

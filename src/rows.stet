@@ -70,17 +70,6 @@ pub inline fn Row.runs_from(self, from: Pixels) -> [Run] {
   @runs[@index_at(from)..]
 }
 
-// Calls visit(owner, left, right) for the part of each run that's in from..to, from left to right.
-pub inline fn Row.each_run(self, from: Pixels, to: Pixels, visit: fn(Owner, Pixels, Pixels)) {
-  var left = from
-  for run in @runs[@index_at(from)..] {
-    if left >= to { return }
-    right = min(Int(run.end), to)
-    visit(run.owner, left, right)
-    left = right
-  }
-}
-
 // The leftmost pixel in from..=to whose owner is wanted.
 pub inline fn Row.first_where(self, from: Int, to: Int, is_wanted: fn(Owner) -> Bool) -> Int? {
   claim if result is some(found) { from <= found <= to and is_wanted(@owner_at(found)) }

@@ -59,3 +59,22 @@ spec fn PickBuffer.is_enclosed(self, found: Enclosed, lasso: Shape) -> Bool {
       }
     }
 }
+
+spec fn PickBuffer.is_selected_at(self, selection: [ObjectId], x: Int, y: Int) -> Bool {
+  0 <= x < @width and 0 <= y < @height and @object_at(x, y) is some(id) and selection.has(id)
+}
+
+// The pixel isn't selected, but one within `thickness` of it is, both across and down.
+spec fn PickBuffer.is_on_outline(
+  self,
+  selection: [ObjectId],
+  thickness: Int,
+  x: Int,
+  y: Int,
+) -> Bool {
+  opaque
+
+  not @is_selected_at(selection, x, y) and any row in y - thickness..=y + thickness {
+    any column in x - thickness..=x + thickness { @is_selected_at(selection, column, row) }
+  }
+}
