@@ -77,6 +77,10 @@ type Object {
 
 // Draws the items in the order of the visible plan, so that each covers those before it.
 pub fn PickBuffer.new(width: Pixels, height: Pixels, items: [Item]) -> PickBuffer fails PlanError {
+  require items.size <= u32.max_value(), "a buffer numbers its objects in 32 bits"
+  claim never panics
+  claim terminates
+
   // Every valid plan is drawn, and no other.
   claim succeeds == is_valid_plan(items)
   claim if succeeds { result.width == width and result.height == height }
@@ -95,6 +99,12 @@ pub fn PickBuffer.new(width: Pixels, height: Pixels, items: [Item]) -> PickBuffe
 
 // The object that's visible at a pixel, whether or not it's selectable.
 pub fn PickBuffer.object_at(self, x: Int, y: Int) -> ObjectId? {
+  claim never panics
+  claim terminates
+
+  // Nothing is visible off the buffer.
+  claim result is none or (0 <= x < @width and 0 <= y < @height)
+
   owner = @owner_at(x, y)
   if owner == background { none } else { @objects[owner].id }
 }
@@ -105,6 +115,9 @@ fn PickBuffer.owner_at(self, x: Int, y: Int) -> Owner {
 
 // This is 0 for an object that's covered, off the buffer, see-through or not in the plan.
 pub fn PickBuffer.visible_pixels(self, id: ObjectId) -> Int {
+  claim never panics
+  claim terminates
+
   // The count is exact.
   claim result == count_pixels(@width, @height, (x, y) => @object_at(x, y) == id)
 
@@ -126,6 +139,9 @@ pub data Hit { id: ObjectId, x: Int, y: Int }
 // pixel, at most `reach` away in a straight line. A tie goes to the object that's higher in the
 // stack. The tap may be off the buffer.
 pub fn PickBuffer.pick(self, x: Int, y: Int, reach: Pixels) -> Hit? {
+  claim never panics
+  claim terminates
+
   // A direct hit beats anything nearby.
   claim if @is_selectable_at(x, y) { result is some(hit) and hit.x == x and hit.y == y }
 
@@ -179,6 +195,9 @@ pub fn Enclosed.is_whole(self) -> Bool { @pixels_inside == @visible_pixels }
 // freehand drag, pass the pointer's positions as a polygon. The loop is filled like any other
 // shape.
 pub fn PickBuffer.enclosed_by(self, lasso: Shape) -> List<Enclosed> fails ShapeError {
+  claim never panics
+  claim terminates
+
   claim succeeds == lasso.is_valid()
   claim if succeeds {
     every i in 1..result.size { result[i - 1].id < result[i].id }
@@ -236,6 +255,9 @@ pub fn PickBuffer.enclosed_by(self, lasso: Shape) -> List<Enclosed> fails ShapeE
 // unselected pixel that's within `thickness` of a selected one, both across and down. Its spans are
 // in reading order, and don't overlap. An id with no visible pixels adds nothing.
 pub fn PickBuffer.outline(self, selection: [ObjectId], thickness: Pixels = 1) -> List<Span> {
+  claim never panics
+  claim terminates
+
   claim are_in_order(result) and every span in result { span.y < @height and span.right <= @width }
 
   // It goes all the way around what's visible of the selection, and never over it.
@@ -266,6 +288,8 @@ pub fn PickBuffer.paint_outline<Color: Plain>(
   thickness: Pixels = 1,
 ) {
   require image.size == @width * @height, "the image has to be the same size as the buffer"
+  claim never panics
+  claim terminates
 
   // The outline gets the color, and every other pixel is left alone.
   claim image.size == old image.size and every y in 0..@height {
