@@ -109,7 +109,7 @@ pub fn PickBuffer.object_at(self, x: Int, y: Int) -> ObjectId? {
   if owner == background { none } else { @objects[owner].id }
 }
 
-fn PickBuffer.owner_at(self, x: Int, y: Int) -> Owner {
+internal fn PickBuffer.owner_at(self, x: Int, y: Int) -> Owner {
   if 0 <= y < @height { @rows[y].owner_at(x) } else { background }
 }
 
@@ -183,7 +183,9 @@ fn PickBuffer.is_selectable(self, owner: Owner) -> Bool {
   @objects.get(owner) is some(object) and object.is_selectable
 }
 
-fn PickBuffer.is_selectable_at(self, x: Int, y: Int) -> Bool { @is_selectable(@owner_at(x, y)) }
+internal fn PickBuffer.is_selectable_at(self, x: Int, y: Int) -> Bool {
+  @is_selectable(@owner_at(x, y))
+}
 
 // How many of an object's visible pixels are inside a loop.
 pub data Enclosed { id: ObjectId, pixels_inside: Int, visible_pixels: Int }

@@ -34,7 +34,7 @@ spec fn PickBuffer.shows(self, items: [Item]) -> Bool {
 }
 
 // The position of an object's topmost part that isn't see-through.
-spec fn level_of(items: [Item], id: Int) -> Int {
+internal spec fn level_of(items: [Item], id: Int) -> Int {
   items.find_last_where(item => item.is_drawn() and item.id == id) else -1
 }
 

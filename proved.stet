@@ -1,0 +1,171 @@
+// SPEC.md's promises, from the plan that goes in to the answer that comes out. None of these
+// mentions how the buffer works, or the words that its own claims use for what's on top.
+import ./deckpick { Hit, Item, ObjectId, PickBuffer, Pixels, Shape, level_of }
+import ./src/grid { count_pixels, counts_agree }
+import ./src/nearest { squared_distance }
+
+pub data Plan { width: Pixels, height: Pixels, items: List<Item> }
+  where items.size <= u32.max_value()
+
+fn Plan.draw(self) -> PickBuffer { PickBuffer.new(@width, @height, @items) }
+
+// The item at this position covers the pixel, and anything over it there is see-through.
+spec fn Plan.shows(self, at: Int, x: Int, y: Int) -> Bool {
+  0 <= x < @width
+    and 0 <= y < @height
+    and @items.get(at) is some(item)
+    and item.role != :see_through
+    and item.shape.covers(x, y)
+    and every above in at + 1..@items.size {
+      @items[above].role == :see_through or not @items[above].shape.covers(x, y)
+    }
+}
+
+spec fn Plan.shows_object(self, id: ObjectId, x: Int, y: Int) -> Bool {
+  any at, item in @items { item.id == id and @shows(at, x, y) }
+}
+
+spec fn Plan.offers(self, at: Int, x: Int, y: Int) -> Bool {
+  @shows(at, x, y) and @items[at].role == :selectable
+}
+
+pub proof fn a_direct_hit_wins(plan: Plan, at: Size, x: Pixels, y: Pixels, reach: Pixels) {
+  require plan.offers(at, x, y)
+  claim if plan.draw() returns buffer {
+    buffer.pick(x, y, reach) == Hit { id: plan.items[at].id, x, y }
+  }
+
+  buffer_shows_plan(plan, x, y)
+}
+
+// Whatever see-through items lie over a selectable pixel in reach, or over the tap, the tap picks
+// something that's at least as near.
+pub proof fn decorations_never_block_a_tap(
+  plan: Plan,
+  x: Int,
+  y: Int,
+  reach: Pixels,
+  at: Size,
+  column: Pixels,
+  row: Pixels,
+) {
+  require plan.offers(at, column, row) and squared_distance(column, row, x, y) <= reach * reach
+  claim if plan.draw() returns buffer {
+    buffer.pick(x, y, reach) is some(hit)
+      and squared_distance(hit.x, hit.y, x, y) <= squared_distance(column, row, x, y)
+  }
+
+  buffer_shows_plan(plan, column, row)
+  if plan.draw() returns buffer { prove buffer.is_selectable_at(column, row) }
+}
+
+pub proof fn what_is_picked_shows(plan: Plan, x: Int, y: Int, reach: Pixels) {
+  claim if plan.draw() returns buffer and buffer.pick(x, y, reach) is some(hit) {
+    any at, item in plan.items { item.id == hit.id and plan.offers(at, hit.x, hit.y) }
+  }
+}
+
+// If another object was just as near, none of its parts is above all of the picked one's.
+pub proof fn a_tie_goes_to_the_higher(
+  plan: Plan,
+  x: Int,
+  y: Int,
+  reach: Pixels,
+  at: Size,
+  column: Pixels,
+  row: Pixels,
+  part: Size,
+) {
+  require plan.offers(at, column, row)
+  require plan.items.get(part) is some(item)
+    and item.id == plan.items[at].id
+    and item.role != :see_through
+  claim if plan.draw() returns buffer
+      and buffer.pick(x, y, reach) is some(hit)
+      and squared_distance(hit.x, hit.y, x, y) == squared_distance(column, row, x, y) {
+    any higher in part..plan.items.size {
+      plan.items[higher].id == hit.id and plan.items[higher].role != :see_through
+    }
+  }
+
+  buffer_shows_plan(plan, column, row)
+  if plan.draw() returns buffer
+      and buffer.pick(x, y, reach) is some(hit)
+      and squared_distance(hit.x, hit.y, x, y) == squared_distance(column, row, x, y) {
+    prove buffer.is_selectable_at(column, row)
+      and buffer.object_at(column, row) == plan.items[at].id
+    prove buffer.owner_at(hit.x, hit.y) <= buffer.owner_at(column, row)
+    prove level_of(plan.items, hit.id) >= level_of(plan.items, plan.items[at].id) >= part
+  }
+}
+
+pub proof fn counts_are_exact(plan: Plan, id: ObjectId) {
+  claim if plan.draw() returns buffer {
+    buffer.visible_pixels(id)
+      == count_pixels(plan.width, plan.height, (x, y) => plan.shows_object(id, x, y))
+  }
+
+  if plan.draw() returns buffer {
+    counts_agree(
+      plan.width,
+      plan.height,
+      (x, y) => plan.shows_object(id, x, y),
+      (x, y) => buffer.object_at(x, y) == id,
+    )
+  }
+}
+
+// Wherever a part of the object has a pixel, another object that isn't see-through is over it.
+spec fn Plan.hides(self, id: ObjectId) -> Bool {
+  every at, item in @items {
+    every y in 0..@height {
+      every x in 0..@width {
+        if item.id == id and item.role != :see_through and item.shape.covers(x, y) {
+          any above in at + 1..@items.size {
+            @items[above].id != id
+              and @items[above].role != :see_through
+              and @items[above].shape.covers(x, y)
+          }
+        }
+      }
+    }
+  }
+}
+
+pub proof fn a_covered_object_is_never_picked(
+  plan: Plan,
+  id: ObjectId,
+  x: Int,
+  y: Int,
+  reach: Pixels,
+  lasso: Shape,
+) {
+  require plan.hides(id)
+  claim if plan.draw() returns buffer { buffer.pick(x, y, reach)?.id != id }
+  claim if plan.draw() returns buffer and buffer.enclosed_by(lasso) returns found {
+    every each in found { each.id != id }
+  }
+
+  if plan.draw() returns buffer {
+    prove every row in 0..plan.height {
+      every column in 0..plan.width { buffer.object_at(column, row) != id }
+    } by {
+      buffer_shows_plan(plan, column, row)
+    }
+  }
+}
+
+proof fn buffer_shows_plan(plan: Plan, x: Int, y: Int) {
+  claim if plan.draw() returns buffer {
+    every at, item in plan.items {
+      if plan.shows(at, x, y) {
+        buffer.object_at(x, y) == item.id
+          and buffer.is_selectable_at(x, y) == (item.role == :selectable)
+      }
+    }
+  }
+
+  claim if plan.draw() returns buffer and buffer.object_at(x, y) is some(id) {
+    plan.shows_object(id, x, y)
+  }
+}
