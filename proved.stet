@@ -155,6 +155,26 @@ pub proof fn a_covered_object_is_never_picked(
   }
 }
 
+// A generic function is proved for the types that it's called with, so this covers 32-bit colors.
+pub fn painting_spares_the_selection(
+  buffer: PickBuffer,
+  edit image: [u32],
+  selection: [ObjectId],
+  color: u32,
+  thickness: Pixels,
+) {
+  require image.size == buffer.width * buffer.height
+  claim every y in 0..buffer.height {
+    every x in 0..buffer.width {
+      if buffer.object_at(x, y) is some(id) and selection.has(id) {
+        image[y * buffer.width + x] == (old image)[y * buffer.width + x]
+      }
+    }
+  }
+
+  buffer.paint_outline(edit image, selection, color, thickness)
+}
+
 proof fn buffer_shows_plan(plan: Plan, x: Int, y: Int) {
   claim if plan.draw() returns buffer {
     every at, item in plan.items {

@@ -1,17 +1,21 @@
 // Searches outward from a tap, a row above and a row below at a time. Each find shrinks the circle
 // that's left to search, so a long reach costs nothing where something is close.
-import ./grid { Pixels, max_coordinate }
+import ./grid { Pixels, max_coordinate, within_root }
 import ./rows { Owner, Row }
 
 // A tap that's any further out can't reach a buffer.
 pub type TapCoordinate = Int where -max_coordinate <= it <= 2 * max_coordinate
 
 // The least of these wins, so the order of the fields is how ties are broken.
-pub data Candidate { distance_squared: Int, owner: Owner, y: Int, x: Int }
+pub data Candidate { distance_squared: Size, owner: Owner, y: Int, x: Int }
 
 Candidate is Ordered
 
 pub spec fn squared_distance(x0: Int, y0: Int, x1: Int, y1: Int) -> Int {
+  opaque
+
+  claim result >= 0 and (result == 0) == (x0 == x1 and y0 == y1)
+
   (x0 - x1) * (x0 - x1) + (y0 - y1) * (y0 - y1)
 }
 
@@ -24,6 +28,7 @@ pub fn find(
   reach: Pixels,
   is_wanted: fn(Owner) -> Bool,
 ) -> Candidate? {
+  require image.size <= max_coordinate
   claim Search { x, y, reach, best: result }.is_sound(image, is_wanted)
   claim every row_y, row in image {
     Search { x, y, reach, best: result }.has_settled(row, row_y, is_wanted)
@@ -38,18 +43,43 @@ pub fn find(
       if y - rise < row_y < y + rise { search.has_settled(row, row_y, is_wanted) }
     }
 
-    if rise * rise > search.radius_squared() { break }
+    if rise * rise > search.radius_squared() {
+      proof settles_beyond(search, image, rise, is_wanted)
+      return search.best
+    }
+
     search.try_row(image, y - rise, is_wanted)
     if rise > 0 { search.try_row(image, y + rise, is_wanted) }
   }
 
+  proof settles_beyond(search, image, reach + 1, is_wanted)
   search.best
 }
 
 fn Search.radius_squared(self) -> Int { @best?.distance_squared else (@reach * @reach) }
 
+// How far the circle that's left to search extends to each side of the tap, in row y.
+inline fn Search.half_width(self, y: Pixels) -> Size? {
+  claim every x: Pixels {
+    (squared_distance(x, y, @x, @y) <= @radius_squared())
+      == (result is some(half) and @x - half <= x <= @x + half)
+  }
+
+  room = @radius_squared() - (y - @y) * (y - @y)
+  if room < 0 { return none }
+  root = room.isqrt()
+  prove every x: Pixels {
+    (squared_distance(x, y, @x, @y) <= @radius_squared()) == (@x - root <= x <= @x + root)
+  } by {
+    within_root(room + 1, root, x - @x)
+  }
+
+  root
+}
+
 // Only the closest wanted pixel on each side of the tap can be a row's best.
 fn Search.try_row(edit self, image: [Row], y: Int, is_wanted: fn(Owner) -> Bool) {
+  require image.size <= max_coordinate
   claim if (old self).is_sound(image, is_wanted) {
     @is_sound(image, is_wanted) and if 0 <= y < image.size { @has_settled(image[y], y, is_wanted) }
   }
@@ -57,23 +87,31 @@ fn Search.try_row(edit self, image: [Row], y: Int, is_wanted: fn(Owner) -> Bool)
   claim if old @best is some(before) { @best is some(best) and best <= before }
 
   row = image.get(y) else return
-  room = @radius_squared() - (y - @y) * (y - @y)
-  if room < 0 { return }
-  half_width = room.isqrt()
+  half_width = @half_width(y) else return
+  if row.last_where(@x - half_width, @x, is_wanted) is some(x) { @offer(row, x, y) }
+
+  // That settles the left side, and the next line settles the right.
   prove every x in 0..row.width() {
-    if squared_distance(x, y, @x, @y) <= @radius_squared() {
-      @x - half_width <= x <= @x + half_width
-    }
-  } by {
-    squares_grow(half_width + 1, x - @x)
-    squares_grow(-half_width - 1, x - @x)
+    if @x - half_width <= x <= @x and is_wanted(row.owner_at(x)) { @has_as_good_as(row, x, y) }
   }
 
-  if row.last_where(@x - half_width, @x, is_wanted) is some(x) { @offer(row, x, y) }
   if row.first_where(@x, @x + half_width, is_wanted) is some(x) { @offer(row, x, y) }
+  prove every x in 0..row.width() {
+    if @x - half_width <= x <= @x + half_width and is_wanted(row.owner_at(x)) {
+      @has_as_good_as(row, x, y)
+    }
+  }
 }
 
-fn Search.offer(edit self, row: Row, x: Int, y: Int) {
+fn Search.offer(edit self, row: Row, x: Pixels, y: Pixels) {
+  claim if old @best is some(before) { @best is some(best) and best <= before }
+  claim @best == old @best
+    or (@best is some(best)
+      and best.x == x
+      and best.y == y
+      and best.owner == row.owner_at(x)
+      and best.distance_squared == squared_distance(x, y, @x, @y))
+
   // The best is then as good as this pixel, and any that's beyond it, as seen from the tap.
   claim every other in 0..row.width() {
     if other <= x <= @x or @x <= x <= other { @has_as_good_as(row, other, y) }
@@ -110,6 +148,20 @@ spec fn Search.has_as_good_as(self, row: Row, x: Int, y: Int) -> Bool {
       <= (squared_distance(x, y, @x, @y), row.owner_at(x), y, x)
 }
 
+// Rows that are outside the circle have nothing to offer.
+proof fn settles_beyond(search: Search, image: [Row], rise: Size, is_wanted: fn(Owner) -> Bool) {
+  require rise * rise > search.radius_squared()
+  claim every y, row in image {
+    search.y - rise < y < search.y + rise or search.has_settled(row, y, is_wanted)
+  } by {
+    prove every x in 0..row.width() {
+      squared_distance(x, y, search.x, search.y) >= rise * rise
+    } by {
+      squares_grow(rise, y - search.y)
+    }
+  }
+}
+
 proof fn squares_grow(near: Int, far: Int) {
-  claim if 0 <= near <= far or far <= near <= 0 { near * near <= far * far }
+  claim if 0 <= near and not -near < far < near { near * near <= far * far }
 }

@@ -72,7 +72,10 @@ pub inline fn Row.runs_from(self, from: Pixels) -> [Run] {
 
 // The leftmost pixel in from..=to whose owner is wanted.
 pub inline fn Row.first_where(self, from: Int, to: Int, is_wanted: fn(Owner) -> Bool) -> Int? {
-  claim if result is some(found) { from <= found <= to and is_wanted(@owner_at(found)) }
+  claim if result is some(found) {
+    max(from, 0) <= found <= to and found < @width() and is_wanted(@owner_at(found))
+  }
+
   claim every other in max(from, 0)..@width() {
     if other <= to and is_wanted(@owner_at(other)) { result is some(found) and found <= other }
   }
@@ -89,7 +92,10 @@ pub inline fn Row.first_where(self, from: Int, to: Int, is_wanted: fn(Owner) -> 
 
 // The rightmost pixel in from..=to whose owner is wanted.
 pub inline fn Row.last_where(self, from: Int, to: Int, is_wanted: fn(Owner) -> Bool) -> Int? {
-  claim if result is some(found) { from <= found <= to and is_wanted(@owner_at(found)) }
+  claim if result is some(found) {
+    max(from, 0) <= found <= to and found < @width() and is_wanted(@owner_at(found))
+  }
+
   claim every other in max(from, 0)..@width() {
     if other <= to and is_wanted(@owner_at(other)) { result is some(found) and found >= other }
   }

@@ -3,7 +3,7 @@
 // A shape covers a pixel if the pixel's center is inside it. A center that's exactly on a straight
 // edge goes to the shape on its right or below it, so shapes that share an edge neither overlap nor
 // leave a gap.
-import ./grid { Bounds, Pixels, max_coordinate }
+import ./grid { Bounds, Pixels, max_coordinate, within_root }
 import ./rows { Owner, Stroke, background }
 
 part geometry, proofs/shapes

@@ -101,11 +101,6 @@ proof fn rounds_up(amount: Int, divisor: Int, quotient: Int, other: Int) {
   claim (quotient <= other) == (amount <= other * divisor)
 }
 
-proof fn within_root(room: Int, root: Int, distance: Int) {
-  require root >= 0 and root * root < room <= (root + 1) * (root + 1)
-  claim (distance * distance < room) == (-root <= distance <= root)
-}
-
 spec fn Extent.has_all(self, corners: [Point]) -> Bool {
   every corner in corners {
     @left <= units(corner.x) <= @right and @top <= units(corner.y) <= @bottom
