@@ -269,14 +269,7 @@ pub fn PickBuffer.outline(self, selection: [ObjectId], thickness: Pixels = 1) ->
     }
   }
 
-  selected = @region_of(selection)
-  around = selected.surround(thickness, @width, @height)
-  prove every y in 0..@height {
-    every x in 0..@width {
-      around.has(x, y) == @is_on_outline(selection, thickness, x, y)
-    }
-  }
-
+  around = @region_of(selection).surround(thickness, @width, @height)
   proof regions.spans_are_within(around, @width, @height)
   around.into_spans()
 }
@@ -315,9 +308,6 @@ fn PickBuffer.region_of(self, selection: [ObjectId]) -> Region {
 
   var is_selected = List.filled(@objects.size, false), bounds = Bounds.of_nothing()
   for done, id in selection {
-    invariant is_selected.size == @objects.size
-      and bounds.right <= @width
-      and bounds.bottom <= @height
     invariant every owner, object in @objects {
       is_selected[owner] == (owner != background and selection[..done].has(object.id))
         and if is_selected[owner] { bounds.includes(object.bounds) }

@@ -1,5 +1,5 @@
-// SPEC.md's promises, from the plan that goes in to the answer that comes out. None of these
-// mentions how the buffer works, or the words that its own claims use for what's on top.
+// SPEC.md's promises, from the plan that goes in to the answer that comes out. Their claims
+// don't mention how the buffer works, or use its own definition of what's on top.
 import ./deckpick { Hit, Item, ObjectId, PickBuffer, Pixels, Shape, level_of }
 import ./src/grid { count_pixels, counts_agree }
 import ./src/nearest { squared_distance }
@@ -34,8 +34,6 @@ pub proof fn a_direct_hit_wins(plan: Plan, at: Size, x: Pixels, y: Pixels, reach
   claim if plan.draw() returns buffer {
     buffer.pick(x, y, reach) == Hit { id: plan.items[at].id, x, y }
   }
-
-  buffer_shows_plan(plan, x, y)
 }
 
 // Whatever see-through items lie over a selectable pixel in reach, or over the tap, the tap picks
@@ -56,7 +54,6 @@ pub proof fn decorations_never_block_a_tap(
   }
 
   buffer_shows_plan(plan, column, row)
-  if plan.draw() returns buffer { prove buffer.is_selectable_at(column, row) }
 }
 
 pub proof fn what_is_picked_shows(plan: Plan, x: Int, y: Int, reach: Pixels) {

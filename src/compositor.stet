@@ -46,15 +46,11 @@ pub fn draw(width: Pixels, height: Pixels, front_to_back: [Layer]) -> List<Row> 
     top = band * band_height
     scan_band(front_to_back, indexes, band, edit scratch, edit lists)
     for row in 0..min(band_height, height - top) {
-      invariant drawn.size == top + row
       invariant compositor.is_clear() and compositor.owners.size == width
       invariant every y, each in drawn { is_drawn(each, width, front_to_back, y) }
 
-      prove are_scanned(lists[row], front_to_back, indexes, top + row)
       proof band_is_enough(lists[row], front_to_back, band, top + row, width, height)
-      flat = compositor.flatten(lists[row])
-      prove is_drawn(flat, width, front_to_back, top + row)
-      drawn.push(flat)
+      drawn.push(compositor.flatten(lists[row]))
     }
   }
 
@@ -69,17 +65,7 @@ fn group_by_band(layers: [Layer], height: Pixels) -> List<List<Size>> {
 
   var bands = List.filled(height.ceil_div(band_height), List<Size>())
   for index, layer in layers {
-    invariant bands.size == height.ceil_div(band_height)
-    invariant every band, indexes in bands { indexes == in_band(layers, index, band) }
-
-    for band in layer.figure.first_band()..layer.figure.end_band() {
-      invariant bands.size == height.ceil_div(band_height)
-      invariant every other, indexes in bands {
-        indexes == in_band(layers, if other < band { index + 1 } else { index }, other)
-      }
-
-      bands[band].push(index)
-    }
+    for band in layer.figure.first_band()..layer.figure.end_band() { bands[band].push(index) }
   }
 
   bands
@@ -102,7 +88,6 @@ fn scan_band(
 
   for edit strokes in lists { strokes.clear() }
   for done, index in indexes {
-    invariant lists.size == band_height
     invariant every row in 0..band_height {
       are_scanned(lists[row], layers, indexes[..done], band * band_height + row)
     }
@@ -110,7 +95,6 @@ fn scan_band(
     spec before = lists
     layer = layers[index]
     layer.figure.scan(band, edit scratch, edit lists, layer.owner)
-    prove indexes[..done + 1] == indexes[..done] + [index]
     prove every row in 0..band_height {
       are_scanned(lists[row], layers, indexes[..done + 1], band * band_height + row)
     } by {
@@ -163,20 +147,16 @@ fn Compositor.flatten(edit self, front_to_back: [Stroke]) -> Row {
 
   spec width = @owners.size
   for done, stroke in front_to_back {
+    // The pieces are what would be visible if there were no more strokes.
     invariant @owners.size == width and @holds(front_to_back[..done])
 
     @put_behind(stroke, proof_only(front_to_back[..done]))
-    prove front_to_back[..done] + [stroke] == front_to_back[..done + 1]
   }
 
   rest = Stroke.new(0, @owners.size, background)
   @put_behind(rest, proof_only(front_to_back))
   prove every x in 0..width {
     winner(front_to_back + [rest], x) == (winner(front_to_back, x) else background)
-  }
-
-  prove every x in 0..width {
-    piece_owner(@words, @owners, x) == winner(front_to_back + [rest], x)
   }
 
   @take_row()
@@ -186,21 +166,16 @@ inline fn Compositor.put_behind(edit self, stroke: Stroke, in_front: ProofOnly<L
   proved require stroke.right <= @owners.size and @holds(in_front)
   claim @owners.size == old @owners.size and @holds(in_front + [stroke])
 
-  prove every x in -1..@words.size * 64 {
-    winner(in_front + [stroke], x)
-      == (winner(in_front, x) else if stroke.has(x) { stroke.owner } else { none })
-  }
-
   if stroke.left < stroke.right { @mark(stroke) }
 }
 
+// Covers the stroke's pixels a word at a time, and notes where its visible pieces start.
 inline fn Compositor.mark(edit self, stroke: Stroke) {
   proved require stroke.left < stroke.right <= @owners.size
   claim @has_marked(old self, stroke, @words.size * 64)
 
   (first, last) = (Int(stroke.left), Int(stroke.right) - 1)
   var mask = all_bits <<% (first % 64), carry: u64 = 0
-  proof masks(first % 64, last % 64)
   for index in first / 64..last / 64 + 1 {
     invariant @has_marked(old self, stroke, index * 64)
     invariant every bit in 0..64 { has_bit(mask, bit) == (first <= index * 64 + bit) }
@@ -272,7 +247,6 @@ inline fn set_each(edit owners: [Owner], base: Size, bits: u64, owner: Owner) {
 
   var rest = bits
   while rest != 0 {
-    invariant owners.size == old owners.size
     invariant every bit in 0..64 {
       if has_bit(rest, bit) { has_bit(bits, bit) }
     }
@@ -313,13 +287,10 @@ fn Compositor.take_row(edit self) -> Row {
 
       x = index * 64 + take_lowest(edit rest)
       prove is_start(@words, x)
-      proof piece_goes_on(@words, @owners, index * 64 + done, x)
       if @owners[x] != owner { @runs.push(Run { end: u32(x), owner }) }
       owner = @owners[x]
       spec done = x - index * 64 + 1
     }
-
-    proof piece_goes_on(@words, @owners, index * 64 + done, index * 64 + 64)
   }
 
   @runs.push(Run { end: u32(@owners.size), owner })

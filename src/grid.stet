@@ -67,8 +67,3 @@ proof fn row_count_is_positive(width: Pixels, y: Pixels, passes: fn(Int, Int) ->
 
   if width > 0 { row_count_is_positive(width - 1, y, passes) }
 }
-
-pub proof fn within_root(room: Int, root: Int, distance: Int) {
-  require root >= 0 and root * root < room <= (root + 1) * (root + 1)
-  claim (distance * distance < room) == (-root <= distance <= root)
-}

@@ -1,6 +1,6 @@
 // Searches outward from a tap, a row above and a row below at a time. Each find shrinks the circle
 // that's left to search, so a long reach costs nothing where something is close.
-import ./grid { Pixels, max_coordinate, within_root }
+import ./grid { Pixels, max_coordinate }
 import ./rows { Owner, Row }
 
 // A tap that's any further out can't reach a buffer.
@@ -37,8 +37,6 @@ pub fn find(
   var search = Search { x, y, reach }
   last_row = image.size - 1
   for rise in max(0, max(-y, y - last_row))..min(reach, max(y, last_row - y)) + 1 {
-    invariant search.x == x and search.y == y and search.reach == reach
-    invariant search.is_sound(image, is_wanted)
     invariant every row_y, row in image {
       if y - rise < row_y < y + rise { search.has_settled(row, row_y, is_wanted) }
     }
@@ -52,7 +50,6 @@ pub fn find(
     if rise > 0 { search.try_row(image, y + rise, is_wanted) }
   }
 
-  proof settles_beyond(search, image, reach + 1, is_wanted)
   search.best
 }
 
@@ -66,15 +63,7 @@ inline fn Search.half_width(self, y: Pixels) -> Size? {
   }
 
   room = @radius_squared() - (y - @y) * (y - @y)
-  if room < 0 { return none }
-  root = room.isqrt()
-  prove every x: Pixels {
-    (squared_distance(x, y, @x, @y) <= @radius_squared()) == (@x - root <= x <= @x + root)
-  } by {
-    within_root(room + 1, root, x - @x)
-  }
-
-  root
+  if room < 0 { none } else { room.isqrt() }
 }
 
 // Only the closest wanted pixel on each side of the tap can be a row's best.
@@ -96,11 +85,6 @@ fn Search.try_row(edit self, image: [Row], y: Int, is_wanted: fn(Owner) -> Bool)
   }
 
   if row.first_where(@x, @x + half_width, is_wanted) is some(x) { @offer(row, x, y) }
-  prove every x in 0..row.width() {
-    if @x - half_width <= x <= @x + half_width and is_wanted(row.owner_at(x)) {
-      @has_as_good_as(row, x, y)
-    }
-  }
 }
 
 fn Search.offer(edit self, row: Row, x: Pixels, y: Pixels) {
@@ -153,15 +137,5 @@ proof fn settles_beyond(search: Search, image: [Row], rise: Size, is_wanted: fn(
   require rise * rise > search.radius_squared()
   claim every y, row in image {
     search.y - rise < y < search.y + rise or search.has_settled(row, y, is_wanted)
-  } by {
-    prove every x in 0..row.width() {
-      squared_distance(x, y, search.x, search.y) >= rise * rise
-    } by {
-      squares_grow(rise, y - search.y)
-    }
   }
-}
-
-proof fn squares_grow(near: Int, far: Int) {
-  claim if 0 <= near and not -near < far < near { near * near <= far * far }
 }

@@ -60,8 +60,6 @@ pub fn Region.of_owners(image: [Row], bounds: Bounds, is_selected: [Bool]) -> Re
 
   var region = Region.new()
   for y in bounds.top..bounds.bottom {
-    invariant region.can_add_at(0, y) and is_read_to(region, image, bounds, is_selected, 0, y)
-
     var left = bounds.left
     runs = image[y].runs_from(left)
     for index, run in runs {
@@ -73,7 +71,6 @@ pub fn Region.of_owners(image: [Row], bounds: Bounds, is_selected: [Bool]) -> Re
 
       if left >= bounds.right { break }
       right = min(Int(run.end), bounds.right)
-      prove every x in left..right { image[y].owner_at(x) == run.owner }
       if is_selected[run.owner] { region.add(Span { y, left, right }) }
       left = right
     }
@@ -135,13 +132,7 @@ fn Region.widened(self, thickness: Pixels, width: Pixels) -> Region {
   claim is_widened(result, @spans, thickness, width)
 
   var wide = Region.new()
-  for done, span in @spans {
-    invariant is_widened(wide, @spans[..done], thickness, width)
-    invariant if @spans.get(done) is some(next) {
-      wide.can_add_at(max(next.left - thickness, 0), next.y)
-    }
-
-    prove @has(span.left, span.y)
+  for span in @spans {
     (left, right) = (max(span.left - thickness, 0), min(span.right + thickness, width))
     wide.add(Span { y: span.y, left, right })
   }
@@ -158,12 +149,11 @@ fn Region.smear(edit self, direction: Int, thickness: Pixels, height: Pixels) {
 
   var distance = 0
   while distance < thickness {
+    // Each pixel has grown by exactly `distance`, with no gap.
     invariant 0 <= distance <= thickness and is_smeared(self, old self, direction, distance, height)
 
     step = min(distance + 1, thickness - distance)
-    spec before = self
     self = @with_copy(direction * step, height)
-    proof smears_further(old self, before, self, direction, distance, step, height)
     distance += step
   }
 }
@@ -179,16 +169,13 @@ fn Region.with_copy(self, drop: Int, height: Pixels) -> Region {
 
   var both = Region.new(), next = 0
   for done, span in @spans {
-    invariant 0 <= next <= @spans.size and is_merged(both, @spans, next, done, drop, height)
     invariant if @spans.get(next) is some(own) { both.can_add_at(own.left, own.y) }
     invariant if @spans.get(done) is some(moved) { both.can_add_at(moved.left, moved.y + drop) }
 
     y = span.y + drop
     if not 0 <= y < height { continue }
     while next < @spans.size and (@spans[next].y, @spans[next].left) <= (y, span.left) {
-      invariant 0 <= next <= @spans.size and is_merged(both, @spans, next, done, drop, height)
       invariant if @spans.get(next) is some(own) { both.can_add_at(own.left, own.y) }
-      invariant both.can_add_at(span.left, y)
 
       both.add(@spans[next])
       next += 1
@@ -199,7 +186,6 @@ fn Region.with_copy(self, drop: Int, height: Pixels) -> Region {
 
   for index in next..@spans.size {
     invariant is_merged(both, @spans, index, @spans.size, drop, height)
-    invariant if @spans.get(index) is some(own) { both.can_add_at(own.left, own.y) }
 
     both.add(@spans[index])
   }

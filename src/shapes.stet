@@ -3,7 +3,7 @@
 // A shape covers a pixel if the pixel's center is inside it. A center that's exactly on a straight
 // edge goes to the shape on its right or below it, so shapes that share an edge neither overlap nor
 // leave a gap.
-import ./grid { Bounds, Pixels, max_coordinate, within_root }
+import ./grid { Bounds, Pixels, max_coordinate }
 import ./rows { Owner, Stroke, background }
 
 part geometry, proofs/shapes
@@ -118,8 +118,6 @@ fn figure_of_rings(rings: [List<Point>], clip: Bounds) -> Figure fails ShapeErro
 
   var edges = List<Edge>(), extent = Extent {}
   for done, corners in rings {
-    invariant are_closed(edges)
-    invariant every i in 0..done { are_in_range(rings[i]) and extent.has_all(rings[i]) }
     invariant every y in clip.top..clip.bottom {
       every x in clip.left..clip.right {
         winding_at(edges, x, y) == total_turns(rings[..done], x, y)
@@ -174,7 +172,6 @@ inline fn add_ring(edit edges: List<Edge>, edit extent: Extent, corners: [Point]
     invariant are_in_range(corners[..done])
       and extent.has_all(corners[..done])
       and extent.includes(old extent)
-    invariant every edge in edges { edge.drop > 0 }
     invariant every row in 0..max_coordinate {
       net_winding(edges, row) == direction(units(last.y), from.1, row, clip)
     }
@@ -388,7 +385,6 @@ inline fn Figure.sweep(
   spec var reached = 0
   for done, crossing in crossings {
     invariant winding == crossings[..done].sum(each => each.winding)
-    invariant -128 * done <= winding <= 128 * done
     invariant reached == if done == 0 { 0 } else { crossings[done - 1].x }
     invariant left <= reached
     invariant @is_traced_to(
@@ -410,10 +406,6 @@ inline fn Figure.sweep(
     winding += crossing.winding
     if winding == 0 and left < crossing.x { strokes.push(Stroke.new(left, crossing.x, owner)) }
     spec reached = crossing.x
-  }
-
-  prove every x in reached..@bounds.right { not @covers(x, y) } by {
-    winding_between(crossings, crossings.size, x)
   }
 }
 
@@ -446,13 +438,6 @@ fn Scratch.find_crossings(edit self, edges: [Edge], window: Bounds) {
 
       @crossings[y - window.top].push(edge.crossing(y, window))
     }
-
-    prove edges[..done + 1] == edges[..done] + [edge]
-    prove every row in 0..row_count {
-      are_crossings(@crossings[row], edges[..done + 1], window.top + row, window.left, window.right)
-    } by {
-      one_more_edge(before[row], edges[..done], edge, window.top + row, window)
-    }
   }
 
   for row in 0..row_count {
@@ -481,12 +466,6 @@ inline fn Edge.crossing(self, y: Pixels, window: Bounds) -> Crossing {
   claim every x in window.left..window.right { (result.x <= x) == @is_left_of(x, y) }
 
   offset = ((center_of(y) - @y) * @run).ceil_div(@drop)
-  prove every x in window.left..window.right {
-    (@x + offset <= center(x)) == @is_left_of(x, y)
-  } by {
-    rounds_up((center(y) - @y) * @run, @drop, offset, center(x) - @x)
-  }
-
   Crossing { x: first_pixel_from(@x + offset, window.left, window.right), winding: @winding }
 }
 
@@ -504,8 +483,6 @@ fn Disc.span(self, y: Pixels, clip: Bounds) -> (Pixels, Pixels)? {
   half_width = (room - 1).isqrt()
   prove every x in clip.left..clip.right {
     @covers(x, y) == (-half_width <= center(x) - @x <= half_width)
-  } by {
-    within_root(room, half_width, center(x) - @x)
   }
 
   left = first_pixel_from(@x - half_width, clip.left, clip.right)

@@ -38,6 +38,7 @@ internal spec fn level_of(items: [Item], id: Int) -> Int {
   items.find_last_where(item => item.is_drawn() and item.id == id) else -1
 }
 
+// The higher an object is in the stack, the earlier its owner is, which is what breaks a tie.
 spec fn PickBuffer.is_ranked_as(self, items: [Item]) -> Bool {
   every id, rank in @owners {
     every other_id, other_rank in @owners {

@@ -71,20 +71,6 @@ spec fn Compositor.has_read(self, owner: Owner, end: Int) -> Bool {
     })
 }
 
-proof fn masks(first: Int, last: Int) {
-  require 0 <= first < 64, 0 <= last < 64
-  claim every bit in 0..64 { has_bit(all_bits, bit) }
-  claim every bit in 0..64 { has_bit(all_bits <<% first, bit) == (bit >= first) }
-  claim every bit in 0..64 { has_bit(all_bits >> (63 - last), bit) == (bit <= last) }
-}
-
-proof fn piece_goes_on(words: [Word], owners: [Owner], from: Int, to: Int) {
-  require 0 <= from, every x in from..to { not is_start(words, x) }
-  claim every x in from..to {
-    piece_owner(words, owners, x) == piece_owner(words, owners, max(from - 1, 0))
-  }
-}
-
 spec fn is_drawn(row: Row, width: Int, layers: [Layer], y: Int) -> Bool {
   row.width() == width and every x in 0..Int(row.width()) {
     row.owner_at(x) == (top_owner(layers, x, y) else background)
@@ -131,7 +117,6 @@ proof fn one_more_layer(
   claim are_scanned(after, layers, indexes + [index], y)
 
   layer = layers[index]
-  prove after[..before.size] == before
   prove every x in 0..max_coordinate {
     winner(after, x) == (winner(before, x) else layer.owner_at(x, y))
   } by {

@@ -98,11 +98,6 @@ proof fn counts_by_id(buffer: PickBuffer, count: Int, owner: Int, figure: Figure
   claim buffer.is_count_inside(count, owner, lasso)
 
   id = buffer.objects[owner].id
-  prove every y in 0..height {
-    every x in 0..width {
-      (buffer.object_at(x, y) == id) == is_owner(buffer.rows, owner, x, y)
-    }
-  }
 
   counts_agree(
     width,

@@ -34,27 +34,6 @@ spec fn is_smeared(
   }
 }
 
-proof fn smears_further(
-  source: Region,
-  before: Region,
-  after: Region,
-  direction: Int,
-  distance: Int,
-  step: Int,
-  height: Pixels,
-) {
-  require (direction == 1 or direction == -1) and 0 < step <= distance + 1
-  require source.is_within(max_coordinate, height)
-    and is_smeared(before, source, direction, distance, height)
-  require every y: Pixels {
-    every x: Pixels {
-      after.has(x, y) == (before.has(x, y) or (y < height and before.has(x, y - direction * step)))
-    }
-  }
-
-  claim is_smeared(after, source, direction, distance + step, height) by { cases direction == 1 }
-}
-
 proof fn pixels_are_on_grid(spans: [Span], x: Int, y: Int) {
   about has_pixel(spans, x, y)
   claim if has_pixel(spans, x, y) { 0 <= x < max_coordinate and 0 <= y <= max_coordinate }
@@ -82,13 +61,8 @@ proof fn grows_a_square(
   )
   if found is some(span) {
     prove source.has(min(max(x, span.left), span.right - 1), span.y)
-    prove source.is_near(x, y, distance)
-    if x < width and y < height {
-      prove wide.has(x, span.y)
-      prove lower.has(x, max(y, span.y))
-    }
+    if x < width and y < height { prove lower.has(x, max(y, span.y)) }
   } else {
-    prove not source.is_near(x, y, distance)
     prove not grown.has(x, y)
   }
 }
@@ -208,11 +182,6 @@ proof fn passes_hole(
     hole.right,
     span.y,
   )
-
-  unfold is_cut_to(rest, outer.spans, inner.spans, next, left, span.y)
-  prove every x in left..hole.right {
-    outer.has(x, span.y) and inner.has(x, span.y) == (x >= hole.left)
-  }
 }
 
 proof fn passes_span(
@@ -242,26 +211,11 @@ proof fn passes_span(
     column,
     row,
   )
-
-  unfold is_cut_to(rest, outer.spans, inner.spans, next, left, span.y)
-  prove if inner.spans.get(next) is some(hole) { (Int(hole.y), Int(hole.left)) >= (row, column) }
-  prove every i in next..inner.spans.size {
-    (Int(inner.spans[i].y), Int(inner.spans[i].left)) >= (row, column)
-  }
-
-  prove every x in left..span.right { outer.has(x, span.y) and not inner.has(x, span.y) }
-  prove every y: Pixels {
-    every x: Pixels {
-      if (span.y, span.right) <= (y, x) and (Int(y), Int(x)) < (row, column) { not outer.has(x, y) }
-    }
-  }
 }
 
 pub proof fn spans_are_within(region: Region, width: Int, height: Int) {
   require region.is_within(width, height)
-  claim every span in region.spans { span.y < height and span.right <= width } by {
-    prove region.has(span.right - 1, span.y)
-  }
+  claim every span in region.spans { span.y < height and span.right <= width }
 }
 
 // The region has the selected pixels that come before this one.

@@ -56,28 +56,6 @@ spec fn are_crossings(crossings: [Crossing], edges: [Edge], y: Int, left: Int, r
     and (every x in left..right { winding_from(crossings, x) == winding_at(edges, x, y) })
 }
 
-proof fn one_more_edge(
-  crossings: [Crossing],
-  edges: [Edge],
-  edge: Edge,
-  y: Pixels,
-  window: Bounds,
-) {
-  require edge.drop > 0 and window.left < window.right
-  require are_crossings(crossings, edges, y, window.left, window.right)
-  claim if edge.top <= y < edge.bottom {
-    are_crossings(
-      crossings + [edge.crossing(y, window)],
-      edges + [edge],
-      y,
-      window.left,
-      window.right,
-    )
-  } else {
-    are_crossings(crossings, edges + [edge], y, window.left, window.right)
-  }
-}
-
 proof fn order_is_ignored(
   after: [Crossing],
   before: [Crossing],
@@ -94,11 +72,6 @@ proof fn winding_between(crossings: [Crossing], passed: Int, x: Int) {
   require 0 <= passed <= crossings.size
   require every i, each in crossings { (each.x <= x) == (i < passed) }
   claim winding_from(crossings, x) == crossings[..passed].sum(each => each.winding)
-}
-
-proof fn rounds_up(amount: Int, divisor: Int, quotient: Int, other: Int) {
-  require divisor > 0 and (quotient - 1) * divisor < amount <= quotient * divisor
-  claim (quotient <= other) == (amount <= other * divisor)
 }
 
 spec fn Extent.has_all(self, corners: [Point]) -> Bool {

@@ -26,8 +26,6 @@ proof fn one_more_run(
   require from <= left <= right, every x in left..right { is_owner(image, owner, x, y) == is_owned }
   claim count_in_row(image, owner, y, from, right)
     == count_in_row(image, owner, y, from, left) + if is_owned { right - left } else { 0 }
-
-  range_list_join(from, left, right)
 }
 
 // How many of the owner's pixels the figure covers in row y, to the left of `end`.
