@@ -35,6 +35,14 @@ fn check_ship() {
   })))
 
   check(found.count(each => each.is_whole()) == 3 * ship.cabin_count, "a loop of 16 laps")
+
+  // A wall hides the cabin's first column, which leaves 33 by 22 pixels with its door and icon.
+  last = ship.cabin_count - 1
+  var image = List.filled(ship.width * ship.height, u32(0))
+  buffer.paint_outline(edit image, [last, ship.door_id(last), ship.icon_id(last)], 7, thickness: 2)
+  (left, top) = ship.corner_of(last)
+  check(image[(top - 2) * ship.width + left - 1] == 7, "an outline's corner")
+  check(image.count(color => color != 0) == 37 * 26 - 33 * 22, "a painted outline")
 }
 
 // Draws more objects than 16 bits can number, each on a pixel of its own, with a gap to its right.

@@ -1,4 +1,4 @@
-import deckpick { PickBuffer, PlanError }
+import deckpick { Item, PickBuffer, PlanError }
 import random
 
 import ./plans { id_count, random_plan, rect }
@@ -34,6 +34,12 @@ test "a refused plan names the object that's at fault" {
     rect(5, 0, 0, 1, 1),
     rect(5, 20, 0, 1, 1, :solid),
   ]) fails :both_selectable_and_solid(5)
+}
+
+test "a refused plan gives the shape's own reason, unless that shape is see-through" {
+  bad = Item { id: 3, shape: :circle(1, 1, -1) }
+  expect PickBuffer(9, 9, [bad]) fails :bad_shape(3, :negative_radius)
+  expect PickBuffer(9, 9, [Item { ..bad, role: :see_through }]) succeeds
 }
 
 fn message(error: PlanError) -> Text { "{error}" }

@@ -25,6 +25,11 @@ test "a loop reports whole and cut cabins, and no pillars" {
   expect found.map(cabin => cabin.is_whole()) == [true, false]
 }
 
+test "a cabin isn't whole if a single pixel is outside the loop" {
+  [cabin] = PickBuffer(200, 1, [rect(1, 0, 0, 200, 1)]).enclosed_by(:rect(0, 0, 199, 1)) else never
+  expect cabin.pixels_inside == 199 and not cabin.is_whole()
+}
+
 test "circling twice counts each pixel once" {
   lap = [(10.0, 0.0), (20.0, 0.0), (20.0, 10.0), (10.0, 10.0)]
   expect cabins().enclosed_by(drag(lap.repeat(2)))
