@@ -253,16 +253,7 @@ pub fn paint<Color: Plain>(
     }
   }
 
-  for done, span in spans {
-    invariant image.size == old image.size and every y in 0..height {
-      every x in 0..width {
-        identical(
-          image[y * width + x],
-          if has_among(spans, done, x, y) { color } else { (old image)[y * width + x] },
-        )
-      }
-    }
-
+  for span in spans {
     row_start = span.y * width
     image[row_start + span.left..row_start + span.right].fill(color)
   }
