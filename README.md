@@ -51,7 +51,7 @@ demo/main.stet is a longer example, with polygons and a freehand loop, which pri
 
 **Pixels.** Coordinates are floats, in pixels from the top left, and are rounded to 1/256. A shape covers a pixel if the pixel's center is inside it. A center that's exactly on a left or top edge is inside, and one on a right or bottom edge or a circle's rim is outside.
 
-**Limits.** To keep the arithmetic exact, coordinates and radii have to be within ±4,000,000. A plan or a loop fails if it has one that isn't, a NaN or a negative radius. A width, height, reach or thickness is from 0 to 4,000,000.
+**Limits.** To keep the arithmetic exact, coordinates and radii have to be within ±4,000,000. A plan or a loop fails if it has one that isn't, a NaN or a negative radius. A width, height, reach or thickness is from 0 to 4,000,000, and a plan has fewer than 2^32 items.
 
 ## Speed
 
@@ -66,11 +66,20 @@ bench/main.stet draws a ship of 8,000 cabins, with their walls, doors, icons and
 
 ## What's proved, and what's tested
 
-These are **proved** of every call of `pick` that returns, in terms of what the buffer holds:
-- A tap on a selectable object's pixel picks that object.
-- Whatever is picked is selectable, and has a pixel in the buffer that's within reach.
-- If any selectable pixel is within reach, something is picked, and no such pixel is nearer.
+These are **proved** for every plan, tap, loop and selection:
+- **Drawing.** Each pixel has the id and role of the topmost item that covers it and isn't see-through, and is empty if there's none. That holds for all four kinds of shape, by the rule under Pixels, once their coordinates have been rounded.
+- **Taps.** A tap on a selectable object picks it. Any other tap picks the nearest selectable pixel in reach, and picks nothing if there's none. A tie goes to the higher object, and then to its first pixel in reading order.
+- **Covered and see-through things.** No tap or loop picks an object that's completely covered. A see-through item never blocks a tap.
+- **Counts.** `visible_pixels` is exactly the number of pixels that show the object.
+- **Loops.** A loop lists just the selectable objects that show inside it, once each and in order of id, and both counts are exact.
+- **Outlines.** An outline has just the unselected pixels that are within its thickness of a visible, selected one. Its spans are on the buffer, in reading order, and don't touch. Painting it changes no other pixel.
+- **Refusals.** A plan or a loop fails if, and only if, it has a bad coordinate or radius, or an id that's both selectable and solid. See-through items are ignored.
+- **No panics or hangs.** Each call in the table ends without a panic, if its arguments pass the run-time checks below.
 
-**Drawing the buffer is only tested.** So it's only tested that covered objects and see-through decorations get no pixels. The same goes for pixel counts, ties, loops and outlines, and for the absence of panics. The tests compare random plans with a plain version that paints every pixel (tests/plain.tests). test/full_size.stet checks the whole ship, and the widest and tallest buffers, against answers that were worked out by hand.
+proved.stet states SPEC.md's promises from the plan to the answer. The other claims are on the calls in deckpick.stet, in words that src/terms.stet and src/geometry.stet define. src/proofs/ only helps the prover.
 
-**Checked at run time:** each row's runs are in order and fill its width exactly. A size, reach or thickness that's out of range panics, and so does an image of the wrong size.
+**Where the proofs stop.** They take the rounding of a coordinate as given, and so the exact limit too: up to ±4,000,000 is accepted, and a NaN or anything beyond ±4,000,000.01 isn't. They say nothing of time or memory, and rely on the claims of Stet's own library. Painting is proved for pixels of type `u8` and `u32`.
+
+**Only tested:** that a coordinate is rounded to the nearest 1/256, which object and reason a refusal names, its wording, and `is_whole`. The tests also compare random plans with a plain version that paints every pixel (tests/plain.tests), which is a check on the claims' own definitions. test/full_size.stet checks the whole ship, 280,000 objects, and the widest and tallest buffers, against answers that were worked out by hand.
+
+**Checked at run time:** a size, reach or thickness that's out of range panics. So does an image that's larger or smaller than the buffer, and a plan with too many items.
