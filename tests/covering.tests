@@ -1,5 +1,10 @@
 // Objects that are only just covered, because they reach right up to the edge of their cover.
+//
+// The claims and the plain picture say what's covered one pixel at a time. These tests don't depend
+// on any rule about pixels, since their shapes are known to be covered from how they were built.
 import deckpick { Item, PickBuffer, Point, Shape }
+import math { tau }
+import random { Rng }
 
 fn zoomed(corners: [(F64, F64)], zoom: F64) -> Shape {
   :polygon(corners.map(((x, y)) => Point { x: x * zoom, y: y * zoom }))
@@ -26,4 +31,122 @@ test "an icon whose corners touch a pillar's rim can't be picked through the pil
   ])
 
   expect buffer.pick(10, 10, 8) is none and buffer.visible_pixels(1) == 0
+}
+
+test "what a plan covers stays covered, at any pan, zoom or angle" (seed: u32) {
+  var rng = random.new(seed)
+  for _ in 0..20 {
+    view = random_view(edit rng)
+    for (hidden, cover) in snug_fits(edit rng) {
+      buffer = PickBuffer(screen_size, screen_size, view.items(1, hidden) + view.items(2, cover))
+      expect buffer.visible_pixels(1) == 0 and buffer.visible_pixels(2) > 0
+    }
+  }
+}
+
+// Each pair has some shapes, and then others that completely cover them.
+fn snug_fits(edit rng: Rng) -> List<(List<Shape>, List<Shape>)> {
+  // A cabin has sides of three steps each, and its pieces meet partway along them.
+  across = (rng.between(3, 12), rng.between(-4, 4))
+  down = (rng.between(-2, 2), rng.between(5, 12))
+  cabin = on_grid([(0, 0), (3, 0), (3, 3), (0, 3)], across, down)
+  pieces: List<Shape> = [
+    on_grid([(0, 0), (1, 0), (2, 3), (0, 3)], across, down),
+    on_grid([(1, 0), (3, 0), (3, 1)], across, down),
+    on_grid([(1, 0), (3, 1), (3, 3), (2, 3)], across, down),
+  ]
+
+  (x, y) = (F64(rng.between(-9, 9)), F64(rng.between(-9, 9)))
+  unit = F64(rng.between(1, 6))
+  circle = Shape.circle(x, y, 5 * unit)
+  inscribed = rng.sample(on_rim, 4).map(((dx, dy)) => Point { x: x + dx * unit, y: y + dy * unit })
+  (dx, dy) = on_rim[rng.below(on_rim.size)]
+  square = Shape.rect(x - 5 * unit, y - 5 * unit, 10 * unit, 10 * unit)
+  halves: List<Shape> = [
+    :rect(x + 5 * unit, y, -10 * unit, 5 * unit),
+    :rect(x - 5 * unit, y - 5 * unit, 10 * unit, 5 * unit),
+  ]
+
+  [
+    (pieces, [cabin]),
+    ([cabin], pieces),
+    (halves, [square]),
+    ([square], halves),
+    ([circle], [square]),
+    ([:polygon(inscribed)], [circle]),
+    ([:rect(x - 3 * unit, y - 4 * unit, 6 * unit, 8 * unit)], [circle]),
+    ([circle], [:circle(x + dx, y + dy, 5 * unit + 5)]),
+  ]
+}
+
+// These are exactly 5 from the origin.
+const on_rim: List<(F64, F64)> = [
+  (5, 0),
+  (4, 3),
+  (3, 4),
+  (0, 5),
+  (-3, 4),
+  (-4, 3),
+  (-5, 0),
+  (-4, -3),
+  (-3, -4),
+  (0, -5),
+  (3, -4),
+  (4, -3),
+]
+
+fn on_grid(steps: [(Int, Int)], across: (Int, Int), down: (Int, Int)) -> Shape {
+  :polygon(steps.map(((i, j)) => Point {
+    x: F64(i * across.0 + j * down.0),
+    y: F64(i * across.1 + j * down.1),
+  }))
+}
+
+const screen_size = 200
+
+// How a caller puts its plan on the screen.
+type View { angle: F64, zoom: F64, pan: Point }
+
+// Most of these have round numbers, so that edges often pass right through the centers of pixels.
+fn random_view(edit rng: Rng) -> View {
+  steps = [1, 2, 10, 100, 1_000_003][rng.below(5)]
+  View {
+    angle: if rng.chance(0.5) { 0 } else { tau * F64(rng.below(4 * steps)) / F64(4 * steps) },
+    zoom: fraction(edit rng, 1, 2, steps),
+    pan: Point { x: fraction(edit rng, 90, 110, steps), y: fraction(edit rng, 90, 110, steps) },
+  }
+}
+
+fn fraction(edit rng: Rng, low: Int, high: Int, steps: Int) -> F64 {
+  F64(rng.between(low * steps, high * steps)) / F64(steps)
+}
+
+fn View.items(self, id: Int, shapes: [Shape]) -> List<Item> {
+  shapes.map(shape => Item { id, shape: @shape(shape) })
+}
+
+fn View.shape(self, shape: Shape) -> Shape {
+  match shape {
+    :rect(x, y, width, height) if @angle == 0.0 => {
+      corner = @point(x, y)
+      :rect(corner.x, corner.y, width * @zoom, height * @zoom)
+    }
+    :rect(x, y, width, height) => :polygon([
+      @point(x, y),
+      @point(x + width, y),
+      @point(x + width, y + height),
+      @point(x, y + height),
+    ])
+    :circle(x, y, radius) => {
+      center = @point(x, y)
+      :circle(center.x, center.y, radius * @zoom)
+    }
+    :polygon(corners) => :polygon(corners.map(corner => @point(corner.x, corner.y)))
+    :path(rings) => :path(rings.map(ring => ring.map(corner => @point(corner.x, corner.y))))
+  }
+}
+
+fn View.point(self, x: F64, y: F64) -> Point {
+  (sin, cos) = (@angle.sin(), @angle.cos())
+  Point { x: (x * cos - y * sin) * @zoom + @pan.x, y: (x * sin + y * cos) * @zoom + @pan.y }
 }
