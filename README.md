@@ -49,7 +49,7 @@ demo/main.stet is a longer example, with polygons and a freehand loop, which pri
 
 **Shapes** are `:rect(x, y, width, height)`, `:circle(x, y, radius)`, `:polygon(points)` and `:path(rings)`. The last two are filled by the nonzero winding rule, as in SVG, so a ring that runs the other way cuts a hole. Apply your own pan and zoom first, and pass curves and thick lines as polygons.
 
-**Pixels.** Coordinates are floats, in pixels from the top left, and are rounded to 1/256. A shape covers a pixel if the pixel's center is inside it. A center that's exactly on a left or top edge is inside, and one on a right or bottom edge or a circle's rim is outside.
+**Pixels.** Coordinates are floats, in pixels from the top left, and are rounded to 2⁻³². A shape covers a pixel if the pixel's center is inside it, and a center on its left or top edge counts as inside, even for a circle. To be exact, the point that's tested is 2⁻¹⁶ to the right of the center and 2⁻²⁸ below it, so that rounding doesn't let an object show through a cover that just fits it. For that to work, do your pan and zoom in F64.
 
 **Limits.** To keep the arithmetic exact, coordinates and radii have to be within ±4,000,000. A plan or a loop fails if it has one that isn't, a NaN or a negative radius. A width, height, reach or thickness is from 0 to 4,000,000, and a plan has fewer than 2^32 items.
 
@@ -59,9 +59,9 @@ bench/main.stet draws a ship of 8,000 cabins, with their walls, doors, icons and
 
 | Job | Time |
 |-|-:|
-| Draw the buffer | 8.5 ms |
+| Draw the buffer | 9.5 ms |
 | A tap, with a reach of 24 | 0.8 µs |
-| A loop that's 340 pixels across, or most of the screen | 29 µs, or 1.5 ms |
+| A loop that's 340 pixels across, or most of the screen | 32 µs, or 1.5 ms |
 | An outline around one cabin, or all 8,000 | 2 µs, or 3 ms |
 
 ## What's proved, and what's tested
@@ -78,8 +78,8 @@ These are **proved** for every plan, tap, loop and selection:
 
 proved.stet states SPEC.md's promises from the plan to the answer. The other claims are on the calls in deckpick.stet, in words that src/terms.stet and src/geometry.stet define. src/proofs/ only helps the prover.
 
-**Where the proofs stop.** They take the rounding of a coordinate as given, and so the exact limit too: up to ±4,000,000 is accepted, and a NaN or anything beyond ±4,000,000.01 isn't. They say nothing of time or memory, and rely on the claims of Stet's own library. Painting is proved for pixels of type `u8` and `u32`.
+**Where the proofs stop.** They take the rounding of a coordinate as given, so "covered" means at every pixel, after rounding. They say nothing of time or memory, and rely on the claims of Stet's own library. Painting is proved for pixels of type `u8` and `u32`.
 
-**Only tested:** that a coordinate is rounded to the nearest 1/256, which object and reason a refusal names, its wording, and `is_whole`. The tests also compare random plans with a plain version that paints every pixel (tests/plain.tests), which is a check on the claims' own definitions. test/full_size.stet checks the whole ship, 280,000 objects, and the widest and tallest buffers, against answers that were worked out by hand.
+**Only tested:** that a coordinate is rounded to the nearest 2⁻³², that an object stays covered through a pan, a zoom or a turn (tests/covering.tests), which object and reason a refusal names, its wording, and `is_whole`. The tests also compare random plans with a plain version that paints every pixel (tests/plain.tests), which is a check on the claims' own definitions. test/full_size.stet checks the whole ship, 280,000 objects, and the widest and tallest buffers, against answers that were worked out by hand.
 
 **Checked at run time:** a size, reach or thickness that's out of range panics. So does an image that's larger or smaller than the buffer, and a plan with too many items.

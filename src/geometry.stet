@@ -23,10 +23,10 @@ pub spec fn Shape.covers(self, column: Int, row: Int) -> Bool {
   opaque
 
   match self {
-    :rect(x, y, width, height) => is_between(center(column), units(x), units(x + width))
-      and is_between(center(row), units(y), units(y + height))
+    :rect(x, y, width, height) => is_between(probe_x(column), units(x), units(x + width))
+      and is_between(probe_y(row), units(y), units(y + height))
     :circle(x, y, radius) =>
-      square(center(column) - units(x)) + square(center(row) - units(y)) < square(units(radius))
+      square(probe_x(column) - units(x)) + square(probe_y(row) - units(y)) < square(units(radius))
     :polygon(corners) => turns_around(corners, column, row) != 0
     :path(rings) => rings.sum(corners => turns_around(corners, column, row)) != 0
   }
@@ -36,21 +36,21 @@ spec fn is_between(value: Int, a: Int, b: Int) -> Bool { a <= value < b or b <= 
 
 spec fn square(value: Int) -> Int { value * value }
 
-// The winding number of a ring around a pixel's center.
+// The winding number of a ring around a pixel's probe.
 spec fn turns_around(corners: [Point], column: Int, row: Int) -> Int {
   opaque
 
   range_list(0, corners.size).sum(index => turn(corners, index, column, row))
 }
 
-// This is 1 if the side that ends at this corner goes down through the pixel's center or to its
+// This is 1 if the side that ends at this corner goes down through the pixel's probe or to its
 // left, and -1 if it goes up there.
 spec fn turn(corners: [Point], index: Int, column: Int, row: Int) -> Int {
   opaque
 
   to = corners.get(index) else return 0
   from = corners[if index == 0 { corners.size - 1 } else { index - 1 }]
-  side_turn(units(from.x), units(from.y), units(to.x), units(to.y), center(column), center(row))
+  side_turn(units(from.x), units(from.y), units(to.x), units(to.y), probe_x(column), probe_y(row))
 }
 
 spec fn side_turn(x0: Int, y0: Int, x1: Int, y1: Int, x: Int, y: Int) -> Int {
@@ -61,8 +61,10 @@ spec fn side_turn(x0: Int, y0: Int, x1: Int, y1: Int, x: Int, y: Int) -> Int {
   0
 }
 
-// These two are in 256ths of a pixel.
-spec fn center(pixel: Int) -> Int { pixel * 256 + 128 }
+// These three are in units of 2^-32 of a pixel. A pixel's probe is 2^-16 to the right of its
+// center, and 2^-28 below it.
+spec fn probe_x(column: Int) -> Int { column * 0x1_0000_0000 + 0x8001_0000 }
+spec fn probe_y(row: Int) -> Int { row * 0x1_0000_0000 + 0x8000_0010 }
 
 spec fn units(coordinate: F64) -> Int {
   snap(coordinate) catch _ { 0 }

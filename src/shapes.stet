@@ -1,8 +1,9 @@
 // Turns shapes into the spans of pixels that they cover.
 //
-// A shape covers a pixel if the pixel's center is inside it. A center that's exactly on a straight
-// edge goes to the shape on its right or below it, so shapes that share an edge neither overlap nor
-// leave a gap.
+// A shape covers a pixel if the pixel's probe is inside it. The probe is a hair to the right of the
+// pixel's center, and much less below it. Edges often pass right through centers, where the least
+// rounding could put a pixel in one shape and not in another that covers it. They miss the probes
+// by far more than that, so shapes that share an edge neither overlap nor leave a gap.
 import ./grid { Bounds, Pixels, max_coordinate }
 import ./rows { Owner, Stroke, background }
 
@@ -32,11 +33,16 @@ ShapeError is Shown {
   }
 }
 
-const units_per_pixel = 256
-const half_pixel = units_per_pixel / 2
+const units_per_pixel = 1 << 32
 const max_units = max_coordinate * units_per_pixel
 
+// Where a probe is in its pixel. Even the smaller step from the center is more than the error in a
+// caller's floats, which are 2 units apart at the largest coordinates.
+const probe_across = units_per_pixel / 2 + 65_536
+const probe_down = units_per_pixel / 2 + 16
+
 type Units = Int where -max_units <= it <= max_units
+type Offset = Int where -2 * max_units <= it <= 2 * max_units
 
 // A shape that has been checked, converted to integers and clipped to a buffer.
 pub type Figure { pub readonly bounds: Bounds, form: Form }
@@ -55,9 +61,18 @@ pub spec fn Figure.covers(self, x: Int, y: Int) -> Bool {
 type Form = box | disc(Disc) | edges(List<Edge>)
 type Disc { x: Units, y: Units, radius: Units }
 
-// An edge goes from its upper end at (x, y) to (x + run, y + drop), and crosses the centers of the
+// An edge goes from its upper end at (x, y) to (x + run, y + drop), and crosses the probes of the
 // rows top..bottom.
-type Edge { x: Units, y: Units, run: i32, drop: i32, top: Pixels, bottom: Pixels, winding: i8 }
+type Edge {
+  x: Units,
+  y: Units,
+  run: Offset,
+  drop: Offset,
+  top: Pixels,
+  bottom: Pixels,
+  winding: i8,
+}
+  claim if @top < @bottom { @y <= probe_y(@top) and probe_y(@bottom - 1) < @y + @drop }
 
 // An edge's winding applies to the pixels of a row from x on.
 type Crossing { x: Pixels, winding: i8 }
@@ -96,7 +111,7 @@ pub fn Figure.new(shape: Shape, clip: Bounds) -> Figure fails ShapeError {
           if disc.covers(column, row) { bounds.has(column, row) }
         }
       } by {
-        within_radius(center(column) - x, center(row) - y, radius)
+        within_radius(probe_x(column) - x, probe_y(row) - y, radius)
       }
 
       Figure { bounds, form: :disc(disc) }
@@ -191,8 +206,6 @@ inline fn add_ring(edit edges: List<Edge>, edit extent: Extent, corners: [Point]
 }
 
 inline fn add_edge(edit edges: List<Edge>, from: (Units, Units), to: (Units, Units), clip: Bounds) {
-  proved require every edge in edges { edge.drop > 0 }
-  claim every edge in edges { edge.drop > 0 }
   claim every row in 0..max_coordinate {
     net_winding(edges, row) == net_winding(old edges, row) + direction(from.1, to.1, row, clip)
   }
@@ -200,7 +213,8 @@ inline fn add_edge(edit edges: List<Edge>, from: (Units, Units), to: (Units, Uni
   claim every y in clip.top..clip.bottom {
     every x in clip.left..clip.right {
       winding_at(edges, x, y)
-        == winding_at(old edges, x, y) + side_turn(from.0, from.1, to.0, to.1, center(x), center(y))
+        == winding_at(old edges, x, y)
+          + side_turn(from.0, from.1, to.0, to.1, probe_x(x), probe_y(y))
     }
   }
 
@@ -209,7 +223,6 @@ inline fn add_edge(edit edges: List<Edge>, from: (Units, Units), to: (Units, Uni
 }
 
 fn Edge.new(from: (Units, Units), to: (Units, Units), clip: Bounds) -> Edge {
-  claim if result.top < result.bottom { result.drop > 0 }
   claim every row in 0..max_coordinate {
     result.winding_in(row) == direction(from.1, to.1, row, clip)
   }
@@ -217,7 +230,7 @@ fn Edge.new(from: (Units, Units), to: (Units, Units), clip: Bounds) -> Edge {
   claim every row in clip.top..clip.bottom {
     every column in clip.left..clip.right {
       result.winding_at(column, row)
-        == side_turn(from.0, from.1, to.0, to.1, center(column), center(row))
+        == side_turn(from.0, from.1, to.0, to.1, probe_x(column), probe_y(row))
     }
   }
 
@@ -226,37 +239,44 @@ fn Edge.new(from: (Units, Units), to: (Units, Units), clip: Bounds) -> Edge {
   Edge {
     x,
     y,
-    run: i32(lower_x - x),
-    drop: i32(lower_y - y),
-    top: first_pixel_from(y, clip.top, clip.bottom),
-    bottom: first_pixel_from(lower_y, clip.top, clip.bottom),
+    run: lower_x - x,
+    drop: lower_y - y,
+    top: first_row_from(y, clip),
+    bottom: first_row_from(lower_y, clip),
     winding: if is_downward { 1 } else { -1 },
   }
 }
 
 fn snap(coordinate: F64) -> Units fails ShapeError {
-  claim if coordinate.abs() <= 4_000_000.0 { succeeds }
-  claim if succeeds {
-    coordinate.abs() <= 4_000_000.01 and (coordinate < 0.0 or result >= 0)
-  }
+  claim never panics
+  claim succeeds == (coordinate.abs() <= 4_000_000.0)
+  claim if succeeds { coordinate < 0.0 or result >= 0 }
 
-  rounded = (coordinate * F64(units_per_pixel)).round_half_ceiling()
-  rounded.to_int(-max_units, max_units) else fail :out_of_range
+  if not coordinate.abs() <= F64(max_coordinate) { fail :out_of_range }
+  scaled = coordinate * F64(units_per_pixel)
+  prove scaled.abs() <= F64(max_units)
+  rounded = scaled.round_half_ceiling()
+  prove rounded.abs() <= F64(max_units)
+  rounded.to_int(-max_units, max_units) else never
 }
 
-fn center_of(pixel: Pixels) -> Int { pixel * units_per_pixel + half_pixel }
+fn level_of_probes(row: Pixels) -> Int { row * units_per_pixel + probe_down }
 
-// The first pixel whose center is at or after a position, clipped to low..=high.
-fn first_pixel_from(position: Int, low: Pixels, high: Pixels) -> Pixels {
-  min(max((position - half_pixel).ceil_div(units_per_pixel), low), high)
+// These give the first column or row whose probes are at or after a position, within the clip.
+fn first_column_from(x: Int, clip: Bounds) -> Pixels {
+  min(max((x - probe_across).ceil_div(units_per_pixel), clip.left), clip.right)
+}
+
+fn first_row_from(y: Int, clip: Bounds) -> Pixels {
+  min(max((y - probe_down).ceil_div(units_per_pixel), clip.top), clip.bottom)
 }
 
 fn pixels_within(clip: Bounds, left: Int, top: Int, right: Int, bottom: Int) -> Bounds {
   Bounds {
-    left: first_pixel_from(left, clip.left, clip.right),
-    top: first_pixel_from(top, clip.top, clip.bottom),
-    right: first_pixel_from(right, clip.left, clip.right),
-    bottom: first_pixel_from(bottom, clip.top, clip.bottom),
+    left: first_column_from(left, clip),
+    top: first_row_from(top, clip),
+    right: first_column_from(right, clip),
+    bottom: first_row_from(bottom, clip),
   }
 }
 
@@ -412,7 +432,7 @@ inline fn Figure.sweep(
 // Lists where the edges cross each of the window's rows, from left to right.
 fn Scratch.find_crossings(edit self, edges: [Edge], window: Bounds) {
   require window.top <= window.bottom <= window.top + band_height
-  proved require window.left < window.right, every edge in edges { edge.drop > 0 }
+  proved require window.left < window.right
   claim every row in 0..window.bottom - window.top {
     are_crossings(@crossings[row], edges, window.top + row, window.left, window.right)
       and go_rightward(@crossings[row])
@@ -461,12 +481,13 @@ fn Scratch.find_crossings(edit self, edges: [Edge], window: Bounds) {
 }
 
 inline fn Edge.crossing(self, y: Pixels, window: Bounds) -> Crossing {
-  proved require @drop > 0 and window.left < window.right
+  proved require @top <= y < @bottom and window.left < window.right
   claim result.winding == @winding and window.left <= result.x <= window.right
   claim every x in window.left..window.right { (result.x <= x) == @is_left_of(x, y) }
 
-  offset = ((center_of(y) - @y) * @run).ceil_div(@drop)
-  Crossing { x: first_pixel_from(@x + offset, window.left, window.right), winding: @winding }
+  offset = (level_of_probes(y) - @y).mul_div(@run, @drop, :ceiling) else never
+  prove every x in window.left..window.right { (@x + offset <= probe_x(x)) == @is_left_of(x, y) }
+  Crossing { x: first_column_from(@x + offset, window), winding: @winding }
 }
 
 fn Disc.span(self, y: Pixels, clip: Bounds) -> (Pixels, Pixels)? {
@@ -475,17 +496,38 @@ fn Disc.span(self, y: Pixels, clip: Bounds) -> (Pixels, Pixels)? {
     @covers(x, y) == (result is some((from, to)) and from <= x < to)
   }
 
-  rise = center_of(y) - @y
-  room = @radius * @radius - rise * rise
+  rise = level_of_probes(y) - @y
+  room = squared(@radius) - squared(rise)
   if room <= 0 { return none }
 
-  // This is the greatest distance whose square is less than room, since the rim is outside.
-  half_width = (room - 1).isqrt()
+  // This is the greatest distance whose square is less than room, since a probe on the rim is
+  // outside.
+  half_width = square_root(room - 1)
   prove every x in clip.left..clip.right {
-    @covers(x, y) == (-half_width <= center(x) - @x <= half_width)
+    @covers(x, y) == (-half_width <= probe_x(x) - @x <= half_width)
+  } by {
+    within_root(probe_x(x) - @x, half_width, room)
   }
 
-  left = first_pixel_from(@x - half_width, clip.left, clip.right)
-  right = first_pixel_from(@x + half_width + 1, clip.left, clip.right)
+  left = first_column_from(@x - half_width, clip)
+  right = first_column_from(@x + half_width + 1, clip)
   if left < right { (left, right) } else { none }
+}
+
+fn squared(length: Int) -> i128 {
+  claim result == length * length and result >= 0
+  claim if -max_units <= length <= max_units { result <= max_units * max_units }
+
+  i128(length) * length
+}
+
+// Rounds down. The float's root is within a few units, so the loops are short.
+fn square_root(area: i128) -> Units {
+  proved require 0 <= area <= max_units * max_units
+  claim result >= 0 and result * result <= area < (result + 1) * (result + 1)
+
+  var root: Units = F64(area).sqrt().to_int_clamped(0, max_units)
+  while squared(root) > area { root -= 1 }
+  while squared(root + 1) <= area { root += 1 }
+  root
 }

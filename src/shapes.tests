@@ -31,9 +31,9 @@ test "a rectangle covers the pixels whose centers are in it" {
   expect picture(:rect(1.5, 0, 0, 2), 3, 2) == "... ..."
 }
 
-test "a circle leaves out the centers on its rim" {
+test "a circle has the centers on the left and top of its rim, as a rectangle does" {
   expect picture(:circle(2, 2, 2), 4, 4) == ".##. #### #### .##."
-  expect picture(:circle(1.5, 1.5, 1), 3, 3) == "... .#. ..."
+  expect picture(:circle(1.5, 1.5, 1), 3, 3) == ".#. ##. ..."
   expect picture(:circle(0.5, 0.5, 0), 1, 1) == "."
 }
 
@@ -49,7 +49,7 @@ test "a shape that crosses bands covers each row once" {
 }
 
 test "numbers that can't be drawn are refused" {
-  bad = each(F64.nan(), F64.infinity(), -4_000_001.0, 1e300)
+  bad = each(F64.nan(), F64.infinity(), -4_000_001.0, 4_000_000.001, 1e300)
   expect picture(:rect(bad, 0, 1, 1), 1, 1) fails :out_of_range
   expect picture(:rect(0, 0, 1, bad), 1, 1) fails :out_of_range
   expect picture(:circle(0, 0, bad.abs()), 1, 1) fails :out_of_range
@@ -86,13 +86,18 @@ test "fewer than three corners cover nothing" {
   expect picture(:polygon(corners), 2, 2) == ".. .."
 }
 
-test "coordinates are rounded to the nearest 1/256 of a pixel" {
-  expect picture(:rect(0.501, 0, 1, 1), 2, 1) == "#."
-  expect picture(:rect(0.502, 0, 1, 1), 2, 1) == ".#"
+test "a center is on an edge if it's within 2^-16 across, or 2^-28 down" {
+  (across, down, unit) = (0.5 + F64(2).powi(-16), 0.5 + F64(2).powi(-28), F64(2).powi(-32))
+  expect picture(:rect(across + 0.49 * unit, 0, 1, 1), 2, 1) == "#."
+  expect picture(:rect(across + 0.51 * unit, 0, 1, 1), 2, 1) == ".#"
+  expect picture(:rect(0, down + 0.49 * unit, 1, 1), 1, 2) == "# ."
+  expect picture(:rect(0, down + 0.51 * unit, 1, 1), 1, 2) == ". #"
 }
 
-// The claims take snap's rounding as given.
-test "any coordinate is rounded to the nearest unit, and a half goes up" (nearest: Units) {
-  offset = each(-0.5, -0.499, 0.0, 0.499)
-  expect snap((F64(nearest) + offset) / 256.0) == nearest
+// The claims take snap's rounding as given. Far from zero, a float has no room for the offset.
+test "any coordinate is rounded to the nearest unit, and a half goes up" (units: Units) {
+  nearest = units / each(1, 4, 4096, 1 << 32)
+  exact = F64(nearest) + each(-0.5, -0.499, 0.0, 0.499)
+  error = F64(snap(exact / 4_294_967_296.0)) - exact
+  expect -0.5 < error <= 0.5
 }

@@ -48,7 +48,7 @@ test "what a plan covers stays covered, at any pan, zoom or angle" (seed: u32) {
 fn snug_fits(edit rng: Rng) -> List<(List<Shape>, List<Shape>)> {
   // A cabin has sides of three steps each, and its pieces meet partway along them.
   across = (rng.between(3, 12), rng.between(-4, 4))
-  down = (rng.between(-2, 2), rng.between(5, 12))
+  down = (rng.between(-2, 2), rng.between(5, 60))
   cabin = on_grid([(0, 0), (3, 0), (3, 3), (0, 3)], across, down)
   pieces: List<Shape> = [
     on_grid([(0, 0), (1, 0), (2, 3), (0, 3)], across, down),
@@ -67,7 +67,12 @@ fn snug_fits(edit rng: Rng) -> List<(List<Shape>, List<Shape>)> {
     :rect(x - 5 * unit, y - 5 * unit, 10 * unit, 5 * unit),
   ]
 
+  // A corridor starts so far off the screen that its floats have few digits to spare.
+  far = F64(rng.between(1_000_000, 1_400_000))  // It stays in range in any view.
+  corridor = Shape.rect(x - far, y - far, far + unit, far + unit)
+
   [
+    ([corridor], [:rect(x - 200, y - 200, 200 + unit, 200 + unit)]),
     (pieces, [cabin]),
     ([cabin], pieces),
     (halves, [square]),

@@ -87,15 +87,15 @@ pub fn Picture.outline(self, selection: [ObjectId], thickness: Int) -> List<Span
   spans
 }
 
-// These floats are exact, since the tests' coordinates are small multiples of 1/256.
+// These floats give exact answers, since the tests' coordinates are small multiples of 1/256.
 fn covers(shape: Shape, column: Int, row: Int) -> Bool {
-  center = Point { x: F64(column) + 0.5, y: F64(row) + 0.5 }
+  probe = Point { x: F64(column) + 0.5 + F64(2).powi(-16), y: F64(row) + 0.5 + F64(2).powi(-28) }
   match shape {
     :rect(x, y, width, height) =>
-      is_between(center.x, x, x + width) and is_between(center.y, y, y + height)
-    :circle(x, y, radius) => (center.x - x).powi(2) + (center.y - y).powi(2) < radius.powi(2)
-    :polygon(corners) => turns_around(center, corners) != 0
-    :path(rings) => rings.sum(corners => turns_around(center, corners)) != 0
+      is_between(probe.x, x, x + width) and is_between(probe.y, y, y + height)
+    :circle(x, y, radius) => (probe.x - x).powi(2) + (probe.y - y).powi(2) < radius.powi(2)
+    :polygon(corners) => turns_around(probe, corners) != 0
+    :path(rings) => rings.sum(corners => turns_around(probe, corners)) != 0
   }
 }
 

@@ -2,14 +2,14 @@
 part of shapes
 
 spec fn Disc.covers(self, x: Int, y: Int) -> Bool {
-  (center(x) - @x) * (center(x) - @x) + (center(y) - @y) * (center(y) - @y) < @radius * @radius
+  (probe_x(x) - @x) * (probe_x(x) - @x) + (probe_y(y) - @y) * (probe_y(y) - @y) < @radius * @radius
 }
 
-// The edge's line passes through the pixel's center, or to the left of it.
+// The edge's line passes through the pixel's probe, or to the left of it.
 spec fn Edge.is_left_of(self, x: Int, y: Int) -> Bool {
   opaque
 
-  (center(y) - @y) * @run <= (center(x) - @x) * @drop
+  (probe_y(y) - @y) * @run <= (probe_x(x) - @x) * @drop
 }
 
 spec fn Edge.winding_in(self, y: Int) -> Int {
@@ -26,15 +26,14 @@ spec fn winding_at(edges: [Edge], x: Int, y: Int) -> Int {
 
 spec fn net_winding(edges: [Edge], y: Int) -> Int { edges.sum(edge => edge.winding_in(y)) }
 
-// This is 1 for a move down across the center of one of the clip's rows, and -1 for a move up.
+// This is 1 for a move down across the probes of one of the clip's rows, and -1 for a move up.
 spec fn direction(from: Int, to: Int, y: Int, clip: Bounds) -> Int {
-  if clip.top <= y < clip.bottom { Int(center(y) < to) - Int(center(y) < from) } else { 0 }
+  if clip.top <= y < clip.bottom { Int(probe_y(y) < to) - Int(probe_y(y) < from) } else { 0 }
 }
 
-// None is level, and as many cross each row going up as going down.
+// As many cross each row going up as going down.
 spec fn are_closed(edges: [Edge]) -> Bool {
-  (every edge in edges { edge.drop > 0 })
-    and (every y in 0..max_coordinate { net_winding(edges, y) == 0 })
+  every y in 0..max_coordinate { net_winding(edges, y) == 0 }
 }
 
 spec fn winding_from(crossings: [Crossing], x: Int) -> Int {
@@ -85,7 +84,7 @@ spec fn Extent.includes(self, other: Extent) -> Bool {
 }
 
 spec fn Extent.has_pixel(self, x: Int, y: Int) -> Bool {
-  @left <= center(x) < @right and @top <= center(y) < @bottom
+  @left <= probe_x(x) < @right and @top <= probe_y(y) < @bottom
 }
 
 spec fn total_turns(rings: [List<Point>], x: Int, y: Int) -> Int {
@@ -119,16 +118,16 @@ proof fn no_turns_outside(rings: [List<Point>], extent: Extent, x: Int, y: Int) 
 proof fn turns_cancel(corners: [Point], count: Int, extent: Extent, x: Int, y: Int) {
   require 0 < count <= corners.size and extent.has_all(corners) and not extent.has_pixel(x, y)
   claim turns_before(corners, count, x, y)
-    == if center(x) >= extent.right {
-      Int(center(y) < units(corners[count - 1].y))
-        - Int(center(y) < units(corners[corners.size - 1].y))
+    == if probe_x(x) >= extent.right {
+      Int(probe_y(y) < units(corners[count - 1].y))
+        - Int(probe_y(y) < units(corners[corners.size - 1].y))
     } else {
       0
     }
 
   if count > 1 { turns_cancel(corners, count - 1, extent, x, y) }
   (from, to) = (corners[if count == 1 { corners.size - 1 } else { count - 2 }], corners[count - 1])
-  beside_a_side(units(from.x), units(from.y), units(to.x), units(to.y), center(x), center(y))
+  beside_a_side(units(from.x), units(from.y), units(to.x), units(to.y), probe_x(x), probe_y(y))
 }
 
 proof fn beside_a_side(x0: Int, y0: Int, x1: Int, y1: Int, x: Int, y: Int) {
@@ -141,4 +140,9 @@ proof fn within_radius(across: Int, down: Int, radius: Int) {
   claim if across * across + down * down < radius * radius {
     -radius < across < radius and -radius < down < radius
   }
+}
+
+proof fn within_root(across: Int, root: Int, room: Int) {
+  require root >= 0 and root * root < room <= (root + 1) * (root + 1)
+  claim (across * across < room) == (-root <= across <= root)
 }
