@@ -71,15 +71,15 @@ These are **proved** for every plan, tap, loop and selection:
 - **Taps.** A tap on a selectable object picks it. Any other tap picks the nearest selectable pixel in reach, and picks nothing if there's none. A tie goes to the higher object, and then to its first pixel in reading order.
 - **Covered and see-through things.** No tap or loop picks an object that's completely covered. A see-through item never blocks a tap.
 - **Counts.** `visible_pixels` is exactly the number of pixels that show the object.
-- **Loops.** A loop lists just the selectable objects that show inside it, once each and in order of id, and both counts are exact.
+- **Loops.** A loop lists just the selectable objects that show inside it, once each and in order of id, and both counts are exact. `is_whole` is true just when the loop has every pixel that shows the object.
 - **Outlines.** An outline has just the unselected pixels that are within its thickness of a visible, selected one. Its spans are on the buffer, in reading order, and don't touch. Painting it changes no other pixel.
-- **Refusals.** A plan or a loop fails if, and only if, it has a bad coordinate or radius, or an id that's both selectable and solid. See-through items are ignored.
+- **Refusals.** A plan or a loop fails if, and only if, it has a bad coordinate or radius, or an id that's both selectable and solid. The object and the reason that it gives really are at fault. See-through items are ignored.
 - **No panics or hangs.** Each call in the table ends without a panic, if its arguments pass the run-time checks below.
 
 proved.stet states SPEC.md's promises from the plan to the answer. The other claims are on the calls in deckpick.stet, in words that src/terms.stet and src/geometry.stet define. src/proofs/ only helps the prover.
 
-**Where the proofs stop.** They take the rounding of a coordinate as given, so "covered" means at every pixel, after rounding. They say nothing of time or memory, and rely on the claims of Stet's own library. Painting is proved for pixels of type `u8` and `u32`.
+**Where the proofs stop.** "Covered" and "visible" are about pixels, after rounding, which is proved to move a coordinate by no more than about 10⁻⁸ of a pixel. They say nothing of time or memory, and rely on the claims of Stet's own library. Painting is proved for pixels of type `u8` and `u32`.
 
-**Only tested:** that a coordinate is rounded to the nearest 2⁻³², that an object stays covered through a pan, a zoom or a turn (tests/covering.tests), which object and reason a refusal names, its wording, and `is_whole`. The tests also compare random plans with a plain version that paints every pixel (tests/plain.tests), which is a check on the claims' own definitions. test/full_size.stet checks the whole ship, 280,000 objects, and the widest and tallest buffers, against answers that were worked out by hand.
+**Only tested:** that a coordinate is rounded to the nearest 2⁻³², that an object stays covered through a pan, a zoom or a turn (tests/covering.tests), and a refusal's wording. The tests also compare random plans with a plain version that paints every pixel (tests/plain.tests), which is a check on the claims' own definitions. test/full_size.stet checks the whole ship, 280,000 objects, and the widest and tallest buffers, against answers that were worked out by hand.
 
 **Checked at run time:** a size, reach or thickness that's out of range panics. So does an image that's larger or smaller than the buffer, and a plan with too many items.

@@ -83,6 +83,7 @@ pub fn PickBuffer.new(width: Pixels, height: Pixels, items: [Item]) -> PickBuffe
 
   // Every valid plan is drawn, and no other.
   claim succeeds == is_valid_plan(items)
+  claim if fails error { is_fault_of(error, items) }
   claim if succeeds { result.width == width and result.height == height }
 
   // What I see is what I hit.
@@ -201,6 +202,7 @@ pub fn PickBuffer.enclosed_by(self, lasso: Shape) -> List<Enclosed> fails ShapeE
   claim terminates
 
   claim succeeds == lasso.is_valid()
+  claim if fails reason { lasso.has_fault(reason) }
   claim if succeeds {
     every i in 1..result.size { result[i - 1].id < result[i].id }
   }

@@ -1,7 +1,7 @@
 // SPEC.md's promises, from the plan that goes in to the answer that comes out. Their claims
 // don't mention how the buffer works, or use its own definition of what's on top.
 import ./deckpick { Hit, Item, ObjectId, PickBuffer, Pixels, Shape, level_of }
-import ./src/grid { count_pixels, counts_agree }
+import ./src/grid { count_of_part, count_pixels, counts_agree }
 import ./src/nearest { squared_distance }
 
 pub data Plan { width: Pixels, height: Pixels, items: List<Item> }
@@ -108,6 +108,26 @@ pub proof fn counts_are_exact(plan: Plan, id: ObjectId) {
       plan.height,
       (x, y) => plan.shows_object(id, x, y),
       (x, y) => buffer.object_at(x, y) == id,
+    )
+  }
+}
+
+// An object is called whole just when the loop has every pixel that shows it.
+pub proof fn whole_means_all_inside(buffer: PickBuffer, lasso: Shape, at: Size) {
+  claim if buffer.enclosed_by(lasso) returns found and found.get(at) is some(object) {
+    object.is_whole() == every y in 0..buffer.height {
+      every x in 0..buffer.width {
+        if buffer.object_at(x, y) == object.id { lasso.covers(x, y) }
+      }
+    }
+  }
+
+  if buffer.enclosed_by(lasso) returns found and found.get(at) is some(object) {
+    count_of_part(
+      buffer.width,
+      buffer.height,
+      (x, y) => lasso.covers(x, y) and buffer.object_at(x, y) == object.id,
+      (x, y) => buffer.object_at(x, y) == object.id,
     )
   }
 }

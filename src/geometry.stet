@@ -15,6 +15,15 @@ pub spec fn Shape.is_valid(self) -> Bool {
   }
 }
 
+// This is a true reason to refuse the shape.
+pub spec fn Shape.has_fault(self, reason: ShapeError) -> Bool {
+  is_negative = self is :circle(_, _, radius) and radius < 0.0
+  match reason {
+    :negative_radius => is_negative
+    :out_of_range => not is_negative and not @is_valid()
+  }
+}
+
 spec fn are_in_range(corners: [Point]) -> Bool {
   every corner in corners { is_in_range(corner.x) and is_in_range(corner.y) }
 }

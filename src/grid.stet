@@ -67,3 +67,47 @@ proof fn row_count_is_positive(width: Pixels, y: Pixels, passes: fn(Int, Int) ->
 
   if width > 0 { row_count_is_positive(width - 1, y, passes) }
 }
+
+// Some of a set's pixels are as many as all of them only if none is left out.
+pub proof fn count_of_part(
+  width: Pixels,
+  height: Pixels,
+  part: fn(Int, Int) -> Bool,
+  whole: fn(Int, Int) -> Bool,
+) {
+  require every y in 0..height {
+    every x in 0..width {
+      if part(x, y) { whole(x, y) }
+    }
+  }
+
+  claim count_pixels(width, height, part) <= count_pixels(width, height, whole)
+  claim (count_pixels(width, height, part) == count_pixels(width, height, whole))
+    == every y in 0..height {
+      every x in 0..width { part(x, y) == whole(x, y) }
+    }
+
+  if height > 0 {
+    count_of_part(width, height - 1, part, whole)
+    row_count_of_part(width, height - 1, part, whole)
+  }
+}
+
+proof fn row_count_of_part(
+  width: Pixels,
+  y: Pixels,
+  part: fn(Int, Int) -> Bool,
+  whole: fn(Int, Int) -> Bool,
+) {
+  spec in_part = range_list(0, width).count(x => part(x, y))
+  spec in_whole = range_list(0, width).count(x => whole(x, y))
+
+  require every x in 0..width {
+    if part(x, y) { whole(x, y) }
+  }
+
+  claim in_part <= in_whole
+  claim (in_part == in_whole) == every x in 0..width { part(x, y) == whole(x, y) }
+
+  if width > 0 { row_count_of_part(width - 1, y, part, whole) }
+}

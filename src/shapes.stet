@@ -93,6 +93,7 @@ pub spec fn Figure.is_of(self, shape: Shape, clip: Bounds) -> Bool {
 
 pub fn Figure.new(shape: Shape, clip: Bounds) -> Figure fails ShapeError {
   claim succeeds == shape.is_valid()
+  claim if fails reason { shape.has_fault(reason) }
   claim if succeeds { result.is_of(shape, clip) }
 
   match shape {
@@ -123,6 +124,7 @@ pub fn Figure.new(shape: Shape, clip: Bounds) -> Figure fails ShapeError {
 
 fn figure_of_rings(rings: [List<Point>], clip: Bounds) -> Figure fails ShapeError {
   claim succeeds == every corners in rings { are_in_range(corners) }
+  claim if fails reason { reason == :out_of_range }
   claim if succeeds {
     result.bounds.right <= clip.right
       and result.bounds.bottom <= clip.bottom
@@ -166,6 +168,7 @@ inline fn add_ring(edit edges: List<Edge>, edit extent: Extent, corners: [Point]
     fails ShapeError {
   proved require are_closed(edges)
   claim succeeds == are_in_range(corners)
+  claim if fails reason { reason == :out_of_range }
   claim if succeeds {
     are_closed(edges) and extent.has_all(corners) and extent.includes(old extent)
   }
@@ -251,6 +254,7 @@ fn snap(coordinate: F64) -> Units fails ShapeError {
   claim never panics
   claim succeeds == (coordinate.abs() <= 4_000_000.0)
   claim if succeeds { coordinate < 0.0 or result >= 0 }
+  claim if succeeds { (F64(result) / 4_294_967_296.0 - coordinate).abs() <= 1e-8 }
 
   if not coordinate.abs() <= F64(max_coordinate) { fail :out_of_range }
   scaled = coordinate * F64(units_per_pixel)

@@ -94,7 +94,7 @@ test "a center is on an edge if it's within 2^-16 across, or 2^-28 down" {
   expect picture(:rect(0, down + 0.51 * unit, 1, 1), 1, 2) == ". #"
 }
 
-// The claims take snap's rounding as given. Far from zero, a float has no room for the offset.
+// The claims only bound snap's error. Far from zero, a float has no room for the offset.
 test "any coordinate is rounded to the nearest unit, and a half goes up" (units: Units) {
   nearest = units / each(1, 4, 4096, 1 << 32)
   exact = F64(nearest) + each(-0.5, -0.499, 0.0, 0.499)

@@ -9,6 +9,7 @@ type Stack {
 
 fn Stack.new(items: [Item], width: Pixels, height: Pixels) -> Stack fails PlanError {
   claim succeeds == is_valid_plan(items)
+  claim if fails error { is_fault_of(error, items) }
   claim if succeeds { are_numbered(result.objects, result.owners, items, 0) }
   claim if succeeds {
     are_layered(result.layers, result.objects, items, 0, width, height)
@@ -41,7 +42,7 @@ inline fn Stack.number(edit self, items: [Item], at: Size) -> Owner fails PlanEr
   proved require at < items.size
     and items[at].is_drawn()
     and are_numbered(@objects, @owners, items, at + 1)
-  claim if fails { not is_valid_plan(items) }
+  claim if fails error { not is_valid_plan(items) and is_fault_of(error, items) }
   claim if succeeds {
     are_numbered(@objects, @owners, items, at) and stands_for(@objects, result, items[at])
   }

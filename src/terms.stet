@@ -14,6 +14,18 @@ spec fn is_valid_plan(items: [Item]) -> Bool {
   }
 }
 
+// The object that a refusal names does have that fault.
+spec fn is_fault_of(error: PlanError, items: [Item]) -> Bool {
+  match error {
+    :bad_shape(id, reason) => any item in items {
+      item.id == id and item.is_drawn() and item.shape.has_fault(reason)
+    }
+    :both_selectable_and_solid(id) => (any item in items {
+      item.id == id and item.role == :selectable
+    }) and (any item in items { item.id == id and item.role == :solid })
+  }
+}
+
 // The position of the topmost item that covers a pixel and isn't see-through.
 spec fn top_item(items: [Item], x: Int, y: Int) -> Int? {
   items.find_last_where(item => item.is_drawn() and item.shape.covers(x, y))
