@@ -169,12 +169,14 @@ fn Region.with_copy(self, drop: Int, height: Pixels) -> Region {
 
   var both = Region.new(), next = 0
   for done, span in @spans {
+    // The next span of the region, and the next of its copy, can each still be added in order.
     invariant if @spans.get(next) is some(own) { both.can_add_at(own.left, own.y) }
     invariant if @spans.get(done) is some(moved) { both.can_add_at(moved.left, moved.y + drop) }
 
     y = span.y + drop
     if not 0 <= y < height { continue }
     while next < @spans.size and (@spans[next].y, @spans[next].left) <= (y, span.left) {
+      // Adding the region's own spans keeps that so.
       invariant if @spans.get(next) is some(own) { both.can_add_at(own.left, own.y) }
 
       both.add(@spans[next])
