@@ -1,6 +1,8 @@
 # Notes
 
 ## Open questions
+- **Is a sliver enough to be picked?** Here one visible pixel is, from anywhere in reach. A caller that rounds its corners, even to F32, can push a covered cabin past a slanted edge of its cover, and then it can be picked. The alternative is a least number of visible pixels, which would also rule out tiny icons.
+- **Can something thinner than a pixel be tapped?** Here it can't if it misses the pixels' centers, as a door may when the plan is zoomed out, though a smoothed picture still shows it faintly. The alternative is to give every shape at least one pixel.
 - **Does a solid decoration swallow a tap?** Here it only hides what's under it. A tap on a pillar still goes to the nearest selectable pixel in reach, as a tap on the wall between two cabins should.
 - **Has a see-through decoration any visible pixels?** Here it has none. Its pixels count for whatever shows through it.
 - **Does a loop enclose an object that it cuts through?** The caller decides. Each selectable object with a pixel in the loop is reported, with how many are inside and how many it has.
@@ -20,4 +22,4 @@
 - See-through items are skipped unread, so a bad coordinate in one doesn't get the plan refused.
 - A solid object can be outlined and counted by its id, though no tap or loop returns it.
 - An outline is cut off at the buffer's edge, and doesn't run along it.
-- A polygon or a loop with fewer than three corners covers nothing, and isn't an error.
+- A polygon or a loop with fewer than three corners covers nothing, and is only refused if a coordinate is bad.

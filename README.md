@@ -51,7 +51,7 @@ demo/main.stet is a longer example, with polygons and a freehand loop, which pri
 
 **Pixels.** Coordinates are floats, in pixels from the top left, and are rounded to 2⁻³². A shape covers a pixel if the pixel's center is inside it, and a center on its left or top edge counts as inside, even for a circle. To be exact, the point that's tested is 2⁻¹⁶ to the right of the center and 2⁻²⁸ below it, so that rounding doesn't let an object show through a cover that just fits it. For that to work, do your pan and zoom in F64.
 
-**Limits.** To keep the arithmetic exact, coordinates and radii have to be within ±4,000,000. A plan or a loop fails if it has one that isn't, a NaN or a negative radius. A width, height, reach or thickness is from 0 to 4,000,000, and a plan has fewer than 2^32 items.
+**Limits.** To keep the arithmetic exact, coordinates and radii have to be within ±4,000,000, and so does a rectangle's far corner. A plan or a loop fails if it has one that isn't, a NaN or a negative radius. A width, height, reach or thickness is from 0 to 4,000,000, and a plan has fewer than 2^32 items.
 
 ## Speed
 
@@ -63,6 +63,8 @@ bench/main.stet draws a ship of 8,000 cabins, with their walls, doors, icons and
 | A tap, with a reach of 24 | 0.8 µs |
 | A loop that's 340 pixels across, or most of the screen | 32 µs, or 1.5 ms |
 | An outline around one cabin, or all 8,000 | 2 µs, or 3 ms |
+
+It's meant for buffers about the size of a screen. Drawing takes time for the buffer's area even if it's empty, and a polygon or a path takes time for its corners times its height. An empty buffer of 400,000 by 400,000 takes 6 s, so the largest would take about ten minutes, and a path of 640,000 corners down 1,280,000 rows takes 27 s.
 
 ## What's proved, and what's tested
 
