@@ -80,7 +80,7 @@ These are **proved** for every plan, tap, loop and selection:
 
 proved.stet states SPEC.md's promises from the plan to the answer. The other claims are on the calls in deckpick.stet, in words that src/terms.stet and src/geometry.stet define. src/proofs/ only helps the prover.
 
-**Where the proofs stop.** "Covered" and "visible" are about pixels, after rounding, which is proved to move a coordinate by no more than about 10⁻⁸ of a pixel. They say nothing of time or memory, and rely on the claims of Stet's own library. Painting is proved for pixels of type `u8` and `u32`.
+**Where the proofs stop.** "Covered" and "visible" are about pixels, after rounding, which is proved to move a coordinate by no more than about 10⁻⁸ of a pixel. The proofs say nothing of time or memory, and rely on the claims of Stet's own library. Painting is proved for pixels of type `u8` and `u32`.
 
 **Only tested:** that a coordinate is rounded to the nearest 2⁻³², that an object stays covered through a pan, a zoom or a turn (tests/covering.tests), and a refusal's wording. The tests also compare random plans with a plain version that paints every pixel (tests/plain.tests), which is a check on the claims' own definitions. test/full_size.stet checks the whole ship, 280,000 objects, and the widest and tallest buffers, against answers that were worked out by hand.
 
