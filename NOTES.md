@@ -1,11 +1,7 @@
 # Notes
 
 ## Open questions
-- **Is a sliver enough to be picked?** Here one visible pixel is, from anywhere in reach. A caller that rounds its corners, even to F32, can push a covered cabin past a slanted edge of its cover, and then it can be picked. The alternative is a least number of visible pixels, which would also rule out tiny icons.
-- **Can something thinner than a pixel be tapped?** Here it can't if it misses the pixels' centers, as a door may when the plan is zoomed out, though a smoothed picture still shows it faintly. The alternative is to give every shape at least one pixel.
-- **Does a solid decoration swallow a tap?** Here it only hides what's under it. A tap on a pillar still goes to the nearest selectable pixel in reach, as a tap on the wall between two cabins should.
-- **Has a see-through decoration any visible pixels?** Here it has none. Its pixels count for whatever shows through it.
-- **Does a loop enclose an object that it cuts through?** The caller decides. Each selectable object with a pixel in the loop is reported, with how many are inside and how many it has.
+None.
 
 ## Rules that must always hold
 1. What I see is what I hit: each pixel belongs to the topmost shape there that isn't see-through.
@@ -14,8 +10,17 @@
 4. A see-through decoration never blocks a tap, or changes any other answer.
 5. Pixel counts are exact, for a whole object and for the part of it inside a loop.
 6. An outline goes all the way around what I can see of my selection, and never paints over it.
+7. A group is exactly its members: its count and its outline are those of its objects taken together, and a loop by kind counts no pixel twice.
+8. Groups never change which pixel a tap finds, or whether it finds one.
+9. No tap or loop gives me a group unless one of its selectable objects is showing.
 
 ## Other rules
+- One visible pixel is enough to be picked, from anywhere in reach.
+- A shape that misses every pixel's center can't be tapped.
+- A solid decoration doesn't swallow a tap. It only hides what's under it.
+- A see-through decoration has no pixels. They count for whatever shows through it.
+- A loop reports the objects that it cuts, with counts.
+- Buffers far larger than a screen needn't be fast.
 - A tap's reach passes over walls and other solid objects. It's measured between the centers of pixels.
 - For breaking a tie, an object with several parts is as high in the stack as its topmost part that isn't see-through, even if that part is covered or off the buffer.
 - If several pixels of the picked object are equally near, the hit has the first in reading order.
@@ -23,3 +28,14 @@
 - A solid object can be outlined and counted by its id, though no tap or loop returns it.
 - An outline is cut off at the buffer's edge, and doesn't run along it.
 - A polygon or a loop with fewer than three corners covers nothing, and is only refused if a coordinate is bad.
+
+### Groups
+- A group has an id, a kind and members, which are objects or other groups, to any depth. Groups may come in any order, and may be empty.
+- A member that's repeated in one group counts once. One that's absent or only see-through adds nothing, but is still listed by its group.
+- A plan is refused if a group's id is also another group's or that of an item that isn't see-through, even one that's covered or off the buffer. It's refused if two groups list the same id, even an absent one, or if a group is inside itself. With several faults, any one may be named.
+- A group that only hangs from a cycle is never named as inside itself.
+- If a see-through item has a group's id, that id means the group.
+- A group stands for all of its objects, solid ones too, in counts and outlines.
+- In a tap or a loop by kind, an object answers as the outermost group of that kind that it's in, or as itself if there's none. Ties are still broken between objects.
+- A loop by kind lists an id if a selectable object that answers as it shows inside. Both counts take in its solid objects too.
+- A tap or a loop with no kind, and asking what's at a pixel, give objects.
