@@ -9,6 +9,7 @@ pub module
 import ./src/compositor { Layer, are_clipped, top_owner }
 import ./src/grid { Bounds, count_is_positive, count_pixels, counts_agree }
 import ./src/nearest { squared_distance }
+import ./src/nesting { Nesting }
 import ./src/regions { Region, are_in_order, has_pixel }
 import ./src/rows { Owner, Row, background }
 import ./src/shapes { Figure }
@@ -16,6 +17,9 @@ import ./src/tally { Tally, is_owner }
 
 part src/stack, src/terms, src/proofs/deckpick
 
+pub type Group = nesting.Group
+pub type GroupError = nesting.GroupError
+pub type Kind = nesting.Kind
 pub type Pixels = grid.Pixels
 pub type Point = shapes.Point
 pub type Shape = shapes.Shape
@@ -55,6 +59,7 @@ pub type PickBuffer {
   objects: List<Object>,  // By Owner: the background, and then the objects from the top down.
   owners: Map<ObjectId, Owner>,
   counts: List<Int>,  // How many pixels each Owner has.
+  nesting: Nesting = Nesting.empty(),
 }
   where rows.size == height
     and rows.all(row => row.width() == width)
@@ -97,6 +102,18 @@ pub fn PickBuffer.new(width: Pixels, height: Pixels, items: [Item]) -> PickBuffe
   totals = Tally.of_image(drawn, width, objects.size)
   PickBuffer { width, height, rows: drawn, objects, owners, counts: totals.counts }
 }
+
+// The same plan with these groups, in place of any that it had. They may come in any order.
+pub fn PickBuffer.with_groups(take self, groups: [Group]) -> PickBuffer fails GroupError {
+  nested = Nesting.new(groups, @owners)
+  PickBuffer { ..self, nesting: nested }
+}
+
+// This is none unless the id is a group's.
+pub fn PickBuffer.kind_of(self, id: ObjectId) -> Kind? { @nesting.kind_of(id) }
+
+// The group that lists this id as a member, whether or not the plan has anything with that id.
+pub fn PickBuffer.group_of(self, id: ObjectId) -> ObjectId? { @nesting.group_of(id) }
 
 // The object that's visible at a pixel, whether or not it's selectable.
 pub fn PickBuffer.object_at(self, x: Int, y: Int) -> ObjectId? {

@@ -1,5 +1,5 @@
 // A slow and obvious version of the package, which keeps every pixel and shares none of its code.
-import deckpick { Enclosed, Hit, Item, ObjectId, Point, Shape, Span }
+import deckpick { Enclosed, Group, GroupError, Hit, Item, ObjectId, Point, Shape, Span }
 
 pub data Cell { id: ObjectId, is_selectable: Bool }
 pub data Picture { width: Size, height: Size, cells: List<List<Cell?>>, stack: List<ObjectId> }
@@ -85,6 +85,35 @@ pub fn Picture.outline(self, selection: [ObjectId], thickness: Int) -> List<Span
   }
 
   spans
+}
+
+// The groups that an id is in, from the inside out. Around a cycle, this stops after a full lap.
+pub fn groups_around(groups: [Group], id: ObjectId) -> List<Group> {
+  var around = List<Group>(), inner = id
+  for _ in groups {
+    outer = groups.first_where(group => group.members.has(inner)) else break
+    around.push(outer)
+    inner = outer.id
+  }
+
+  around
+}
+
+// Every reason to refuse these groups.
+pub fn Picture.faults_of(self, groups: [Group]) -> List<GroupError> {
+  var faults = List<GroupError>()
+  for group in groups {
+    id = group.id
+    if @stack.has(id) or groups.count(other => other.id == id) > 1 { faults.push(:id_taken(id)) }
+    if groups_around(groups, id).any(outer => outer.id == id) { faults.push(:inside_itself(id)) }
+    for member in group.members {
+      if groups.count(other => other.members.has(member)) > 1 {
+        faults.push(:in_two_groups(member))
+      }
+    }
+  }
+
+  faults
 }
 
 // These floats give exact answers, since the tests' coordinates are small multiples of 1/256.

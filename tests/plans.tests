@@ -1,5 +1,5 @@
 // Plans for the other tests to draw.
-import deckpick { Item, ObjectId, PickBuffer, Pixels, Point, Role, Shape }
+import deckpick { Group, Item, ObjectId, PickBuffer, Pixels, Point, Role, Shape }
 import random { Rng }
 
 import ./plain { Picture }
@@ -45,6 +45,34 @@ pub fn random_plan(edit rng: Rng) -> Plan {
   })
 
   Plan { width, height, items }
+}
+
+// A random plan's groups have ids below this.
+pub const group_id_count = 18
+
+// Valid groups of kinds 0 to 2, in any order. They take ids that no object has, such as those of
+// see-through items, and some of their members are repeated or absent.
+pub fn random_groups(edit rng: Rng, plan: Plan) -> List<Group> {
+  var ids = List.filled_by(group_id_count, id => id), groups = List<Group>()
+  rng.shuffle(edit ids)
+  (objects, unused) = (ids.filter(id => plan.draws(id)), ids.filter(id => not plan.draws(id)))
+  group_count = rng.below(9)
+  for at, id in unused + objects {
+    if groups.size > 0 and rng.chance(0.8) {
+      lister = if rng.chance(0.4) { groups.size - 1 } else { rng.below(groups.size) }
+      groups[lister].members.grow_by(rng.between(1, 2), id)
+    }
+
+    if at < group_count { groups.push(Group { id, kind: rng.below(3), members: [] }) }
+  }
+
+  for edit group in groups { rng.shuffle(edit group.members) }
+  rng.shuffle(edit groups)
+  groups
+}
+
+fn Plan.draws(self, id: ObjectId) -> Bool {
+  @items.any(item => item.id == id and item.role != :see_through)
 }
 
 // Half of these are on a grid of half pixels, so that edges often pass right through centers.

@@ -1,0 +1,110 @@
+import deckpick { Group, GroupError, Item, ObjectId, PickBuffer }
+import random
+
+import ./plain { groups_around }
+import ./plans { group_id_count, random_groups, random_plan, rect }
+
+fn group(id: ObjectId, kind: Int, take members: List<ObjectId>) -> Group {
+  Group { id, kind, members }
+}
+
+// Two cabins and a lift. The first has a wall, an icon and a label, and the second has a door.
+fn items() -> List<Item> {
+  [
+    rect(11, 2, 2, 8, 6),
+    rect(21, 11, 2, 8, 6),
+    rect(13, 10, 2, 1, 6, :solid),
+    rect(12, 5, 4, 2, 2),
+    rect(22, 14, 7, 2, 2),
+    rect(30, 22, 3, 3, 3),
+    rect(101, 2, 2, 8, 6, :see_through),
+  ]
+}
+
+fn groups() -> List<Group> {
+  [group(500, 2, [101, 102]), group(101, 1, [11, 12, 13]), group(102, 1, [21, 22, 22, 99])]
+}
+
+fn suite(more: [Group] = []) -> PickBuffer {
+  PickBuffer(30, 10, items()).with_groups(groups() + more)
+}
+
+test "any id can be asked for its kind and its group" {
+  buffer = suite()
+  expect [101, 500, 12, 99].map(id => buffer.kind_of(id)) == [1, 2, none, none]
+  expect [12, 101, 99, 500, 30].map(id => buffer.group_of(id)) == [101, 500, 102, none, none]
+  expect buffer.object_at(5, 4) == 12
+}
+
+test "new groups take the place of the old" {
+  buffer = suite().with_groups([group(101, 3, [30])])
+  expect buffer.kind_of(101) == 3 and buffer.kind_of(500) is none
+  expect buffer.group_of(30) == 101 and buffer.group_of(12) is none
+}
+
+test "a group can't have the id of an object or of another group" {
+  id = each(30, 13, 102)
+  expect suite([group(id, 1, [])]) fails GroupError.id_taken(id)
+}
+
+test "an object's id is taken even if it's off the buffer, but the background has none" {
+  buffer = PickBuffer(5, 5, [rect(1, 9, 9, 1, 1)])
+  expect buffer.with_groups([group(1, 1, [])]) fails :id_taken(1)
+  expect buffer.with_groups([group(0, 1, [1])]).kind_of(0) == 1
+}
+
+test "two groups can't list the same id, even an absent one" {
+  id = each(22, 99, 101)
+  expect suite([group(103, 1, [id])]) fails GroupError.in_two_groups(id)
+}
+
+test "a group can't be inside itself, and one that hangs from the cycle isn't blamed" {
+  expect suite([group(7, 1, [7])]) fails :inside_itself(7)
+  expect suite([group(7, 1, [8]), group(8, 1, [7, 500])]) fails :inside_itself(7 | 8)
+}
+
+test "a refusal gives its reason and the id" {
+  expect "{GroupError.id_taken(30)}" == "group 30 has the id of an object or of another group"
+  expect "{GroupError.in_two_groups(22)}" == "22 is in two groups"
+  expect "{GroupError.inside_itself(7)}" == "group 7 is inside itself"
+}
+
+// This wouldn't compile if drawing had another way to fail.
+test "a program with no groups has just two refusals to handle" {
+  _ = PickBuffer(1, 1, [rect(7, 0, 0, 1, 1), rect(7, 0, 0, 1, 1, :solid)]) catch error {
+    expect match error {
+      :bad_shape(_, _) => false
+      :both_selectable_and_solid(id) => id == 7
+    }
+
+    return
+  }
+
+  panic("the plan should be refused")
+}
+
+test "groups are refused just when a plain search finds the fault" (seed: u32) {
+  var rng = random.new(seed)
+  plan = random_plan(edit rng)
+  var changed = random_groups(edit rng, plan)
+  for _ in 0..rng.below(3) {
+    id = rng.below(group_id_count)
+    if changed.is_empty() or rng.chance(0.3) {
+      changed.push(group(id, 0, []))
+    } else {
+      changed[rng.below(changed.size)].members.push(id)
+    }
+  }
+
+  (drawn, faults) = (plan.buffer(), plan.picture().faults_of(changed))
+  buffer = drawn.with_groups(changed) catch error {
+    expect faults.has(error)
+    return
+  }
+
+  expect faults.is_empty()
+  for id in 0..group_id_count {
+    expect buffer.kind_of(id) == changed.first_where(other => other.id == id)?.kind
+    expect buffer.group_of(id) == groups_around(changed, id).first()?.id
+  }
+}
