@@ -60,6 +60,7 @@ pub type PickBuffer {
   owners: Map<ObjectId, Owner>,
   counts: List<Int>,  // How many pixels each Owner has.
   nesting: Nesting = Nesting.empty(),
+  group_counts: List<Int> = [],  // How many pixels each group has, by its position.
 }
   where rows.size == height
     and rows.all(row => row.width() == width)
@@ -106,7 +107,24 @@ pub fn PickBuffer.new(width: Pixels, height: Pixels, items: [Item]) -> PickBuffe
 // The same plan with these groups, in place of any that it had. They may come in any order.
 pub fn PickBuffer.with_groups(take self, groups: [Group]) -> PickBuffer fails GroupError {
   nested = Nesting.new(groups, @owners)
-  PickBuffer { ..self, nesting: nested }
+  group_counts = @count_groups(nested)
+  PickBuffer { ..self, nesting: nested, group_counts }
+}
+
+// Adds up each group's members, starting with the innermost.
+fn PickBuffer.count_groups(self, nested: Nesting) -> List<Int> {
+  var totals = List.filled(nested.groups.size, 0)
+  for at in reverse nested.order {
+    for member in nested.groups[at].members {
+      totals[at] += if nested.position_of(member) is some(inner) {
+        totals[inner]
+      } else {
+        @count_object(member)
+      }
+    }
+  }
+
+  totals
 }
 
 // This is none unless the id is a group's.
@@ -131,12 +149,22 @@ internal fn PickBuffer.owner_at(self, x: Int, y: Int) -> Owner {
   if 0 <= y < @height { @rows[y].owner_at(x) } else { background }
 }
 
-// This is 0 for an object that's covered, off the buffer, see-through or not in the plan.
+// A group has the pixels of all the objects in it, solid ones too. This is 0 for an object that's
+// covered, off the buffer, see-through or not in the plan.
 pub fn PickBuffer.visible_pixels(self, id: ObjectId) -> Int {
   claim never panics
   claim terminates
 
   // The count is exact.
+  claim result == count_pixels(@width, @height, (x, y) => @is_shown_at(id, x, y))
+  claim if @kind_of(id) is none {
+    result == count_pixels(@width, @height, (x, y) => @object_at(x, y) == id)
+  }
+
+  if @nesting.position_of(id) is some(at) { @group_counts[at] } else { @count_object(id) }
+}
+
+fn PickBuffer.count_object(self, id: ObjectId) -> Int {
   claim result == count_pixels(@width, @height, (x, y) => @object_at(x, y) == id)
 
   spec counted = @owners.get(id).map(owner => Int(owner)) else -1

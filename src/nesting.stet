@@ -28,7 +28,7 @@ pub GroupError is Shown {
 pub type Position = Size
 
 pub type Nesting {
-  pub readonly groups: List<Group>,
+  pub readonly groups: List<Group>,  // With no member repeated.
   positions: Map<ObjectId, Position>,
   listers: Map<ObjectId, Position>,    // The group that lists each member.
   parents: List<Position?>,            // The same for each group, to climb without hashing.
@@ -44,7 +44,13 @@ pub fn Nesting.new(groups: [Group], owners: Map<ObjectId, Owner>) -> Nesting fai
   listers = find_listers(groups)
   parents = groups.map(group => listers.get(group.id))
   order = outer_first(groups, parents)
-  Nesting { groups: copy groups, positions, listers, parents, order }
+  Nesting { groups: groups.map(without_repeats), positions, listers, parents, order }
+}
+
+fn without_repeats(group: Group) -> Group {
+  var members = group.members.sorted()
+  members.dedup()
+  Group { id: group.id, kind: group.kind, members }
 }
 
 fn find_positions(groups: [Group], owners: Map<ObjectId, Owner>) -> Map<ObjectId, Position>
@@ -92,6 +98,20 @@ fn outer_first(groups: [Group], parents: [Position?]) -> List<Position> fails Gr
   order
 }
 
+pub fn Nesting.position_of(self, id: ObjectId) -> Position? { @positions.get(id) }
+
 pub fn Nesting.kind_of(self, id: ObjectId) -> Kind? { @groups[try @positions.get(id)].kind }
 
 pub fn Nesting.group_of(self, id: ObjectId) -> ObjectId? { @groups[try @listers.get(id)].id }
+
+// The id is `outer` itself, or a member of it at any depth.
+pub spec fn Nesting.is_in(self, id: ObjectId, outer: ObjectId) -> Bool {
+  decreases @rank_of(id)
+
+  id == outer or (@group_of(id) is some(group) and @is_in(group, outer))
+}
+
+// This falls with each step outward.
+spec fn Nesting.rank_of(self, id: ObjectId) -> Int {
+  if @listers.get(id) is some(at) { (@order.find(at) else 0) + 1 } else { 0 }
+}

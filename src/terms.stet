@@ -59,6 +59,11 @@ spec fn PickBuffer.is_ranked_as(self, items: [Item]) -> Bool {
   }
 }
 
+// The pixel shows the object with this id, or any object in the group with this id.
+internal spec fn PickBuffer.is_shown_at(self, id: ObjectId, x: Int, y: Int) -> Bool {
+  @object_at(x, y) is some(object) and @nesting.is_in(object, id)
+}
+
 spec fn PickBuffer.is_enclosed(self, found: Enclosed, lasso: Shape) -> Bool {
   found.visible_pixels == count_pixels(@width, @height, (x, y) => @object_at(x, y) == found.id)
     and found.pixels_inside == count_pixels(

@@ -2,7 +2,7 @@ import deckpick { Group, GroupError, Item, ObjectId, PickBuffer }
 import random
 
 import ./plain { groups_around }
-import ./plans { group_id_count, random_groups, random_plan, rect }
+import ./plans { group_id_count, random_grouped, random_groups, random_plan, rect }
 
 fn group(id: ObjectId, kind: Int, take members: List<ObjectId>) -> Group {
   Group { id, kind, members }
@@ -29,6 +29,16 @@ fn suite(more: [Group] = []) -> PickBuffer {
   PickBuffer(30, 10, items()).with_groups(groups() + more)
 }
 
+// The same, with a solid cover over the first cabin's floor, at this place in the stack.
+fn covered_suite(level: Size) -> PickBuffer {
+  var covered = items()
+  covered.insert(level, rect(40, 2, 2, 8, 6, :solid))
+  PickBuffer(30, 10, covered).with_groups(groups())
+}
+
+const in_front = 7
+const under_icon = 3
+
 test "any id can be asked for its kind and its group" {
   buffer = suite()
   expect [101, 500, 12, 99].map(id => buffer.kind_of(id)) == [1, 2, none, none]
@@ -40,6 +50,7 @@ test "new groups take the place of the old" {
   buffer = suite().with_groups([group(101, 3, [30])])
   expect buffer.kind_of(101) == 3 and buffer.kind_of(500) is none
   expect buffer.group_of(30) == 101 and buffer.group_of(12) is none
+  expect buffer.visible_pixels(101) == 9 and buffer.visible_pixels(500) == 0
 }
 
 test "a group can't have the id of an object or of another group" {
@@ -106,5 +117,21 @@ test "groups are refused just when a plain search finds the fault" (seed: u32) {
   for id in 0..group_id_count {
     expect buffer.kind_of(id) == changed.first_where(other => other.id == id)?.kind
     expect buffer.group_of(id) == groups_around(changed, id).first()?.id
+  }
+}
+
+test "a group has the visible pixels of all its objects, solid ones too" {
+  buffer = suite([group(700, 1, [])])
+  expect [11, 12, 101, 102, 500, 99, 700].map(id => buffer.visible_pixels(id))
+    == [44, 4, 54, 50, 104, 0, 0]
+  expect covered_suite(in_front).visible_pixels(101) == 6
+  expect covered_suite(under_icon).visible_pixels(101) == 10
+}
+
+test "groups' counts agree with asking about every pixel" (seed: u32) {
+  var rng = random.new(seed)
+  (buffer, picture) = random_grouped(edit rng)
+  for id in 0..group_id_count {
+    expect buffer.visible_pixels(id) == picture.visible_pixels(id)
   }
 }

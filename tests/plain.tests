@@ -2,7 +2,14 @@
 import deckpick { Enclosed, Group, GroupError, Hit, Item, ObjectId, Point, Shape, Span }
 
 pub data Cell { id: ObjectId, is_selectable: Bool }
-pub data Picture { width: Size, height: Size, cells: List<List<Cell?>>, stack: List<ObjectId> }
+
+pub data Picture {
+  width: Size,
+  height: Size,
+  cells: List<List<Cell?>>,
+  stack: List<ObjectId>,
+  groups: List<Group> = [],
+}
 
 // Paints each item over the last, by asking about every pixel.
 pub fn Picture.new(width: Size, height: Size, items: [Item]) -> Picture {
@@ -24,7 +31,14 @@ pub fn Picture.new(width: Size, height: Size, items: [Item]) -> Picture {
 pub fn Picture.cell(self, x: Int, y: Int) -> Cell? { try (try @cells.get(y)).get(x) }
 
 pub fn Picture.visible_pixels(self, id: ObjectId) -> Int {
-  @cells.sum(row => row.count(cell => cell?.id == id))
+  objects = @objects_of(id)
+  @cells.sum(row => row.count(cell => cell is some(shown) and objects.has(shown.id)))
+}
+
+// The objects that an id stands for.
+fn Picture.objects_of(self, id: ObjectId) -> List<ObjectId> {
+  group = @groups.first_where(other => other.id == id) else return [id]
+  group.members.flat_map(member => @objects_of(member))
 }
 
 // Measures to every selectable pixel. Of equally good ones, it takes the first in reading order.

@@ -71,6 +71,13 @@ pub fn random_groups(edit rng: Rng, plan: Plan) -> List<Group> {
   groups
 }
 
+// A random plan with groups, as the package and the plain version each draw it.
+pub fn random_grouped(edit rng: Rng) -> (PickBuffer, Picture) {
+  plan = random_plan(edit rng)
+  groups = random_groups(edit rng, plan)
+  (plan.buffer().with_groups(groups), Picture { ..plan.picture(), groups })
+}
+
 fn Plan.draws(self, id: ObjectId) -> Bool {
   @items.any(item => item.id == id and item.role != :see_through)
 }
