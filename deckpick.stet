@@ -302,7 +302,8 @@ pub fn PickBuffer.enclosed_by(self, lasso: Shape) -> List<Enclosed> fails ShapeE
 
 // Traces around the visible pixels of the selected objects, taken together. The outline has each
 // unselected pixel that's within `thickness` of a selected one, both across and down. Its spans are
-// in reading order, and don't overlap. An id with no visible pixels adds nothing.
+// in reading order, and don't overlap. A group stands for all of its objects, and an id with no
+// visible pixels adds nothing.
 pub fn PickBuffer.outline(self, selection: [ObjectId], thickness: Pixels = 1) -> List<Span> {
   claim never panics
   claim terminates
@@ -316,7 +317,7 @@ pub fn PickBuffer.outline(self, selection: [ObjectId], thickness: Pixels = 1) ->
     }
   }
 
-  around = @region_of(selection).surround(thickness, @width, @height)
+  around = @region_of(@nesting.expand(selection)).surround(thickness, @width, @height)
   proof regions.spans_are_within(around, @width, @height)
   around.into_spans()
 }
@@ -350,7 +351,9 @@ pub fn PickBuffer.paint_outline<Color: Plain>(
 fn PickBuffer.region_of(self, selection: [ObjectId]) -> Region {
   claim result.is_within(@width, @height)
   claim every y: Pixels {
-    every x: Pixels { result.has(x, y) == @is_selected_at(selection, x, y) }
+    every x: Pixels {
+      result.has(x, y) == (@object_at(x, y) is some(id) and selection.has(id))
+    }
   }
 
   var is_selected = List.filled(@objects.size, false), bounds = Bounds.of_nothing()

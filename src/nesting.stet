@@ -104,6 +104,22 @@ pub fn Nesting.kind_of(self, id: ObjectId) -> Kind? { @groups[try @positions.get
 
 pub fn Nesting.group_of(self, id: ObjectId) -> ObjectId? { @groups[try @listers.get(id)].id }
 
+// The selected ids, followed by all that's in them at any depth. Each group is opened just once,
+// however many of the groups around it are selected.
+pub fn Nesting.expand(self, selection: [ObjectId]) -> List<ObjectId> {
+  var ids = copy selection, is_open = List.filled(@groups.size, false), next = 0
+  while next < ids.size {
+    if @positions.get(ids[next]) is some(at) and not is_open[at] {
+      is_open[at] = true
+      ids.extend(@groups[at].members)
+    }
+
+    next += 1
+  }
+
+  ids
+}
+
 // The id is `outer` itself, or a member of it at any depth.
 pub spec fn Nesting.is_in(self, id: ObjectId, outer: ObjectId) -> Bool {
   decreases @rank_of(id)

@@ -79,7 +79,7 @@ spec fn PickBuffer.is_enclosed(self, found: Enclosed, lasso: Shape) -> Bool {
 }
 
 spec fn PickBuffer.is_selected_at(self, selection: [ObjectId], x: Int, y: Int) -> Bool {
-  0 <= x < @width and 0 <= y < @height and @object_at(x, y) is some(id) and selection.has(id)
+  0 <= x < @width and 0 <= y < @height and any id in selection { @is_shown_at(id, x, y) }
 }
 
 // The pixel isn't selected, but one within `thickness` of it is, both across and down.

@@ -135,3 +135,32 @@ test "groups' counts agree with asking about every pixel" (seed: u32) {
     expect buffer.visible_pixels(id) == picture.visible_pixels(id)
   }
 }
+
+// The pixels that painting an outline changes, in reading order.
+fn painted(selection: [ObjectId]) -> List<(Int, Int)> {
+  var image = List.filled(30 * 10, false)
+  suite().paint_outline(edit image, selection, true)
+  List.filled_by(image.size, at => (at % 30, at / 30)).filter(((x, y)) => image[y * 30 + x])
+}
+
+test "a group is outlined as one, and not over its own icon" {
+  cabin = painted([101])
+  expect cabin.size == 34
+  expect cabin.all(((x, y)) => 1 <= x <= 11 and 1 <= y <= 8 and (x is 1 | 11 or y is 1 | 8))
+  expect painted([101, 12]) == cabin
+  expect painted([500]).size == 52
+}
+
+test "a member is still outlined alone" {
+  floor = painted([11])
+  expect floor.size == 36 and floor.count(((x, y)) => x is 5 | 6 and y is 4 | 5) == 4
+}
+
+test "outlines of groups and objects agree with stamping around every pixel" (seed: u32) {
+  var rng = random.new(seed)
+  (buffer, picture) = random_grouped(edit rng)
+  for thickness in [1, rng.below(6)] {
+    selection = List.filled_by(rng.below(5), _ => rng.below(group_id_count))
+    expect buffer.outline(selection, thickness) == picture.outline(selection, thickness)
+  }
+}

@@ -75,7 +75,8 @@ pub fn Picture.enclosed_by(self, lasso: Shape) -> List<Enclosed> {
 
 // Stamps a square on each selected pixel, and then reads off the marks on the other pixels.
 pub fn Picture.outline(self, selection: [ObjectId], thickness: Int) -> List<Span> {
-  is_selected = @cells.map(row => row.map(cell => cell is some(shown) and selection.has(shown.id)))
+  objects = selection.flat_map(id => @objects_of(id))
+  is_selected = @cells.map(row => row.map(cell => cell is some(shown) and objects.has(shown.id)))
   var is_near = List.filled(@height, List.filled(@width, false))
   for y in 0..@height {
     for x in 0..@width {
