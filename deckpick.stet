@@ -225,6 +225,13 @@ pub fn PickBuffer.pick(self, x: Int, y: Int, reach: Pixels) -> Hit? {
   Hit { id: @objects[found.owner].id, x: found.x, y: found.y }
 }
 
+// Finds the same pixel as `pick`, and gives the outermost group of this kind that its object is in,
+// or the object itself if there's none.
+pub fn PickBuffer.pick_by_kind(self, x: Int, y: Int, reach: Pixels, kind: Kind) -> Hit? {
+  hit = try @pick(x, y, reach)
+  Hit { ..hit, id: @nesting.answer_for(hit.id, kind) }
+}
+
 fn PickBuffer.is_selectable(self, owner: Owner) -> Bool {
   @objects.get(owner) is some(object) and object.is_selectable
 }

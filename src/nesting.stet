@@ -120,6 +120,17 @@ pub fn Nesting.expand(self, selection: [ObjectId]) -> List<ObjectId> {
   ids
 }
 
+// The outermost group of this kind that an id is in, or else the id itself.
+pub fn Nesting.answer_for(self, id: ObjectId, kind: Kind) -> ObjectId {
+  var answer = id, next = @listers.get(id)
+  while next is some(at) {
+    if @groups[at].kind == kind { answer = @groups[at].id }
+    next = @parents[at]
+  }
+
+  answer
+}
+
 // The id is `outer` itself, or a member of it at any depth.
 pub spec fn Nesting.is_in(self, id: ObjectId, outer: ObjectId) -> Bool {
   decreases @rank_of(id)

@@ -1,4 +1,4 @@
-import deckpick { Group, GroupError, Item, ObjectId, PickBuffer }
+import deckpick { Group, GroupError, Hit, Item, ObjectId, PickBuffer }
 import random
 
 import ./plain { groups_around }
@@ -162,5 +162,43 @@ test "outlines of groups and objects agree with stamping around every pixel" (se
   for thickness in [1, rng.below(6)] {
     selection = List.filled_by(rng.below(5), _ => rng.below(group_id_count))
     expect buffer.outline(selection, thickness) == picture.outline(selection, thickness)
+  }
+}
+
+test "a tap gives the group of the kind that's asked for, or else the object" {
+  buffer = suite()
+  expect buffer.pick(5, 4, 0) == Hit { id: 12, x: 5, y: 4 }
+  for (kind, id) in [(1, 101), (2, 500), (7, 12)] {
+    expect buffer.pick_by_kind(5, 4, 0, kind) == Hit { id, x: 5, y: 4 }
+  }
+
+  expect buffer.pick_by_kind(22, 4, 8, kind: 1) == Hit { id: 30, x: 22, y: 4 }
+}
+
+test "a group's wall can't be tapped, and a tie is still between objects" {
+  expect suite().pick_by_kind(10, 4, 0, kind: 1) is none
+  expect suite().pick_by_kind(10, 4, 2, kind: 1) == Hit { id: 102, x: 11, y: 4 }
+}
+
+test "a group can only be tapped where a selectable object of it shows" {
+  expect covered_suite(in_front).pick_by_kind(5, 4, 8, kind: 1) == Hit { id: 102, x: 11, y: 4 }
+  expect covered_suite(under_icon).pick_by_kind(5, 4, 8, kind: 1) == Hit { id: 101, x: 5, y: 4 }
+}
+
+test "a tap gives the outermost group of its kind" {
+  buffer = suite([group(600, 1, [500])])
+  expect [1, 2].map(kind => buffer.pick_by_kind(5, 4, 0, kind)?.id) == [600, 500]
+}
+
+test "taps with groups agree with measuring to every pixel" (seed: u32) {
+  var rng = random.new(seed)
+  (buffer, picture) = random_grouped(edit rng)
+  for _ in 0..10 {
+    (x, y) = (rng.between(-3, buffer.width + 3), rng.between(-3, buffer.height + 3))
+    (reach, kind) = (rng.below(40), rng.below(4))
+    plain = picture.pick(x, y, reach)
+    expect buffer.pick(x, y, reach) == plain
+    expect buffer.pick_by_kind(x, y, reach, kind)
+      == plain.map(hit => Hit { ..hit, id: picture.answer_for(hit.id, kind) })
   }
 }

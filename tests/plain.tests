@@ -56,6 +56,10 @@ pub fn Picture.pick(self, tap_x: Int, tap_y: Int, reach: Int) -> Hit? {
   (try in_reach.min_by(((squared, hit)) => (squared, -@level_of(hit.id), hit.y, hit.x))).1
 }
 
+pub fn Picture.answer_for(self, id: ObjectId, kind: Int) -> ObjectId {
+  groups_around(@groups, id).last_where(group => group.kind == kind)?.id else id
+}
+
 fn Picture.level_of(self, id: ObjectId) -> Int { @stack.find_last(id) else panic("it was painted") }
 
 pub fn Picture.enclosed_by(self, lasso: Shape) -> List<Enclosed> {
