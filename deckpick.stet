@@ -9,7 +9,7 @@ pub module
 import ./src/compositor { Layer, are_clipped, top_owner }
 import ./src/grid { Bounds, count_is_positive, count_pixels, counts_agree }
 import ./src/nearest { squared_distance }
-import ./src/nesting { Nesting }
+import ./src/nesting { Climber, Nesting, Position }
 import ./src/regions { Region, are_in_order, has_pixel }
 import ./src/rows { Owner, Row, background }
 import ./src/shapes { Figure }
@@ -240,10 +240,10 @@ internal fn PickBuffer.is_selectable_at(self, x: Int, y: Int) -> Bool {
   @is_selectable(@owner_at(x, y))
 }
 
-// How many of an object's visible pixels are inside a loop.
+// How many of an object's or a group's visible pixels are inside a loop.
 pub data Enclosed { id: ObjectId, pixels_inside: Int, visible_pixels: Int }
 
-// Whether the loop has all that can be seen of the object.
+// Whether the loop has all that can be seen of it.
 pub fn Enclosed.is_whole(self) -> Bool { @pixels_inside == @visible_pixels }
 
 // Lists the selectable objects that have a visible pixel inside a loop, in order of id. For a
@@ -305,6 +305,44 @@ pub fn PickBuffer.enclosed_by(self, lasso: Shape) -> List<Enclosed> fails ShapeE
       visible_pixels: @counts[owner],
     }
   })
+}
+
+// Like `enclosed_by`, but each object answers as the outermost group of this kind that it's in, or
+// as itself if there's none. A group is only listed for a selectable object, but both of its counts
+// take in its solid ones too.
+pub fn PickBuffer.enclosed_by_kind(self, lasso: Shape, kind: Kind) -> List<Enclosed>
+    fails ShapeError {
+  figure = Figure.new(lasso, Bounds.of_size(@width, @height))
+  inside = Tally.of_figure(@rows, @width, @objects.size, figure)
+
+  var climber = Climber.new(@nesting, kind), found = List<Enclosed>()
+  var sums = List.filled(@group_counts.size, 0), is_listed = List.filled(@group_counts.size, false)
+  var listed = List<Position>()
+  for owner in inside.touched {
+    if owner == background { continue }
+    Object { id, is_selectable, .. } = @objects[owner]
+    if climber.outermost(@nesting, id) is some(at) {
+      sums[at] += inside.counts[owner]
+      if is_selectable and not is_listed[at] {
+        is_listed[at] = true
+        listed.push(at)
+      }
+    } else if is_selectable {
+      found.push(Enclosed {
+        id,
+        pixels_inside: inside.counts[owner],
+        visible_pixels: @counts[owner],
+      })
+    }
+  }
+
+  for at in listed {
+    id = @nesting.groups[at].id
+    found.push(Enclosed { id, pixels_inside: sums[at], visible_pixels: @group_counts[at] })
+  }
+
+  found.sort_by_int(each => each.id)
+  found
 }
 
 // Traces around the visible pixels of the selected objects, taken together. The outline has each

@@ -131,6 +131,37 @@ pub fn Nesting.answer_for(self, id: ObjectId, kind: Kind) -> ObjectId {
   answer
 }
 
+// Finds the outermost groups of one kind for many ids. It remembers each group that it climbs
+// through, since climbing afresh would take the number of ids times their depth.
+pub type Climber {
+  kind: Kind,
+  tops: List<Int>,  // By position: the position that the group answers as, or `unknown`.
+  path: List<Position> = [],
+}
+
+const unknown = -1
+
+pub fn Climber.new(nesting: Nesting, kind: Kind) -> Climber {
+  Climber { kind, tops: List.filled(nesting.groups.size, unknown) }
+}
+
+pub fn Climber.outermost(edit self, nesting: Nesting, id: ObjectId) -> Position? {
+  var next = nesting.listers.get(id)
+  while next is some(at) and @tops[at] == unknown {
+    @path.push(at)
+    next = nesting.parents[at]
+  }
+
+  var found: Position? = none
+  if next is some(at) and nesting.groups[@tops[at]].kind == @kind { found = @tops[at] }
+  while @path.pop() is some(at) {
+    if found is none and nesting.groups[at].kind == @kind { found = at }
+    @tops[at] = found else at
+  }
+
+  found
+}
+
 // The id is `outer` itself, or a member of it at any depth.
 pub spec fn Nesting.is_in(self, id: ObjectId, outer: ObjectId) -> Bool {
   decreases @rank_of(id)

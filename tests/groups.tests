@@ -1,8 +1,8 @@
-import deckpick { Group, GroupError, Hit, Item, ObjectId, PickBuffer }
+import deckpick { Enclosed, Group, GroupError, Hit, Item, ObjectId, PickBuffer, Shape }
 import random
 
 import ./plain { groups_around }
-import ./plans { group_id_count, random_grouped, random_groups, random_plan, rect }
+import ./plans { group_id_count, random_grouped, random_groups, random_plan, random_shape, rect }
 
 fn group(id: ObjectId, kind: Int, take members: List<ObjectId>) -> Group {
   Group { id, kind, members }
@@ -200,5 +200,56 @@ test "taps with groups agree with measuring to every pixel" (seed: u32) {
     expect buffer.pick(x, y, reach) == plain
     expect buffer.pick_by_kind(x, y, reach, kind)
       == plain.map(hit => Hit { ..hit, id: picture.answer_for(hit.id, kind) })
+  }
+}
+
+const everything: Shape = :rect(0, 0, 30, 10)
+
+fn counts(found: [Enclosed]) -> Text {
+  found.map(one => "{one.id} {one.pixels_inside}/{one.visible_pixels}").join(", ")
+}
+
+test "a loop by kind lists groups, and the objects that are in none" {
+  found = suite().enclosed_by_kind(everything, 1)
+  expect counts(found) == "30 9/9, 101 54/54, 102 50/50" and found.all(one => one.is_whole())
+}
+
+test "a wall in the loop counts for its group, but doesn't get it listed" {
+  (buffer, wall, strip) = (suite(), Shape.rect(10, 0, 1, 10), Shape.rect(10, 0, 3, 10))
+  expect counts(buffer.enclosed_by(strip)) == "21 12/46"
+  expect counts(buffer.enclosed_by_kind(strip, 1)) == "102 12/50"
+  expect counts(buffer.enclosed_by_kind(strip, 2)) == "500 18/104"
+  expect buffer.enclosed_by_kind(wall, each(1, 2)).is_empty()
+}
+
+test "a loop only lists a group if a selectable object of it shows" {
+  expect counts(covered_suite(in_front).enclosed_by_kind(everything, 1)) == "30 9/9, 102 50/50"
+  expect counts(covered_suite(under_icon).enclosed_by_kind(everything, 1))
+    == "30 9/9, 101 10/10, 102 50/50"
+}
+
+test "a loop lists just the outermost group of its kind" {
+  buffer = suite([group(600, 1, [500])])
+  expect counts(buffer.enclosed_by_kind(everything, 1)) == "30 9/9, 600 104/104"
+}
+
+test "an object numbered 0 brings none of the background into its group" {
+  buffer = PickBuffer(30, 10, [rect(0, 1, 1, 2, 2)]).with_groups([group(1, 1, [0])])
+  expect counts(buffer.enclosed_by_kind(everything, 1)) == "1 4/4"
+}
+
+test "a bad loop is refused by kind too" {
+  expect suite().enclosed_by_kind(:rect(F64.nan(), 0, 1, 1), 1) fails :out_of_range
+}
+
+test "loops with groups agree with asking about every pixel" (seed: u32) {
+  var rng = random.new(seed)
+  (buffer, picture) = random_grouped(edit rng)
+  whole = Shape.rect(0, 0, F64(buffer.width), F64(buffer.height))
+  for kind in 0..4 {
+    for lasso in [whole, random_shape(edit rng, buffer.width, buffer.height)] {
+      expect buffer.enclosed_by(lasso) == picture.enclosed_by(lasso)
+      expect buffer.enclosed_by_kind(lasso, kind) == picture.enclosed_by_kind(lasso, kind)
+    }
   }
 }

@@ -77,6 +77,22 @@ pub fn Picture.enclosed_by(self, lasso: Shape) -> List<Enclosed> {
   })
 }
 
+pub fn Picture.enclosed_by_kind(self, lasso: Shape, kind: Int) -> List<Enclosed> {
+  var inside = List<ObjectId>()  // The object at each pixel in the loop.
+  for y, row in @cells {
+    for x, cell in row {
+      if cell is some(shown) and covers(lasso, x, y) { inside.push(shown.id) }
+    }
+  }
+
+  answers = Set.of(@enclosed_by(lasso).map(object => @answer_for(object.id, kind)))
+  answers.keys().sorted().map(id => {
+    objects = @objects_of(id)
+    pixels_inside = inside.count(object => objects.has(object))
+    Enclosed { id, pixels_inside, visible_pixels: @visible_pixels(id) }
+  })
+}
+
 // Stamps a square on each selected pixel, and then reads off the marks on the other pixels.
 pub fn Picture.outline(self, selection: [ObjectId], thickness: Int) -> List<Span> {
   objects = selection.flat_map(id => @objects_of(id))
