@@ -26,6 +26,11 @@ fn main() {
   far_apart = timing.inputs([[0, ship.cabin_count - 1]])
   every_cabin = timing.inputs([cabins])
 
+  (groups, kind) = (ship.groups(), ship.cabin_kind)
+  grouped = buffer.with_groups(groups)
+  group_ids = cabins.map(ship.group_id)
+  (one_group, every_group) = (timing.inputs(group_ids), timing.inputs([group_ids]))
+
   report = timing.run((edit bench) => {
     bench.time("draw", plan, all => PickBuffer(ship.width, ship.height, all).visible_pixels(0))
     bench.time("tap, reach 24", taps, ((x, y)) => buffer.pick(x, y, 24))
@@ -34,6 +39,20 @@ fn main() {
     bench.time("outline one cabin", one_cabin, cabin => buffer.outline([cabin], 2).size)
     bench.time("outline two, far apart", far_apart, both => buffer.outline(both, 2).size)
     bench.time("outline every cabin", every_cabin, all => buffer.outline(all, 2).size)
+
+    bench.time("draw with groups", plan, all => {
+      PickBuffer(ship.width, ship.height, all).with_groups(groups).visible_pixels(0)
+    })
+
+    bench.time("tap by kind", taps, ((x, y)) => grouped.pick_by_kind(x, y, 24, kind))
+    bench.time(
+      "small loop by kind",
+      small_loop,
+      shape => grouped.enclosed_by_kind(shape, kind).size,
+    )
+    bench.time("wide loop by kind", large_loop, shape => grouped.enclosed_by_kind(shape, kind).size)
+    bench.time("outline one group", one_group, id => grouped.outline([id], 2).size)
+    bench.time("outline every group", every_group, all => grouped.outline(all, 2).size)
   })
 
   Console.print("{items.size} shapes on {ship.width} by {ship.height} pixels")

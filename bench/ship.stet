@@ -1,5 +1,5 @@
 // A ship with more cabins than any afloat, and all of its decks on one 4K screen.
-import deckpick { Item, ObjectId, Point, Shape }
+import deckpick { Group, Item, ObjectId, Point, Shape }
 
 pub const width = 3840
 pub const height = 2160
@@ -13,6 +13,11 @@ const cabins_per_row = 100
 // A cabin's id is its number, and each other kind of object has its own range.
 pub fn door_id(cabin: Int) -> ObjectId { 100_000 + cabin }
 pub fn icon_id(cabin: Int) -> ObjectId { 200_000 + cabin }
+pub fn group_id(cabin: Int) -> ObjectId { 300_000 + cabin }
+pub fn suite_id(cabin: Int) -> ObjectId { 400_000 + cabin / 2 }
+
+pub const cabin_kind = 1
+pub const suite_kind = 2
 
 const walls_id = -1
 const hull_id = -2
@@ -39,6 +44,24 @@ pub fn items() -> List<Item> {
   }
 
   plan
+}
+
+// Each cabin is grouped with its door and its icon, and each pair of cabins is a suite.
+pub fn groups() -> List<Group> {
+  var all = List.filled_by(cabin_count, cabin => {
+    Group {
+      id: group_id(cabin),
+      kind: cabin_kind,
+      members: [cabin, door_id(cabin), icon_id(cabin)],
+    }
+  })
+
+  for cabin in 0..cabin_count by 2 {
+    members: List<ObjectId> = [group_id(cabin), group_id(cabin + 1)]
+    all.push(Group { id: suite_id(cabin), kind: suite_kind, members })
+  }
+
+  all
 }
 
 fn hull(y: F64) -> Item {

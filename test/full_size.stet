@@ -1,10 +1,12 @@
 // Checks a whole ship and the largest buffers against answers that were worked out by hand.
-import deckpick { Enclosed, Hit, Item, PickBuffer, Point }
+import deckpick { Enclosed, Group, Hit, Item, ObjectId, PickBuffer, Point }
 
 import ../bench/ship
 
 fn main() {
   check_ship()
+  check_grouped_ship()
+  check_deep_groups()
   check_many_objects()
   check_inset_rect(4_000_000, 3)
   check_inset_rect(3, 4_000_000)
@@ -43,6 +45,65 @@ fn check_ship() {
   (left, top) = ship.corner_of(last)
   check(image[(top - 2) * ship.width + left - 1] == 7, "an outline's corner")
   check(image.count(color => color != 0) == 37 * 26 - 33 * 22, "a painted outline")
+}
+
+fn check_grouped_ship() {
+  buffer = PickBuffer(ship.width, ship.height, ship.items()).with_groups(ship.groups())
+  screen = deckpick.Shape.rect(0, 0, F64(ship.width), F64(ship.height))
+  found = buffer.enclosed_by_kind(screen, ship.cabin_kind)
+  check(found.size == ship.cabin_count, "a loop around every cabin")
+  for cabin, each in found {
+    (id, area) = (ship.group_id(cabin), 33 * 22)
+    check(each == Enclosed { id, pixels_inside: area, visible_pixels: area }, "a cabin's counts")
+    check(buffer.visible_pixels(ship.suite_id(cabin)) == 2 * area, "a suite's pixels")
+
+    (x, y) = ship.corner_of(cabin)
+    suite = buffer.pick_by_kind(x + 23, y + 7, 24, ship.suite_kind)
+    check(suite?.id == ship.suite_id(cabin), "a tap on a suite's icon")
+    outline = buffer.outline([id], 2).sum(span => span.right - span.left)
+    check(outline == 37 * 26 - area, "a cabin's outline")
+  }
+}
+
+// Group 1,000,000 + i has object i and the next group, so the last object is 100,000 deep.
+fn chain(kind_of: fn(Int) -> Int) -> List<Group> {
+  List.filled_by(100_000, i => {
+    members: List<ObjectId> = if i < 99_999 { [i, 1_000_001 + i] } else { [i] }
+    Group { id: 1_000_000 + i, kind: kind_of(i), members }
+  })
+}
+
+// Anything here that took time for the objects times their depth would take 5 billion steps.
+fn check_deep_groups() {
+  drawn = PickBuffer(1000, 100, List.filled_by(100_000, id => {
+    Item { id, shape: :rect(F64(id % 1000), F64(id / 1000), 1, 1) }
+  }))
+
+  everything = deckpick.Shape.rect(0, 0, 1000, 100)
+  whole = Enclosed { id: 1_000_000, pixels_inside: 100_000, visible_pixels: 100_000 }
+  for groups in [chain(_ => 1), chain(_ => 1).reversed(), chain(i => i + 1)] {
+    start = Clock.monotonic()
+    buffer = drawn.with_groups(groups)
+    check(buffer.enclosed_by_kind(everything, 1) == [whole], "a loop around deep groups")
+    check(buffer.visible_pixels(1_050_000) == 50_000, "a deep group's pixels")
+    check(buffer.pick_by_kind(999, 99, 0, 1)?.id == 1_000_000, "a tap on the deepest object")
+    check(buffer.enclosed_by_kind(everything, 0).size == 100_000, "a kind that no group has")
+
+    lower_half = groups.map(group => group.id).filter(id => id >= 1_050_000)
+    check(
+      buffer.outline(lower_half) == [deckpick.Span { y: 49, left: 0, right: 1000 }],
+      "an outline of groups that are in each other",
+    )
+    check(Clock.monotonic() - start < 5s, "deep groups, which were far too slow")
+  }
+
+  var cycle = chain(_ => 1)
+  cycle[99_999].members.push(1_000_000)
+  _ = drawn.with_groups(cycle) catch error {
+    return check(error is :inside_itself(_), "a long cycle")
+  }
+
+  panic("a long cycle wasn't refused")
 }
 
 // Draws more objects than 16 bits can number, each on a pixel of its own, with a gap to its right.
