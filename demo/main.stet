@@ -1,6 +1,6 @@
 // Taps, drags and highlights on a corner of a deck that's small enough to print, with a character
 // for each pixel.
-import deckpick { Item, ObjectId, PickBuffer, Point }
+import deckpick { Group, Item, ObjectId, PickBuffer, Point }
 
 const pillar = 1
 const watermark = 2
@@ -42,6 +42,43 @@ fn main() {
     if cabin.is_whole() { selection.push(cabin.id) }
   }
 
+  print_outlined(buffer, selection)
+  show_groups()
+}
+
+const cabin_kind = 1
+const suite_kind = 2
+
+// Gives 103 an icon, a door and a wall, and makes a suite of it and 104.
+fn show_groups() {
+  (icon, door, wall) = (107, 108, 109)
+  fittings: List<Item> = [
+    Item { id: icon, shape: :rect(31, 4, 2, 2) },
+    Item { id: door, shape: :rect(33, 7, 3, 2) },
+    Item { id: wall, shape: :rect(37, 2, 1, 6), role: :solid },
+  ]
+
+  buffer = PickBuffer(60, 12, deck() + fittings).with_groups([
+    Group { id: 1103, kind: cabin_kind, members: [103, icon, door, wall] },
+    Group { id: 2000, kind: suite_kind, members: [1103, 104] },
+  ])
+
+  for kind in [cabin_kind, suite_kind] {
+    if buffer.pick_by_kind(31, 4, 3, kind) is some(hit) {
+      Console.print("By kind {kind}, a tap on the icon picks {hit.id}")
+    }
+
+    for found in buffer.enclosed_by_kind(:rect(26, 0, 15, 12), kind) {
+      Console.print(
+        "A loop has {found.pixels_inside} of {found.id}'s {found.visible_pixels} pixels"
+      )
+    }
+  }
+
+  print_outlined(buffer, [1103])
+}
+
+fn print_outlined(buffer: PickBuffer, selection: [ObjectId]) {
   var screen = visible_plan(buffer)
   buffer.paint_outline(edit screen, selection, '#')
   for row in screen.chunks(buffer.width) { Console.print(row.utf8_lossy()) }
