@@ -7,15 +7,17 @@
 pub module
 
 import ./src/compositor { Layer, are_clipped, top_owner }
-import ./src/grid { Bounds, count_is_positive, count_pixels, counts_agree }
+import ./src/grid {
+  Bounds, count_is_bounded, count_is_positive, count_pixels, counts_add_up, counts_agree,
+}
 import ./src/nearest { squared_distance }
-import ./src/nesting { Climber, Nesting, Position }
+import ./src/nesting { Nesting, Position, are_valid, has_fault, kind_in, lister_in }
 import ./src/regions { Region, are_in_order, has_pixel }
 import ./src/rows { Owner, Row, background }
 import ./src/shapes { Figure }
 import ./src/tally { Tally, is_owner }
 
-part src/stack, src/terms, src/proofs/deckpick
+part src/stack, src/terms, src/proofs/deckpick, src/proofs/groups, src/proofs/loops
 
 pub type Group = nesting.Group
 pub type GroupError = nesting.GroupError
@@ -74,6 +76,10 @@ pub type PickBuffer {
   claim every owner, count in @counts {
     count == count_pixels(@width, @height, (x, y) => is_owner(@rows, owner, x, y))
   }
+  claim every group in @nesting.groups { not @owners.has(group.id) }
+  claim @group_counts.size == @nesting.groups.size and every at, count in @group_counts {
+    count == pixels_in(@rows, @width, @height, @objects, @nesting, @nesting.groups[at].id)
+  }
 
 type Object {
   id: ObjectId,
@@ -98,6 +104,15 @@ pub fn PickBuffer.new(width: Pixels, height: Pixels, items: [Item]) -> PickBuffe
   // The objects are ranked as they're stacked.
   claim if succeeds { result.is_ranked_as(items) }
 
+  // It has just the plan's objects, showing or not, and no groups.
+  claim if succeeds {
+    every id: ObjectId {
+      result.has_object(id) == (any item in items { item.is_drawn() and item.id == id })
+        and result.kind_of(id) is none
+        and result.group_of(id) is none
+    }
+  }
+
   Stack { objects, owners, layers } = Stack.new(items, width, height)
   drawn = compositor.draw(width, height, layers)
   totals = Tally.of_image(drawn, width, objects.size)
@@ -106,32 +121,75 @@ pub fn PickBuffer.new(width: Pixels, height: Pixels, items: [Item]) -> PickBuffe
 
 // The same plan with these groups, in place of any that it had. They may come in any order.
 pub fn PickBuffer.with_groups(take self, groups: [Group]) -> PickBuffer fails GroupError {
+  claim never panics
+  claim terminates
+
+  // All valid groups are taken, and no others.
+  claim succeeds == are_valid(groups, (old self).owners)
+  claim if fails error { has_fault(groups, (old self).owners, error) }
+  claim if succeeds {
+    every id: ObjectId {
+      result.kind_of(id) == kind_in(groups, id) and result.group_of(id) == lister_in(groups, id)
+    }
+  }
+
+  // Nothing that was drawn changes.
+  claim if succeeds { result.is_drawn_as(old self) }
+
   nested = Nesting.new(groups, @owners)
   group_counts = @count_groups(nested)
   PickBuffer { ..self, nesting: nested, group_counts }
 }
 
-// Adds up each group's members, starting with the innermost.
+// Adds up each group's members, starting with the innermost groups.
 fn PickBuffer.count_groups(self, nested: Nesting) -> List<Int> {
+  proved require every group in nested.groups { not @owners.has(group.id) }
+  claim result.size == nested.groups.size
+    and every at, count in result { count == @pixels_of(nested, nested.groups[at].id) }
+
   var totals = List.filled(nested.groups.size, 0)
-  for at in reverse nested.order {
-    for member in nested.groups[at].members {
-      totals[at] += if nested.position_of(member) is some(inner) {
+  for done, at in reverse nested.order {
+    invariant totals.size == nested.groups.size and every i in done..nested.order.size {
+      totals[nested.order[i]] == @pixels_of(nested, nested.groups[nested.order[i]].id)
+    }
+
+    members = nested.groups[at].members
+    var total = 0
+    proof no_members(self, nested, members)
+    for added, member in members {
+      invariant total == @pixels_of_first(nested, members, added)
+
+      proof one_more_member(self, nested, at, added)
+      total += if nested.position_of(member) is some(inner) {
         totals[inner]
       } else {
+        proof counts_object(self, nested, member)
         @count_object(member)
       }
     }
+
+    proof all_members(self, nested, at)
+    totals[at] = total
   }
 
   totals
 }
 
 // This is none unless the id is a group's.
-pub fn PickBuffer.kind_of(self, id: ObjectId) -> Kind? { @nesting.kind_of(id) }
+pub fn PickBuffer.kind_of(self, id: ObjectId) -> Kind? {
+  claim never panics
+  claim terminates
+
+  @nesting.kind_of(id)
+}
 
 // The group that lists this id as a member, whether or not the plan has anything with that id.
-pub fn PickBuffer.group_of(self, id: ObjectId) -> ObjectId? { @nesting.group_of(id) }
+pub fn PickBuffer.group_of(self, id: ObjectId) -> ObjectId? {
+  claim never panics
+  claim terminates
+
+  @nesting.group_of(id)
+}
 
 // The object that's visible at a pixel, whether or not it's selectable.
 pub fn PickBuffer.object_at(self, x: Int, y: Int) -> ObjectId? {
@@ -161,6 +219,8 @@ pub fn PickBuffer.visible_pixels(self, id: ObjectId) -> Int {
     result == count_pixels(@width, @height, (x, y) => @object_at(x, y) == id)
   }
 
+  proof counts_shown(self, id)
+  proof counts_object(self, @nesting, id)
   if @nesting.position_of(id) is some(at) { @group_counts[at] } else { @count_object(id) }
 }
 
@@ -228,6 +288,23 @@ pub fn PickBuffer.pick(self, x: Int, y: Int, reach: Pixels) -> Hit? {
 // Finds the same pixel as `pick`, and gives the outermost group of this kind that its object is in,
 // or the object itself if there's none.
 pub fn PickBuffer.pick_by_kind(self, x: Int, y: Int, reach: Pixels, kind: Kind) -> Hit? {
+  claim never panics
+  claim terminates
+
+  // Only the id differs from the plain tap's.
+  claim match @pick(x, y, reach) {
+    some(plain) => result is some(hit)
+      and hit.x == plain.x
+      and hit.y == plain.y
+      and hit.id == @nesting.answers_as(plain.id, kind)
+    none => result is none
+  }
+
+  // A group is only given for a selectable object of its own that's showing.
+  claim if result is some(hit) {
+    @is_shown_at(hit.id, hit.x, hit.y) and @is_selectable_at(hit.x, hit.y)
+  }
+
   hit = try @pick(x, y, reach)
   Hit { ..hit, id: @nesting.answer_for(hit.id, kind) }
 }
@@ -312,22 +389,70 @@ pub fn PickBuffer.enclosed_by(self, lasso: Shape) -> List<Enclosed> fails ShapeE
 // take in its solid ones too.
 pub fn PickBuffer.enclosed_by_kind(self, lasso: Shape, kind: Kind) -> List<Enclosed>
     fails ShapeError {
+  claim never panics
+  claim terminates
+
+  claim succeeds == lasso.is_valid()
+  claim if fails reason { lasso.has_fault(reason) }
+  claim if succeeds {
+    every i in 1..result.size { result[i - 1].id < result[i].id }
+  }
+
+  // Each id has a selectable object that answers as it and shows inside, and has exact counts.
+  claim if succeeds {
+    every found in result { @is_enclosed_by_kind(found, lasso, kind) }
+  }
+
+  // Nothing that's selectable and shows inside the loop is left out.
+  claim if succeeds {
+    every y in 0..@height {
+      every x in 0..@width {
+        if lasso.covers(x, y) and @is_selectable_at(x, y) {
+          any found in result { @answers_at(found.id, kind, x, y) }
+        }
+      }
+    }
+  }
+
   figure = Figure.new(lasso, Bounds.of_size(@width, @height))
   inside = Tally.of_figure(@rows, @width, @objects.size, figure)
+  prove every owner in 0..@objects.size { inside.counts[owner] == @owner_inside(lasso, owner) } by {
+    counts_owner(self, inside.counts[owner], owner, figure, lasso)
+  }
 
-  var climber = Climber.new(@nesting, kind), found = List<Enclosed>()
-  var sums = List.filled(@group_counts.size, 0), is_listed = List.filled(@group_counts.size, false)
-  var listed = List<Position>()
-  for owner in inside.touched {
-    if owner == background { continue }
+  touched = inside.touched.filter(owner => owner != background)
+  prove @are_touched(touched, lasso)
+  outers = @nesting.outermost_of_each(touched.map(owner => @objects[owner].id), kind)
+  prove @are_outers(outers, touched, kind)
+
+  var sums = List.filled(@group_counts.size, 0)
+  proof sums_start(self, sums, touched, lasso, kind)
+  for done, owner in touched {
+    invariant @are_sums(sums, touched, done, lasso, kind)
+
+    proof one_more_owner(self, sums, outers, touched, done, lasso, kind)
+    if outers[done] is some(at) { sums[at] += inside.counts[owner] }
+  }
+
+  var found = List<Enclosed>(), is_listed = List.filled(@group_counts.size, false)
+  for done, owner in touched {
+    invariant every each in found { @is_enclosed_by_kind(each, lasso, kind) }
+    invariant @has_answers(found, is_listed, touched, done, kind)
+
     Object { id, is_selectable, .. } = @objects[owner]
-    if climber.outermost(@nesting, id) is some(at) {
-      sums[at] += inside.counts[owner]
-      if is_selectable and not is_listed[at] {
-        is_listed[at] = true
-        listed.push(at)
-      }
-    } else if is_selectable {
+    if not is_selectable { continue }
+    if outers[done] is some(at) {
+      if is_listed[at] { continue }
+      is_listed[at] = true
+      proof group_is_enclosed(self, sums, touched, done, at, lasso, kind)
+      group = @nesting.groups[at]
+      found.push(Enclosed {
+        id: group.id,
+        pixels_inside: sums[at],
+        visible_pixels: @group_counts[at],
+      })
+    } else {
+      proof object_is_enclosed(self, touched, done, inside.counts[owner], lasso, kind)
       found.push(Enclosed {
         id,
         pixels_inside: inside.counts[owner],
@@ -336,11 +461,7 @@ pub fn PickBuffer.enclosed_by_kind(self, lasso: Shape, kind: Kind) -> List<Enclo
     }
   }
 
-  for at in listed {
-    id = @nesting.groups[at].id
-    found.push(Enclosed { id, pixels_inside: sums[at], visible_pixels: @group_counts[at] })
-  }
-
+  proof all_are_answered(self, found, is_listed, touched, lasso, kind)
   found.sort_by_int(each => each.id)
   found
 }
@@ -362,7 +483,7 @@ pub fn PickBuffer.outline(self, selection: [ObjectId], thickness: Pixels = 1) ->
     }
   }
 
-  around = @region_of(@nesting.expand(selection)).surround(thickness, @width, @height)
+  around = @region_of(selection).surround(thickness, @width, @height)
   proof regions.spans_are_within(around, @width, @height)
   around.into_spans()
 }
@@ -396,15 +517,14 @@ pub fn PickBuffer.paint_outline<Color: Plain>(
 fn PickBuffer.region_of(self, selection: [ObjectId]) -> Region {
   claim result.is_within(@width, @height)
   claim every y: Pixels {
-    every x: Pixels {
-      result.has(x, y) == (@object_at(x, y) is some(id) and selection.has(id))
-    }
+    every x: Pixels { result.has(x, y) == @is_selected_at(selection, x, y) }
   }
 
+  ids = @nesting.expand(selection)
   var is_selected = List.filled(@objects.size, false), bounds = Bounds.of_nothing()
-  for done, id in selection {
+  for done, id in ids {
     invariant every owner, object in @objects {
-      is_selected[owner] == (owner != background and selection[..done].has(object.id))
+      is_selected[owner] == (owner != background and ids[..done].has(object.id))
         and if is_selected[owner] { bounds.includes(object.bounds) }
     }
 

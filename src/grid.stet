@@ -111,3 +111,49 @@ proof fn row_count_of_part(
 
   if width > 0 { row_count_of_part(width - 1, y, part, whole) }
 }
+
+// Two sets with no pixel in common add up to their union.
+pub proof fn counts_add_up(
+  width: Pixels,
+  height: Pixels,
+  one: fn(Int, Int) -> Bool,
+  other: fn(Int, Int) -> Bool,
+  both: fn(Int, Int) -> Bool,
+) {
+  require every y in 0..height {
+    every x in 0..width {
+      both(x, y) == (one(x, y) or other(x, y)) and not (one(x, y) and other(x, y))
+    }
+  }
+
+  claim count_pixels(width, height, both)
+    == count_pixels(width, height, one) + count_pixels(width, height, other)
+
+  if height > 0 {
+    counts_add_up(width, height - 1, one, other, both)
+    row_counts_add_up(width, height - 1, one, other, both)
+  }
+}
+
+proof fn row_counts_add_up(
+  width: Pixels,
+  y: Pixels,
+  one: fn(Int, Int) -> Bool,
+  other: fn(Int, Int) -> Bool,
+  both: fn(Int, Int) -> Bool,
+) {
+  require every x in 0..width {
+    both(x, y) == (one(x, y) or other(x, y)) and not (one(x, y) and other(x, y))
+  }
+
+  claim range_list(0, width).count(x => both(x, y))
+    == range_list(0, width).count(x => one(x, y)) + range_list(0, width).count(x => other(x, y))
+
+  if width > 0 { row_counts_add_up(width - 1, y, one, other, both) }
+}
+
+pub proof fn count_is_bounded(width: Pixels, height: Pixels, passes: fn(Int, Int) -> Bool) {
+  claim 0 <= count_pixels(width, height, passes) <= height * max_coordinate
+
+  if height > 0 { count_is_bounded(width, height - 1, passes) }
+}

@@ -2,6 +2,8 @@
 import ../deckpick { ObjectId }
 import ./rows { Owner }
 
+part group_terms, proofs/nesting
+
 // The caller's own number for a sort of group, such as 1 for cabins and 2 for suites.
 pub type Kind = Int
 
@@ -34,20 +36,43 @@ pub type Nesting {
   parents: List<Position?>,            // The same for each group, to climb without hashing.
   pub readonly order: List<Position>,  // Each group comes before those that are in it.
 }
+  claim are_positioned(@groups, @positions) and are_listed(@groups, @listers, @groups.size)
+  claim @parents.size == @groups.size and every at, group in @groups {
+    @parents[at] == @listers.get(group.id) and has_no_repeats(group.members)
+  }
+  claim is_outer_first(@order, @parents) and every at in 0..@groups.size { @order.has(at) }
 
 pub fn Nesting.empty() -> Nesting {
   Nesting { groups: [], positions: Map(), listers: Map(), parents: [], order: [] }
 }
 
 pub fn Nesting.new(groups: [Group], owners: Map<ObjectId, Owner>) -> Nesting fails GroupError {
+  claim if fails error { has_fault(groups, owners, error) }
+  claim if succeeds { are_valid(groups, owners) }
+  claim if succeeds {
+    every id: ObjectId {
+      result.kind_of(id) == kind_in(groups, id) and result.group_of(id) == lister_in(groups, id)
+    }
+  }
+
   positions = find_positions(groups, owners)
   listers = find_listers(groups)
   parents = groups.map(group => listers.get(group.id))
+  prove every id: ObjectId { lister_in(groups, id) == id_at(groups, listers.get(id)) }
   order = outer_first(groups, parents)
+  prove every id: ObjectId {
+    every steps: Size { steps == 0 or steps_out(groups, id, steps) != id }
+  } by {
+    has_no_cycle(groups, listers, order, id, steps)
+  }
+
   Nesting { groups: groups.map(without_repeats), positions, listers, parents, order }
 }
 
 fn without_repeats(group: Group) -> Group {
+  claim result.id == group.id and result.kind == group.kind and has_no_repeats(result.members)
+  claim every id: ObjectId { result.members.has(id) == group.members.has(id) }
+
   var members = group.members.sorted()
   members.dedup()
   Group { id: group.id, kind: group.kind, members }
@@ -55,8 +80,17 @@ fn without_repeats(group: Group) -> Group {
 
 fn find_positions(groups: [Group], owners: Map<ObjectId, Owner>) -> Map<ObjectId, Position>
     fails GroupError {
+  claim if fails error { error is :id_taken(id) and is_taken(groups, owners, id) }
+  claim if succeeds { are_positioned(groups, result) }
+  claim if succeeds {
+    every group in groups { not owners.has(group.id) }
+  }
+
   var positions = Map<ObjectId, Position>()
   for at, group in groups {
+    invariant are_positioned(groups[..at], positions)
+    invariant every i in 0..at { not owners.has(groups[i].id) }
+
     if owners.has(group.id) or positions.has(group.id) { fail :id_taken(group.id) }
     positions[group.id] = at
   }
@@ -65,9 +99,17 @@ fn find_positions(groups: [Group], owners: Map<ObjectId, Owner>) -> Map<ObjectId
 }
 
 fn find_listers(groups: [Group]) -> Map<ObjectId, Position> fails GroupError {
+  claim if fails error { error is :in_two_groups(id) and is_in_two(groups, id) }
+  claim if succeeds { are_listed(groups, result, groups.size) }
+
   var listers = Map<ObjectId, Position>()
   for at, group in groups {
-    for member in group.members {
+    invariant are_listed(groups, listers, at)
+
+    for done, member in group.members {
+      invariant are_listed(groups, listers, at)
+      invariant every i in 0..done { listers.get(group.members[i]) == at }
+
       if listers.get_or_insert(member, at) != at { fail :in_two_groups(member) }
     }
   }
@@ -78,18 +120,41 @@ fn find_listers(groups: [Group]) -> Map<ObjectId, Position> fails GroupError {
 // Climbs from each group to one that's placed already, and then places those that it passed. A
 // climb that meets its own path has gone around a cycle, and the group where it does is on it.
 fn outer_first(groups: [Group], parents: [Position?]) -> List<Position> fails GroupError {
+  proved require are_parents(groups, parents)
+  claim if fails error { error is :inside_itself(id) and is_inside_itself(groups, id) }
+  claim if succeeds {
+    is_outer_first(result, parents) and every at in 0..groups.size { result.has(at) }
+  }
+
   var order = List<Position>(), path = List<Position>()
   var is_placed = List.filled(groups.size, false), is_seen = List.filled(groups.size, false)
   for start in 0..groups.size {
+    invariant path.is_empty() and are_marked(is_placed, is_seen, order, path, parents)
+    invariant is_outer_first(order, parents) and every at in 0..start { is_placed[at] }
+
     var next: Position? = start
     while next is some(at) and not is_placed[at] {
-      if is_seen[at] { fail :inside_itself(groups[at].id) }
+      decreases is_seen.count(seen => not seen)
+      invariant are_marked(is_placed, is_seen, order, path, parents)
+      invariant is_climb(path, parents) and next == after(path, parents, start)
+      invariant path.is_empty() or path[0] == start
+
+      if is_seen[at] {
+        proof closes_cycle(groups, parents, path, at)
+        fail :inside_itself(groups[at].id)
+      }
+
       is_seen[at] = true
       path.push(at)
       next = parents[at]
     }
 
     while path.pop() is some(at) {
+      invariant are_marked(is_placed, is_seen, order, path, parents)
+      invariant is_outer_first(order, parents) and every i in 0..start { is_placed[i] }
+      invariant is_climb(path, parents) and (path.is_empty() or path[0] == start)
+      invariant if after(path, parents, start) is some(outer) { is_placed[outer] }
+
       is_placed[at] = true
       order.push(at)
     }
@@ -107,9 +172,28 @@ pub fn Nesting.group_of(self, id: ObjectId) -> ObjectId? { @groups[try @listers.
 // The selected ids, followed by all that's in them at any depth. Each group is opened just once,
 // however many of the groups around it are selected.
 pub fn Nesting.expand(self, selection: [ObjectId]) -> List<ObjectId> {
+  claim every id: ObjectId { result.has(id) == @is_in_any(id, selection) }
+
   var ids = copy selection, is_open = List.filled(@groups.size, false), next = 0
   while next < ids.size {
+    decreases (is_open.count(open => not open), ids.size - next)
+    invariant 0 <= next <= ids.size and is_open.size == @groups.size
+    invariant selection.is_prefix_of(ids) and every id in ids { @is_in_any(id, selection) }
+    invariant every i in 0..next {
+      if @positions.get(ids[i]) is some(at) { is_open[at] }
+    }
+
+    invariant every at, group in @groups {
+      if is_open[at] {
+        every member in group.members { ids.has(member) }
+      }
+    }
+
     if @positions.get(ids[next]) is some(at) and not is_open[at] {
+      prove every member in @groups[at].members { @is_in_any(member, selection) } by {
+        prove @group_of(member) == ids[next]
+      }
+
       is_open[at] = true
       ids.extend(@groups[at].members)
     }
@@ -117,59 +201,70 @@ pub fn Nesting.expand(self, selection: [ObjectId]) -> List<ObjectId> {
     next += 1
   }
 
+  prove every id: ObjectId {
+    every outer in selection {
+      if @is_in(id, outer) { ids.has(id) }
+    }
+  } by {
+    has_all_within(self, ids, id, outer)
+  }
+
   ids
 }
 
 // The outermost group of this kind that an id is in, or else the id itself.
 pub fn Nesting.answer_for(self, id: ObjectId, kind: Kind) -> ObjectId {
+  claim result == @answers_as(id, kind)
+
   var answer = id, next = @listers.get(id)
+  spec var inner = id
   while next is some(at) {
+    decreases @rank_of(inner)
+    invariant next == @listers.get(inner)
+    invariant @answers_as(id, kind) == (@outer_of_kind(inner, kind) else answer)
+
     if @groups[at].kind == kind { answer = @groups[at].id }
     next = @parents[at]
+    spec inner = @groups[at].id
   }
 
   answer
 }
 
-// Finds the outermost groups of one kind for many ids. It remembers each group that it climbs
+// The outermost group of this kind that each id is in. This remembers the groups that it climbs
 // through, since climbing afresh would take the number of ids times their depth.
-pub type Climber {
-  kind: Kind,
-  tops: List<Int>,  // By position: the position that the group answers as, or `unknown`.
-  path: List<Position> = [],
+pub fn Nesting.outermost_of_each(self, ids: [ObjectId], kind: Kind) -> List<Position?> {
+  claim result.size == ids.size and every i, id in ids { @is_outer_of(result[i], id, kind) }
+
+  var tops = List.filled(@groups.size, unknown)  // The position that each group answers as.
+  var outers = List<Position?>(), path = List<Position>()
+  for done, id in ids {
+    invariant path.is_empty() and @are_tops(tops, kind)
+    invariant outers.size == done and every i in 0..done { @is_outer_of(outers[i], ids[i], kind) }
+
+    var next = @listers.get(id)
+    while next is some(at) and tops[at] == unknown {
+      decreases @rank_of(@end_of(path, id))
+      invariant @is_climb_from(path, id) and next == @listers.get(@end_of(path, id))
+
+      path.push(at)
+      next = @parents[at]
+    }
+
+    var found: Position? = none
+    if next is some(at) and @groups[tops[at]].kind == kind { found = tops[at] }
+    while path.pop() is some(at) {
+      invariant @is_climb_from(path, id) and @are_tops(tops, kind)
+      invariant @is_outer_of(found, @end_of(path, id), kind)
+
+      if found is none and @groups[at].kind == kind { found = at }
+      tops[at] = found else at
+    }
+
+    outers.push(found)
+  }
+
+  outers
 }
 
 const unknown = -1
-
-pub fn Climber.new(nesting: Nesting, kind: Kind) -> Climber {
-  Climber { kind, tops: List.filled(nesting.groups.size, unknown) }
-}
-
-pub fn Climber.outermost(edit self, nesting: Nesting, id: ObjectId) -> Position? {
-  var next = nesting.listers.get(id)
-  while next is some(at) and @tops[at] == unknown {
-    @path.push(at)
-    next = nesting.parents[at]
-  }
-
-  var found: Position? = none
-  if next is some(at) and nesting.groups[@tops[at]].kind == @kind { found = @tops[at] }
-  while @path.pop() is some(at) {
-    if found is none and nesting.groups[at].kind == @kind { found = at }
-    @tops[at] = found else at
-  }
-
-  found
-}
-
-// The id is `outer` itself, or a member of it at any depth.
-pub spec fn Nesting.is_in(self, id: ObjectId, outer: ObjectId) -> Bool {
-  decreases @rank_of(id)
-
-  id == outer or (@group_of(id) is some(group) and @is_in(group, outer))
-}
-
-// This falls with each step outward.
-spec fn Nesting.rank_of(self, id: ObjectId) -> Int {
-  if @listers.get(id) is some(at) { (@order.find(at) else 0) + 1 } else { 0 }
-}

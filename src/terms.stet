@@ -59,6 +59,19 @@ spec fn PickBuffer.is_ranked_as(self, items: [Item]) -> Bool {
   }
 }
 
+// The plan has an item with this id that isn't see-through.
+spec fn PickBuffer.has_object(self, id: ObjectId) -> Bool { @owners.has(id) }
+
+// The two differ at most in their groups.
+spec fn PickBuffer.is_drawn_as(self, other: PickBuffer) -> Bool {
+  @width == other.width
+    and @height == other.height
+    and identical(@rows, other.rows)
+    and identical(@objects, other.objects)
+    and identical(@owners, other.owners)
+    and identical(@counts, other.counts)
+}
+
 // The pixel shows the object with this id, or any object in the group with this id.
 internal spec fn PickBuffer.is_shown_at(self, id: ObjectId, x: Int, y: Int) -> Bool {
   @object_at(x, y) is some(object) and @nesting.is_in(object, id)
@@ -76,6 +89,34 @@ spec fn PickBuffer.is_enclosed(self, found: Enclosed, lasso: Shape) -> Bool {
         lasso.covers(x, y) and @object_at(x, y) == found.id and @is_selectable_at(x, y)
       }
     }
+}
+
+// The pixel shows an object that answers as this id.
+internal spec fn PickBuffer.answers_at(self, id: ObjectId, kind: Kind, x: Int, y: Int) -> Bool {
+  @object_at(x, y) is some(object) and @nesting.answers_as(object, kind) == id
+}
+
+spec fn PickBuffer.is_enclosed_by_kind(self, found: Enclosed, lasso: Shape, kind: Kind) -> Bool {
+  opaque
+
+  found.visible_pixels == count_pixels(@width, @height, (x, y) => @is_shown_at(found.id, x, y))
+    and found.pixels_inside == count_pixels(
+      @width,
+      @height,
+      (x, y) => lasso.covers(x, y) and @is_shown_at(found.id, x, y),
+    )
+    and @is_offered_in(lasso, found.id, kind)
+}
+
+// A selectable object that answers as this id shows inside the loop.
+spec fn PickBuffer.is_offered_in(self, lasso: Shape, id: ObjectId, kind: Kind) -> Bool {
+  opaque
+
+  any y in 0..@height {
+    any x in 0..@width {
+      lasso.covers(x, y) and @answers_at(id, kind, x, y) and @is_selectable_at(x, y)
+    }
+  }
 }
 
 spec fn PickBuffer.is_selected_at(self, selection: [ObjectId], x: Int, y: Int) -> Bool {

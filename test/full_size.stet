@@ -83,7 +83,7 @@ fn check_deep_groups() {
   whole = Enclosed { id: 1_000_000, pixels_inside: 100_000, visible_pixels: 100_000 }
   for groups in [chain(_ => 1), chain(_ => 1).reversed(), chain(i => i + 1)] {
     start = Clock.monotonic()
-    buffer = drawn.with_groups(groups)
+    buffer = (copy drawn).with_groups(groups)
     check(buffer.enclosed_by_kind(everything, 1) == [whole], "a loop around deep groups")
     check(buffer.visible_pixels(1_050_000) == 50_000, "a deep group's pixels")
     check(buffer.pick_by_kind(999, 99, 0, 1)?.id == 1_000_000, "a tap on the deepest object")

@@ -1,0 +1,368 @@
+// How a loop by kind gathers its owners' counts.
+part of deckpick
+
+spec fn PickBuffer.is_inside_at(self, lasso: Shape, owner: Int, x: Int, y: Int) -> Bool {
+  lasso.covers(x, y) and @owner_at(x, y) == owner
+}
+
+spec fn PickBuffer.owner_inside(self, lasso: Shape, owner: Int) -> Int {
+  opaque
+
+  count_pixels(@width, @height, (x, y) => @is_inside_at(lasso, owner, x, y))
+}
+
+proof fn counts_owner(buffer: PickBuffer, count: Int, owner: Int, figure: Figure, lasso: Shape) {
+  spec (width, height) = (buffer.width, buffer.height)
+
+  require figure.is_of(lasso, Bounds.of_size(width, height))
+  require count == count_pixels(
+    width,
+    height,
+    (x, y) => figure.covers(x, y) and is_owner(buffer.rows, owner, x, y),
+  )
+
+  claim count == buffer.owner_inside(lasso, owner)
+
+  counts_agree(
+    width,
+    height,
+    (x, y) => buffer.is_inside_at(lasso, owner, x, y),
+    (x, y) => figure.covers(x, y) and is_owner(buffer.rows, owner, x, y),
+  )
+}
+
+// Each object that shows inside the loop is here, once.
+spec fn PickBuffer.are_touched(self, touched: [Owner], lasso: Shape) -> Bool {
+  (every owner in touched {
+    0 < owner < @objects.size and @owner_inside(lasso, owner) > 0
+  })
+    and (every owner in 1..@objects.size {
+      if @owner_inside(lasso, owner) > 0 {
+        any each in touched { each == owner }
+      }
+    })
+    and every j in 0..touched.size {
+      every i in 0..j { touched[i] != touched[j] }
+    }
+}
+
+proof fn is_touched(
+  buffer: PickBuffer,
+  touched: [Owner],
+  lasso: Shape,
+  column: Pixels,
+  row: Pixels,
+) {
+  require buffer.are_touched(touched, lasso) and column < buffer.width and row < buffer.height
+  claim if lasso.covers(column, row) and buffer.owner_at(column, row) != background {
+    touched.has(buffer.owner_at(column, row))
+  }
+
+  owner = buffer.owner_at(column, row)
+  count_is_positive(buffer.width, buffer.height, (x, y) => buffer.is_inside_at(lasso, owner, x, y))
+  prove if lasso.covers(column, row) { buffer.owner_inside(lasso, owner) > 0 }
+}
+
+spec fn PickBuffer.are_outers(self, outers: [Position?], touched: [Owner], kind: Kind) -> Bool {
+  outers.size == touched.size and every i, owner in touched {
+    owner < @objects.size and @nesting.is_outer_of(outers[i], @objects[owner].id, kind)
+  }
+}
+
+spec fn PickBuffer.owner_answers(self, owner: Owner, id: ObjectId, kind: Kind) -> Bool {
+  @objects.get(owner) is some(object) and @nesting.answers_as(object.id, kind) == id
+}
+
+// The pixel is in the loop, and belongs to one of touched[..done] that answers as this id.
+spec fn PickBuffer.is_gathered(
+  self,
+  touched: [Owner],
+  done: Int,
+  lasso: Shape,
+  id: ObjectId,
+  kind: Kind,
+  x: Int,
+  y: Int,
+) -> Bool {
+  lasso.covers(x, y)
+    and @answers_at(id, kind, x, y)
+    and any i, owner in touched { i < done and owner == @owner_at(x, y) }
+}
+
+spec fn PickBuffer.gathered(
+  self,
+  touched: [Owner],
+  done: Int,
+  lasso: Shape,
+  id: ObjectId,
+  kind: Kind,
+) -> Int {
+  opaque
+
+  count_pixels(@width, @height, (x, y) => @is_gathered(touched, done, lasso, id, kind, x, y))
+}
+
+spec fn PickBuffer.are_sums(
+  self,
+  sums: [Int],
+  touched: [Owner],
+  done: Int,
+  lasso: Shape,
+  kind: Kind,
+) -> Bool {
+  sums.size == @nesting.groups.size and every at, sum in sums {
+    sum == @gathered(touched, done, lasso, @nesting.groups[at].id, kind)
+  }
+}
+
+proof fn sums_start(buffer: PickBuffer, sums: [Int], touched: [Owner], lasso: Shape, kind: Kind) {
+  require sums.size == buffer.nesting.groups.size and every sum in sums { sum == 0 }
+  claim buffer.are_sums(sums, touched, 0, lasso, kind)
+
+  prove every id: ObjectId { buffer.gathered(touched, 0, lasso, id, kind) == 0 } by {
+    count_is_positive(
+      buffer.width,
+      buffer.height,
+      (x, y) => buffer.is_gathered(touched, 0, lasso, id, kind, x, y),
+    )
+  }
+}
+
+proof fn gathers_one(
+  buffer: PickBuffer,
+  touched: [Owner],
+  done: Size,
+  lasso: Shape,
+  id: ObjectId,
+  kind: Kind,
+) {
+  require buffer.are_touched(touched, lasso) and done < touched.size
+
+  spec after = buffer.gathered(touched, done + 1, lasso, id, kind)
+
+  claim after
+    == buffer.gathered(touched, done, lasso, id, kind)
+      + if buffer.owner_answers(touched[done], id, kind) {
+        buffer.owner_inside(lasso, touched[done])
+      } else {
+        0
+      }
+
+  claim 0 <= after <= Int.max_value()
+
+  (width, height, owner) = (buffer.width, buffer.height, touched[done])
+  count_is_bounded(
+    width,
+    height,
+    (x, y) => buffer.is_gathered(touched, done + 1, lasso, id, kind, x, y),
+  )
+  if buffer.owner_answers(touched[done], id, kind) {
+    counts_add_up(
+      width,
+      height,
+      (x, y) => buffer.is_gathered(touched, done, lasso, id, kind, x, y),
+      (x, y) => buffer.is_inside_at(lasso, owner, x, y),
+      (x, y) => buffer.is_gathered(touched, done + 1, lasso, id, kind, x, y),
+    )
+  } else {
+    counts_agree(
+      width,
+      height,
+      (x, y) => buffer.is_gathered(touched, done, lasso, id, kind, x, y),
+      (x, y) => buffer.is_gathered(touched, done + 1, lasso, id, kind, x, y),
+    )
+  }
+}
+
+proof fn one_more_owner(
+  buffer: PickBuffer,
+  sums: [Int],
+  outers: [Position?],
+  touched: [Owner],
+  done: Size,
+  lasso: Shape,
+  kind: Kind,
+) {
+  require buffer.are_touched(touched, lasso) and done < touched.size
+  require buffer.are_outers(outers, touched, kind)
+  require buffer.are_sums(sums, touched, done, lasso, kind)
+  claim every at, sum in sums {
+    after = buffer.gathered(touched, done + 1, lasso, buffer.nesting.groups[at].id, kind)
+    0 <= after <= Int.max_value()
+      and after
+        == sum + if outers[done] == at { buffer.owner_inside(lasso, touched[done]) } else { 0 }
+  } by {
+    gathers_one(buffer, touched, done, lasso, buffer.nesting.groups[at].id, kind)
+    prove buffer.owner_answers(touched[done], buffer.nesting.groups[at].id, kind)
+      == (outers[done] == at)
+  }
+}
+
+// An id that a selectable owner answers as is enclosed, with the counts of all that answer as it.
+proof fn answer_is_enclosed(
+  buffer: PickBuffer,
+  touched: [Owner],
+  done: Size,
+  found: Enclosed,
+  lasso: Shape,
+  kind: Kind,
+) {
+  require buffer.are_touched(touched, lasso) and done < touched.size
+  require buffer.is_selectable(touched[done])
+    and buffer.owner_answers(touched[done], found.id, kind)
+  require found.visible_pixels == buffer.pixels_of(buffer.nesting, found.id)
+  require found.pixels_inside == buffer.gathered(touched, touched.size, lasso, found.id, kind)
+  claim buffer.is_enclosed_by_kind(found, lasso, kind)
+
+  (width, height, owner, id) = (buffer.width, buffer.height, touched[done], found.id)
+  prove every other: ObjectId {
+    buffer.nesting.is_in(other, id) == (buffer.nesting.answers_as(other, kind) == id)
+  } by {
+    nesting.answer_together(buffer.nesting, buffer.objects[owner].id, other, id, kind)
+  }
+
+  prove every y in 0..height {
+    every x in 0..width {
+      buffer.is_gathered(touched, touched.size, lasso, id, kind, x, y)
+        == (lasso.covers(x, y) and buffer.is_shown_at(id, x, y))
+    }
+  } by {
+    is_touched(buffer, touched, lasso, x, y)
+  }
+
+  counts_agree(
+    width,
+    height,
+    (x, y) => buffer.is_gathered(touched, touched.size, lasso, id, kind, x, y),
+    (x, y) => lasso.covers(x, y) and buffer.is_shown_at(id, x, y),
+  )
+  counts_shown(buffer, id)
+  shows_inside(buffer, owner, id, lasso, kind)
+}
+
+proof fn shows_inside(buffer: PickBuffer, owner: Owner, id: ObjectId, lasso: Shape, kind: Kind) {
+  require buffer.is_selectable(owner) and buffer.owner_answers(owner, id, kind)
+  require buffer.owner_inside(lasso, owner) > 0
+  claim buffer.is_offered_in(lasso, id, kind)
+
+  count_is_positive(buffer.width, buffer.height, (x, y) => buffer.is_inside_at(lasso, owner, x, y))
+  prove every y in 0..buffer.height {
+    every x in 0..buffer.width {
+      if buffer.is_inside_at(lasso, owner, x, y) {
+        buffer.answers_at(id, kind, x, y) and buffer.is_selectable_at(x, y)
+      }
+    }
+  }
+}
+
+proof fn group_is_enclosed(
+  buffer: PickBuffer,
+  sums: [Int],
+  touched: [Owner],
+  done: Size,
+  at: Position,
+  lasso: Shape,
+  kind: Kind,
+) {
+  require buffer.are_touched(touched, lasso) and done < touched.size
+  require buffer.are_sums(sums, touched, touched.size, lasso, kind) and at < sums.size
+  require buffer.is_selectable(touched[done])
+  require buffer.owner_answers(touched[done], buffer.nesting.groups[at].id, kind)
+
+  spec found = Enclosed {
+    id: buffer.nesting.groups[at].id,
+    pixels_inside: sums[at],
+    visible_pixels: buffer.group_counts[at],
+  }
+
+  claim buffer.is_enclosed_by_kind(found, lasso, kind)
+
+  answer_is_enclosed(buffer, touched, done, found, lasso, kind)
+}
+
+proof fn object_is_enclosed(
+  buffer: PickBuffer,
+  touched: [Owner],
+  done: Size,
+  count: Int,
+  lasso: Shape,
+  kind: Kind,
+) {
+  require buffer.are_touched(touched, lasso) and done < touched.size
+
+  spec found = Enclosed {
+    id: buffer.objects[touched[done]].id,
+    pixels_inside: count,
+    visible_pixels: buffer.counts[touched[done]],
+  }
+
+  require count == buffer.owner_inside(lasso, touched[done]) and count <= Int.max_value()
+  require buffer.is_selectable(touched[done])
+    and buffer.owner_answers(touched[done], found.id, kind)
+
+  claim buffer.is_enclosed_by_kind(found, lasso, kind)
+
+  (width, height, owner, id) = (buffer.width, buffer.height, touched[done], found.id)
+  prove buffer.nesting.kind_of(id) is none
+  counts_object(buffer, buffer.nesting, id)
+  counts_agree(
+    width,
+    height,
+    (x, y) => buffer.object_at(x, y) == id,
+    (x, y) => is_owner(buffer.rows, owner, x, y),
+  )
+  counts_agree(
+    width,
+    height,
+    (x, y) => buffer.is_gathered(touched, touched.size, lasso, id, kind, x, y),
+    (x, y) => buffer.is_inside_at(lasso, owner, x, y),
+  )
+  answer_is_enclosed(buffer, touched, done, found, lasso, kind)
+}
+
+// What's found is what the selectable owners in touched[..done] answer as, once each.
+spec fn PickBuffer.has_answers(
+  self,
+  found: [Enclosed],
+  is_listed: [Bool],
+  touched: [Owner],
+  done: Int,
+  kind: Kind,
+) -> Bool {
+  is_listed.size == @nesting.groups.size
+    and (every at, group in @nesting.groups {
+      is_listed[at] == any each in found { each.id == group.id }
+    })
+    and (every each in found {
+      any i, owner in touched { i < done and @owner_answers(owner, each.id, kind) }
+    })
+    and (every i, owner in touched {
+      if i < done and @is_selectable(owner) {
+        any each in found { @owner_answers(owner, each.id, kind) }
+      }
+    })
+    and every j in 0..found.size {
+      every i in 0..j { found[i].id != found[j].id }
+    }
+}
+
+proof fn all_are_answered(
+  buffer: PickBuffer,
+  found: [Enclosed],
+  is_listed: [Bool],
+  touched: [Owner],
+  lasso: Shape,
+  kind: Kind,
+) {
+  require buffer.are_touched(touched, lasso)
+  require buffer.has_answers(found, is_listed, touched, touched.size, kind)
+  claim every y in 0..buffer.height {
+    every x in 0..buffer.width {
+      if lasso.covers(x, y) and buffer.is_selectable_at(x, y) {
+        any each in found { buffer.answers_at(each.id, kind, x, y) }
+      }
+    }
+  } by {
+    is_touched(buffer, touched, lasso, x, y)
+  }
+}
