@@ -1,6 +1,9 @@
-// SPEC.md's promises, from the plan that goes in to the answer that comes out. Their claims
-// don't mention how the buffer works, or use its own definition of what's on top.
-import ./deckpick { Hit, Item, ObjectId, PickBuffer, Pixels, Shape, level_of }
+// The promises in SPEC.md and NOTES.md, from the plan that goes in to the answer that comes out.
+// Their claims don't mention how the buffer works, or use its own definition of what's on top.
+import ./deckpick {
+  Group, Hit, Item, Kind, ObjectId, PickBuffer, Pixels, Shape, is_outermost, level_of,
+  listed_has_its_objects, listed_is_showing,
+}
 import ./src/grid { count_of_part, count_pixels, counts_agree }
 import ./src/nearest { squared_distance }
 
@@ -189,7 +192,198 @@ pub fn painting_spares_the_selection(
     }
   }
 
+  // Nor does it touch any object in a selected group.
+  claim every y in 0..buffer.height {
+    every x in 0..buffer.width {
+      if any id in selection { buffer.is_shown_at(id, x, y) } {
+        image[y * buffer.width + x] == (old image)[y * buffer.width + x]
+      }
+    }
+  }
+
   buffer.paint_outline(edit image, selection, color, thickness)
+}
+
+fn Plan.draw_with(self, groups: [Group]) -> PickBuffer { @draw().with_groups(groups) }
+
+pub proof fn groups_change_no_pixel(buffer: PickBuffer, groups: [Group], x: Int, y: Int) {
+  claim if buffer.with_groups(groups) returns grouped {
+    grouped.object_at(x, y) == buffer.object_at(x, y)
+      and grouped.is_selectable_at(x, y) == buffer.is_selectable_at(x, y)
+  }
+}
+
+pub proof fn groups_move_no_tap(
+  buffer: PickBuffer,
+  groups: [Group],
+  x: Int,
+  y: Int,
+  reach: Pixels,
+  kind: Kind,
+) {
+  claim if buffer.with_groups(groups) returns grouped {
+    grouped.pick(x, y, reach) == buffer.pick(x, y, reach)
+  }
+
+  claim if buffer.with_groups(groups) returns grouped {
+    grouped.pick_by_kind(x, y, reach, kind).map(hit => (hit.x, hit.y))
+      == buffer.pick(x, y, reach).map(hit => (hit.x, hit.y))
+  }
+}
+
+// A tap gives its object or a group of the kind around it, and no such group is further out.
+pub proof fn a_tap_gives_the_outermost(
+  buffer: PickBuffer,
+  x: Int,
+  y: Int,
+  reach: Pixels,
+  kind: Kind,
+  group: ObjectId,
+) {
+  claim if buffer.pick(x, y, reach) is some(plain) {
+    buffer.pick_by_kind(x, y, reach, kind) is some(hit)
+      and buffer.is_in(plain.id, hit.id)
+      and (hit.id == plain.id or buffer.kind_of(hit.id) == kind)
+      and if buffer.is_in(plain.id, group) and buffer.kind_of(group) == kind {
+        buffer.kind_of(hit.id) == kind and buffer.is_in(group, hit.id)
+      }
+  }
+
+  if buffer.pick(x, y, reach) is some(plain) { is_outermost(buffer, plain.id, group, kind) }
+}
+
+spec fn Plan.shows_member(self, buffer: PickBuffer, id: ObjectId, x: Int, y: Int) -> Bool {
+  any at, item in @items { buffer.is_in(item.id, id) and @shows(at, x, y) }
+}
+
+pub proof fn a_group_has_its_objects_pixels(plan: Plan, groups: [Group], id: ObjectId) {
+  claim if plan.draw_with(groups) returns buffer {
+    buffer.visible_pixels(id)
+      == count_pixels(plan.width, plan.height, (x, y) => plan.shows_member(buffer, id, x, y))
+  }
+
+  if plan.draw_with(groups) returns buffer {
+    prove every y in 0..plan.height {
+      every x in 0..plan.width {
+        plan.shows_member(buffer, id, x, y) == buffer.is_shown_at(id, x, y)
+      }
+    } by {
+      grouped_shows_plan(plan, groups, x, y)
+    }
+
+    counts_agree(
+      plan.width,
+      plan.height,
+      (x, y) => plan.shows_member(buffer, id, x, y),
+      (x, y) => buffer.is_shown_at(id, x, y),
+    )
+  }
+}
+
+// No object, and so no pixel, is in two of the ids that a loop lists.
+pub proof fn no_pixel_is_counted_twice(
+  buffer: PickBuffer,
+  lasso: Shape,
+  kind: Kind,
+  object: ObjectId,
+  first: Size,
+  second: Size,
+) {
+  claim if buffer.enclosed_by_kind(lasso, kind) returns found and first < second < found.size {
+    not (buffer.is_in(object, found[first].id) and buffer.is_in(object, found[second].id))
+  }
+
+  if buffer.enclosed_by_kind(lasso, kind) returns found and first < second < found.size {
+    prove found[first].id < found[second].id
+    listed_has_its_objects(buffer, found[first], lasso, kind, object)
+    listed_has_its_objects(buffer, found[second], lasso, kind, object)
+  }
+}
+
+// A group is called whole just when the loop has every pixel that shows any of its objects.
+pub proof fn a_whole_group_is_all_inside(buffer: PickBuffer, lasso: Shape, kind: Kind, at: Size) {
+  claim if buffer.enclosed_by_kind(lasso, kind) returns found and found.get(at) is some(group) {
+    group.is_whole() == every y in 0..buffer.height {
+      every x in 0..buffer.width {
+        if buffer.is_shown_at(group.id, x, y) { lasso.covers(x, y) }
+      }
+    }
+  }
+
+  if buffer.enclosed_by_kind(lasso, kind) returns found and found.get(at) is some(group) {
+    count_of_part(
+      buffer.width,
+      buffer.height,
+      (x, y) => lasso.covers(x, y) and buffer.is_shown_at(group.id, x, y),
+      (x, y) => buffer.is_shown_at(group.id, x, y),
+    )
+  }
+}
+
+// None of the group's selectable items shows anywhere, though its walls may.
+spec fn Plan.hides_group(self, buffer: PickBuffer, id: ObjectId) -> Bool {
+  every y in 0..@height {
+    every x in 0..@width {
+      every at, item in @items {
+        if buffer.is_in(item.id, id) { not @offers(at, x, y) }
+      }
+    }
+  }
+}
+
+pub proof fn a_hidden_group_is_never_picked(
+  plan: Plan,
+  groups: [Group],
+  id: ObjectId,
+  x: Int,
+  y: Int,
+  reach: Pixels,
+  lasso: Shape,
+  kind: Kind,
+) {
+  claim if plan.draw_with(groups) returns buffer and plan.hides_group(buffer, id) {
+    buffer.pick_by_kind(x, y, reach, kind)?.id != id
+  }
+
+  claim if plan.draw_with(groups) returns buffer
+      and plan.hides_group(buffer, id)
+      and buffer.enclosed_by_kind(lasso, kind) returns found {
+    every each in found { each.id != id }
+  }
+
+  if plan.draw_with(groups) returns buffer and plan.hides_group(buffer, id) {
+    prove every row in 0..plan.height {
+      every column in 0..plan.width {
+        not (buffer.is_shown_at(id, column, row) and buffer.is_selectable_at(column, row))
+      }
+    } by {
+      grouped_shows_plan(plan, groups, column, row)
+    }
+
+    if buffer.enclosed_by_kind(lasso, kind) returns found {
+      prove every each in found { each.id != id } by {
+        listed_is_showing(buffer, each, lasso, kind)
+      }
+    }
+  }
+}
+
+proof fn grouped_shows_plan(plan: Plan, groups: [Group], x: Int, y: Int) {
+  claim if plan.draw_with(groups) returns buffer {
+    every at, item in plan.items {
+      if plan.shows(at, x, y) {
+        buffer.object_at(x, y) == item.id
+          and buffer.is_selectable_at(x, y) == (item.role == :selectable)
+      }
+    }
+  }
+
+  claim if plan.draw_with(groups) returns buffer and buffer.object_at(x, y) is some(id) {
+    plan.shows_object(id, x, y)
+  }
+
+  buffer_shows_plan(plan, x, y)
+  if plan.draw() returns drawn { groups_change_no_pixel(drawn, groups, x, y) }
 }
 
 proof fn buffer_shows_plan(plan: Plan, x: Int, y: Int) {

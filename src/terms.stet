@@ -72,9 +72,14 @@ spec fn PickBuffer.is_drawn_as(self, other: PickBuffer) -> Bool {
     and identical(@counts, other.counts)
 }
 
+// The id is `outer` itself, or `group_of` leads from it to `outer`.
+internal spec fn PickBuffer.is_in(self, id: ObjectId, outer: ObjectId) -> Bool {
+  @nesting.is_in(id, outer)
+}
+
 // The pixel shows the object with this id, or any object in the group with this id.
 internal spec fn PickBuffer.is_shown_at(self, id: ObjectId, x: Int, y: Int) -> Bool {
-  @object_at(x, y) is some(object) and @nesting.is_in(object, id)
+  @object_at(x, y) is some(object) and @is_in(object, id)
 }
 
 spec fn PickBuffer.is_enclosed(self, found: Enclosed, lasso: Shape) -> Bool {

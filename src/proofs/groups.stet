@@ -152,3 +152,14 @@ proof fn all_members(buffer: PickBuffer, nested: Nesting, at: Position) {
     (x, y) => buffer.shows_first(nested, members, members.size, x, y),
   )
 }
+
+internal proof fn is_outermost(buffer: PickBuffer, id: ObjectId, outer: ObjectId, kind: Kind) {
+  spec answer = buffer.nesting.answers_as(id, kind)
+
+  claim buffer.is_in(id, answer) and (answer == id or buffer.kind_of(answer) == kind)
+  claim if buffer.is_in(id, outer) and buffer.kind_of(outer) == kind {
+    buffer.kind_of(answer) == kind and buffer.is_in(outer, answer)
+  }
+
+  nesting.answer_is_outermost(buffer.nesting, id, outer, kind)
+}

@@ -366,3 +366,43 @@ proof fn all_are_answered(
     is_touched(buffer, touched, lasso, x, y)
   }
 }
+
+// Just the objects that are in a listed id answer as it.
+internal proof fn listed_has_its_objects(
+  buffer: PickBuffer,
+  found: Enclosed,
+  lasso: Shape,
+  kind: Kind,
+  object: ObjectId,
+) {
+  require buffer.is_enclosed_by_kind(found, lasso, kind)
+  claim buffer.is_in(object, found.id) == (buffer.nesting.answers_as(object, kind) == found.id)
+
+  prove every y in 0..buffer.height {
+    every x in 0..buffer.width {
+      if buffer.answers_at(found.id, kind, x, y) {
+        buffer.is_in(object, found.id) == (buffer.nesting.answers_as(object, kind) == found.id)
+      }
+    }
+  } by {
+    if buffer.object_at(x, y) is some(one) {
+      nesting.answer_together(buffer.nesting, one, object, found.id, kind)
+    }
+  }
+}
+
+internal proof fn listed_is_showing(buffer: PickBuffer, found: Enclosed, lasso: Shape, kind: Kind) {
+  require buffer.is_enclosed_by_kind(found, lasso, kind)
+  claim any y in 0..buffer.height {
+    any x in 0..buffer.width {
+      buffer.is_shown_at(found.id, x, y) and buffer.is_selectable_at(x, y)
+    }
+  }
+
+  prove buffer.is_offered_in(lasso, found.id, kind)
+  prove every y in 0..buffer.height {
+    every x in 0..buffer.width {
+      if buffer.answers_at(found.id, kind, x, y) { buffer.is_shown_at(found.id, x, y) }
+    }
+  }
+}

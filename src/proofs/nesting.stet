@@ -238,3 +238,16 @@ pub proof fn answer_together(
   answers_as_group(nesting, other, answer, kind)
   is_in_group(nesting, other, answer)
 }
+
+// An id answers as the outermost group of the kind that it's in, and as itself only if there's
+// none.
+pub proof fn answer_is_outermost(nesting: Nesting, id: ObjectId, outer: ObjectId, kind: Kind) {
+  spec answer = nesting.answers_as(id, kind)
+
+  claim nesting.is_in(id, answer) and (answer == id or nesting.kind_of(answer) == kind)
+  claim if nesting.is_in(id, outer) and nesting.kind_of(outer) == kind {
+    nesting.kind_of(answer) == kind and nesting.is_in(outer, answer)
+  }
+
+  answers_as_group(nesting, id, outer, kind)
+}
