@@ -155,7 +155,6 @@ fn PickBuffer.count_groups(self, nested: Nesting) -> List<Int> {
 
     members = nested.groups[at].members
     var total = 0
-    proof no_members(self, nested, members)
     for added, member in members {
       invariant total == @pixels_of_first(nested, members, added)
 

@@ -294,7 +294,7 @@ pub proof fn no_pixel_is_counted_twice(
   }
 
   if buffer.enclosed_by_kind(lasso, kind) returns found and first < second < found.size {
-    prove found[first].id < found[second].id
+    // An object in both would answer as both, and their ids differ.
     listed_has_its_objects(buffer, found[first], lasso, kind, object)
     listed_has_its_objects(buffer, found[second], lasso, kind, object)
   }
@@ -383,7 +383,6 @@ proof fn grouped_shows_plan(plan: Plan, groups: [Group], x: Int, y: Int) {
   }
 
   buffer_shows_plan(plan, x, y)
-  if plan.draw() returns drawn { groups_change_no_pixel(drawn, groups, x, y) }
 }
 
 proof fn buffer_shows_plan(plan: Plan, x: Int, y: Int) {

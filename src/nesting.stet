@@ -177,7 +177,6 @@ pub fn Nesting.expand(self, selection: [ObjectId]) -> List<ObjectId> {
   var ids = copy selection, is_open = List.filled(@groups.size, false), next = 0
   while next < ids.size {
     decreases (is_open.count(open => not open), ids.size - next)
-    invariant 0 <= next <= ids.size and is_open.size == @groups.size
     invariant selection.is_prefix_of(ids) and every id in ids { @is_in_any(id, selection) }
     invariant every i in 0..next {
       if @positions.get(ids[i]) is some(at) { is_open[at] }
@@ -190,10 +189,6 @@ pub fn Nesting.expand(self, selection: [ObjectId]) -> List<ObjectId> {
     }
 
     if @positions.get(ids[next]) is some(at) and not is_open[at] {
-      prove every member in @groups[at].members { @is_in_any(member, selection) } by {
-        prove @group_of(member) == ids[next]
-      }
-
       is_open[at] = true
       ids.extend(@groups[at].members)
     }

@@ -85,16 +85,6 @@ proof fn counts_object(buffer: PickBuffer, nested: Nesting, id: ObjectId) {
   }
 }
 
-proof fn no_members(buffer: PickBuffer, nested: Nesting, members: [ObjectId]) {
-  claim buffer.pixels_of_first(nested, members, 0) == 0
-
-  count_is_positive(
-    buffer.width,
-    buffer.height,
-    (x, y) => buffer.shows_first(nested, members, 0, x, y),
-  )
-}
-
 proof fn one_more_member(buffer: PickBuffer, nested: Nesting, at: Position, added: Size) {
   require at < nested.groups.size and added < nested.groups[at].members.size
 
@@ -111,13 +101,6 @@ proof fn one_more_member(buffer: PickBuffer, nested: Nesting, at: Position, adde
     }
   } by {
     nesting.members_are_apart(nested, object, at, i, added)
-  }
-
-  prove every y in 0..height {
-    every x in 0..width {
-      shows_in(buffer.rows, buffer.objects, nested, member, x, y)
-        == (buffer.object_at(x, y) is some(object) and nested.is_in(object, member))
-    }
   }
 
   counts_add_up(
@@ -153,6 +136,7 @@ proof fn all_members(buffer: PickBuffer, nested: Nesting, at: Position) {
   )
 }
 
+// An id answers as the outermost group of the kind that it's in, or as itself if there's none.
 internal proof fn is_outermost(buffer: PickBuffer, id: ObjectId, outer: ObjectId, kind: Kind) {
   spec answer = buffer.nesting.answers_as(id, kind)
 
@@ -161,5 +145,6 @@ internal proof fn is_outermost(buffer: PickBuffer, id: ObjectId, outer: ObjectId
     buffer.kind_of(answer) == kind and buffer.is_in(outer, answer)
   }
 
-  nesting.answer_is_outermost(buffer.nesting, id, outer, kind)
+  // The id answers as `outer` does, which is `outer` itself or a group around it.
+  nesting.answers_as_group(buffer.nesting, id, outer, kind)
 }

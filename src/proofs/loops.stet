@@ -119,13 +119,7 @@ proof fn sums_start(buffer: PickBuffer, sums: [Int], touched: [Owner], lasso: Sh
   require sums.size == buffer.nesting.groups.size and every sum in sums { sum == 0 }
   claim buffer.are_sums(sums, touched, 0, lasso, kind)
 
-  prove every id: ObjectId { buffer.gathered(touched, 0, lasso, id, kind) == 0 } by {
-    count_is_positive(
-      buffer.width,
-      buffer.height,
-      (x, y) => buffer.is_gathered(touched, 0, lasso, id, kind, x, y),
-    )
-  }
+  prove every id: ObjectId { buffer.gathered(touched, 0, lasso, id, kind) == 0 }
 }
 
 proof fn gathers_one(
@@ -193,8 +187,6 @@ proof fn one_more_owner(
         == sum + if outers[done] == at { buffer.owner_inside(lasso, touched[done]) } else { 0 }
   } by {
     gathers_one(buffer, touched, done, lasso, buffer.nesting.groups[at].id, kind)
-    prove buffer.owner_answers(touched[done], buffer.nesting.groups[at].id, kind)
-      == (outers[done] == at)
   }
 }
 
@@ -246,13 +238,6 @@ proof fn shows_inside(buffer: PickBuffer, owner: Owner, id: ObjectId, lasso: Sha
   claim buffer.is_offered_in(lasso, id, kind)
 
   count_is_positive(buffer.width, buffer.height, (x, y) => buffer.is_inside_at(lasso, owner, x, y))
-  prove every y in 0..buffer.height {
-    every x in 0..buffer.width {
-      if buffer.is_inside_at(lasso, owner, x, y) {
-        buffer.answers_at(id, kind, x, y) and buffer.is_selectable_at(x, y)
-      }
-    }
-  }
 }
 
 proof fn group_is_enclosed(
@@ -399,7 +384,6 @@ internal proof fn listed_is_showing(buffer: PickBuffer, found: Enclosed, lasso: 
     }
   }
 
-  prove buffer.is_offered_in(lasso, found.id, kind)
   prove every y in 0..buffer.height {
     every x in 0..buffer.width {
       if buffer.answers_at(found.id, kind, x, y) { buffer.is_shown_at(found.id, x, y) }

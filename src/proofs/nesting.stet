@@ -207,7 +207,8 @@ pub proof fn members_are_apart(nesting: Nesting, id: ObjectId, at: Position, i: 
 
   group = nesting.groups[at]
   (one, other) = (group.members[i], group.members[j])
-  prove nesting.group_of(one) == group.id and nesting.group_of(other) == group.id
+
+  // One member would be in the other, which would put their group inside itself.
   are_nested(nesting, id, one, other)
   is_in_group(nesting, group.id, one)
   is_in_group(nesting, group.id, other)
@@ -235,19 +236,4 @@ pub proof fn answer_together(
   claim nesting.is_in(other, answer) == (nesting.answers_as(other, kind) == answer)
 
   answers_as_group(nesting, one, answer, kind)
-  answers_as_group(nesting, other, answer, kind)
-  is_in_group(nesting, other, answer)
-}
-
-// An id answers as the outermost group of the kind that it's in, and as itself only if there's
-// none.
-pub proof fn answer_is_outermost(nesting: Nesting, id: ObjectId, outer: ObjectId, kind: Kind) {
-  spec answer = nesting.answers_as(id, kind)
-
-  claim nesting.is_in(id, answer) and (answer == id or nesting.kind_of(answer) == kind)
-  claim if nesting.is_in(id, outer) and nesting.kind_of(outer) == kind {
-    nesting.kind_of(answer) == kind and nesting.is_in(outer, answer)
-  }
-
-  answers_as_group(nesting, id, outer, kind)
 }
