@@ -33,17 +33,21 @@ fn main() {
 }
 ```
 
-demo/main.stet is a longer example, with polygons and a freehand loop, which prints its plan and outline as text. Build it with `stet build demo/main.stet -o tmp/demo`, and run `tmp/demo`.
+demo/main.stet is a longer example, with polygons, a freehand loop and groups, which prints its plan and outline as text. Build it with `stet build demo/main.stet -o tmp/demo`, and run `tmp/demo`.
 
 | Call | What it does |
 |-|-|
 | `PickBuffer(width, height, items)` | Draws the plan. A buffer never changes, so draw a new one after an edit, a pan or a zoom. |
 | `pick(x, y, reach)` | Returns the selectable object at that pixel, or else the nearest within `reach` pixels. A tie goes to the one that's higher in the stack. |
 | `object_at(x, y)` | Returns the object at exactly that pixel, selectable or not. |
-| `visible_pixels(id)` | Counts the pixels that show an object. |
+| `visible_pixels(id)` | Counts the pixels that show an object, or any object in a group. |
 | `enclosed_by(shape)` | Lists the selectable objects with a pixel in a loop, in order of id, with how many of their pixels are in it. |
-| `outline(selection, thickness)` | Returns the spans of pixels just outside what's visible of the selection. Corners are square, and selected objects that touch share an outline. |
+| `outline(selection, thickness)` | Returns the spans of pixels just outside what's visible of the selection. A group stands for all of its objects. Corners are square, and selected objects that touch share an outline. |
 | `paint_outline(edit image, selection, color, thickness)` | Fills those spans in an image of the buffer's size, with pixels of any plain type. |
+| `with_groups(groups)` | Returns the buffer with these groups, in place of any that it had. |
+| `kind_of(id)`, `group_of(id)` | Return a group's kind, and the group that lists an id, or none. |
+| `pick_by_kind(x, y, reach, kind)` | Finds the same pixel as `pick`, and gives the id that its object answers as. |
+| `enclosed_by_kind(shape, kind)` | Lists what the selectable objects with a pixel in a loop answer as, once each and in order of id. A group's counts take in its solid objects too. |
 
 **Roles.** An item is `:selectable` unless you say otherwise. A `:solid` one hides what's under it but can't be picked. A `:see_through` one has no pixels in the buffer. Items with the same id are parts of one object, which can't be both selectable and solid.
 
@@ -53,16 +57,58 @@ demo/main.stet is a longer example, with polygons and a freehand loop, which pri
 
 **Limits.** To keep the arithmetic exact, coordinates and radii have to be within ±4,000,000, and so does a rectangle's far corner. A plan or a loop fails if it has one that isn't, a NaN or a negative radius. A width, height, reach or thickness is from 0 to 4,000,000, and a plan has fewer than 2^32 items.
 
+## Groups
+
+A group lets you treat a cabin with its icon and its wall as one, or several cabins as a suite, and still pick each piece alone.
+
+```stet
+import ship/deckpick { Group, Item, PickBuffer }
+
+const cabin = 1  // The kinds are your own numbers.
+const suite = 2
+
+fn main() {
+  buffer = PickBuffer(30, 10, [
+    Item { id: 11, shape: :rect(2, 2, 8, 6) },
+    Item { id: 12, shape: :rect(5, 4, 2, 2) },
+    Item { id: 13, shape: :rect(10, 2, 1, 6), role: :solid },
+    Item { id: 21, shape: :rect(11, 2, 8, 6) },
+  ]).with_groups([
+    Group { id: 101, kind: cabin, members: [11, 12, 13] },
+    Group { id: 102, kind: cabin, members: [21] },
+    Group { id: 500, kind: suite, members: [101, 102] },
+  ])
+
+  // This tap is on the icon, which is 12. It prints "101 has 54 visible pixels".
+  if buffer.pick_by_kind(5, 4, reach: 8, kind: cabin) is some(hit) {
+    Console.print("{hit.id} has {buffer.visible_pixels(hit.id)} visible pixels")
+  }
+
+  // This drag has the wall, and some of the second cabin. It prints "500 has 18 of 102".
+  for found in buffer.enclosed_by_kind(:rect(10, 0, 3, 10), suite) {
+    Console.print("{found.id} has {found.pixels_inside} of {found.visible_pixels}")
+  }
+}
+```
+
+**Members** are objects, selectable or solid, or other groups, to any depth. One that's repeated counts once, and one that's absent or only see-through adds nothing. Groups may come in any order, and have no shape or place in the stack.
+
+**By kind,** an object answers as the outermost group of that kind that it's in, or as itself if there's none. `pick`, `enclosed_by` and `object_at` always give objects.
+
+**Refusals.** `with_groups` fails with a `GroupError` that names an id at fault. It's `:id_taken` if a group's id is also another group's or that of an item that isn't see-through, `:in_two_groups` if two groups list the same id, even an absent one, and `:inside_itself` for a group on a cycle.
+
 ## Speed
 
-bench/main.stet draws a ship of 8,000 cabins, with their walls, doors, icons and labels: 40,020 shapes on 3840 by 2160 pixels. These times are for one x86-64 core, and the whole benchmark peaks at 32 MB.
+bench/main.stet draws a ship of 8,000 cabins, with their walls, doors, icons and labels: 40,020 shapes on 3840 by 2160 pixels. With groups, each cabin is grouped with its door and its icon, each pair is a suite, and taps and loops are by kind. These times are for one x86-64 core, and the whole benchmark peaks at 46 MB.
 
-| Job | Time |
-|-|-:|
-| Draw the buffer | 9.5 ms |
-| A tap, with a reach of 24 | 0.8 µs |
-| A loop that's 340 pixels across, or most of the screen | 32 µs, or 1.5 ms |
-| An outline around one cabin, or all 8,000 | 2 µs, or 3 ms |
+| Job | Time | With groups |
+|-|-:|-:|
+| Draw the buffer | 11 ms | 12 ms |
+| A tap, with a reach of 24 | 0.6 µs | 0.8 µs |
+| A loop that's 340 pixels across, or most of the screen | 34 µs, or 1.5 ms | 38 µs, or 1.6 ms |
+| An outline around one cabin, or all 8,000 | 1.8 µs, or 5 ms | 2.1 µs, or 4 ms |
+
+A tap by kind takes a step for each group around its object, which comes to 0.5 ms at 100,000 deep. Drawing that plan, grouping it and looping around all of it take 60 ms together.
 
 It's meant for buffers about the size of a screen. Drawing takes time for the buffer's area even if it's empty, and a polygon or a path takes time for its corners times its height. An empty buffer of 400,000 by 400,000 takes 6 s, so the largest would take about ten minutes, and a path of 640,000 corners down 1,280,000 rows takes 27 s.
 
@@ -72,16 +118,20 @@ These are **proved** for every plan, tap, loop and selection:
 - **Drawing.** Each pixel has the id and role of the topmost item that covers it and isn't see-through, and is empty if there's none. That holds for all four kinds of shape, by the rule under Pixels, once their coordinates have been rounded.
 - **Taps.** A tap on a selectable object picks it. Any other tap picks the nearest selectable pixel in reach, and picks nothing if there's none. A tie goes to the higher object, and then to its first pixel in reading order.
 - **Covered and see-through things.** No tap or loop picks an object that's completely covered. A see-through item never blocks a tap.
-- **Counts.** `visible_pixels` is exactly the number of pixels that show the object.
+- **Counts.** `visible_pixels` is exactly the number of pixels that show the object, or any object in the group.
 - **Loops.** A loop lists just the selectable objects that show inside it, once each and in order of id, and both counts are exact. `is_whole` is true just when the loop has every pixel that shows the object.
 - **Outlines.** An outline has just the unselected pixels that are within its thickness of a visible, selected one. Its spans are on the buffer, in reading order, and don't touch. Painting it changes no other pixel.
 - **Refusals.** A plan or a loop fails if, and only if, it has a bad coordinate or radius, or an id that's both selectable and solid. The object and the reason that it gives really are at fault. See-through items are ignored.
+- **Groups.** `kind_of` and `group_of` give just what your groups say. Groups are refused if, and only if, they have one of the three faults, and the id that's named has the fault that's named. A group's count and its outline are those of its objects taken together.
+- **Taps by kind.** Groups never change what's at a pixel, which pixel a tap finds or whether it finds one. A tap by kind gives the outermost group of that kind around its object, or else the object.
+- **Loops by kind.** A loop lists just what the selectable objects that show inside it answer as, once each and in order of id. Both counts are exact, no pixel is counted twice, and `is_whole` is true just when the loop has every pixel that shows the group.
+- **Hidden groups.** No tap or loop by kind gives a group unless one of its selectable objects is showing.
 - **No panics or hangs.** Each call in the table ends without a panic, if its arguments pass the run-time checks below.
 
-proved.stet states SPEC.md's promises from the plan to the answer. The other claims are on the calls in deckpick.stet, in words that src/terms.stet and src/geometry.stet define. src/proofs/ only helps the prover.
+proved.stet states the promises in SPEC.md and NOTES.md from the plan to the answer. The other claims are on the calls in deckpick.stet, in words that src/terms.stet, src/group_terms.stet and src/geometry.stet define. src/proofs/ only helps the prover.
 
 **Where the proofs stop.** "Covered" and "visible" are about pixels, after rounding, which is proved to move a coordinate by no more than about 10⁻⁸ of a pixel. The proofs say nothing of time or memory, and rely on the claims of Stet's own library. Painting is proved for pixels of type `u8` and `u32`.
 
-**Only tested:** that a coordinate is rounded to the nearest 2⁻³², that an object stays covered through a pan, a zoom or a turn (tests/covering.tests), and a refusal's wording. The tests also compare random plans with a plain version that paints every pixel (tests/plain.tests), which is a check on the claims' own definitions. test/full_size.stet checks the whole ship, 280,000 objects, and the widest and tallest buffers, against answers that were worked out by hand.
+**Only tested:** that a coordinate is rounded to the nearest 2⁻³², that an object stays covered through a pan, a zoom or a turn (tests/covering.tests), and a refusal's wording. The tests also compare random plans and groups with a plain version that paints every pixel (tests/plain.tests), which is a check on the claims' own definitions. test/full_size.stet checks the whole ship, with groups and without, 280,000 objects, groups that are 100,000 deep, and the widest and tallest buffers, against answers that were worked out by hand.
 
 **Checked at run time:** a size, reach or thickness that's out of range panics. So does an image that's larger or smaller than the buffer, and a plan with too many items.
