@@ -28,14 +28,9 @@ None.
 - A solid object can be outlined and counted by its id, though no tap or loop returns it.
 - An outline is cut off at the buffer's edge, and doesn't run along it.
 - A polygon or a loop with fewer than three corners covers nothing, and is only refused if a coordinate is bad.
-
-### Groups
-- A group has an id, a kind and members, which are objects or other groups, to any depth. Groups may come in any order, and may be empty.
-- A member that's repeated in one group counts once. One that's absent or only see-through adds nothing, but is still listed by its group.
-- A plan is refused if a group's id is also another group's or that of an item that isn't see-through, even one that's covered or off the buffer. It's refused if two groups list the same id, even an absent one, or if a group is inside itself. With several faults, any one may be named.
-- A group that only hangs from a cycle is never named as inside itself.
+- A group may be empty. An id that's absent or only see-through is still listed by its group.
+- An object's id can't be a group's too, even if the object is covered or off the buffer.
 - If a see-through item has a group's id, that id means the group.
-- A group stands for all of its objects, solid ones too, in counts and outlines.
-- In a tap or a loop by kind, an object answers as the outermost group of that kind that it's in, or as itself if there's none. Ties are still broken between objects.
-- A loop by kind lists an id if a selectable object that answers as it shows inside. Both counts take in its solid objects too.
-- A tap or a loop with no kind, and asking what's at a pixel, give objects.
+- If groups have several faults, any one may be named. A group that only hangs from a cycle is never named as inside itself.
+- A tap by kind breaks a tie between objects, and not between their groups.
+- A loop by kind that has only a group's solid objects doesn't list the group.
