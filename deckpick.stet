@@ -242,8 +242,9 @@ pub data Hit { id: ObjectId, x: Int, y: Int }
 
 // Finds the selectable object that's visible at a pixel, or else the one with the nearest visible
 // pixel, at most `reach` away in a straight line. A tie goes to the object that's higher in the
-// stack. The tap may be off the buffer.
-pub fn PickBuffer.pick(self, x: Int, y: Int, reach: Pixels) -> Hit? {
+// stack. The tap may be off the buffer. Unless it's a direct hit, any favorites in reach come
+// before the other objects, and a group among them stands for all of its objects.
+pub fn PickBuffer.pick(self, x: Int, y: Int, reach: Pixels, favorites: [ObjectId] = []) -> Hit? {
   claim never panics
   claim terminates
 
@@ -257,20 +258,27 @@ pub fn PickBuffer.pick(self, x: Int, y: Int, reach: Pixels) -> Hit? {
       and squared_distance(hit.x, hit.y, x, y) <= reach * reach
   }
 
-  // No selectable pixel in reach is missed, or passed over for one that's further away. A tie
-  // goes to the first owner, and then to its first pixel in reading order.
+  // Any other tap picks a favorite if there's one in reach, and no favored pixel is a better one.
+  claim every other_y in 0..@height {
+    every other_x in 0..@width {
+      if not @is_selectable_at(x, y)
+          and @is_favored_at(favorites, other_x, other_y)
+          and squared_distance(other_x, other_y, x, y) <= reach * reach {
+        result is some(hit)
+          and @is_favored_at(favorites, hit.x, hit.y)
+          and @is_as_good_as(hit, other_x, other_y, x, y)
+      }
+    }
+  }
+
+  // No selectable pixel in reach is missed, or passed over for a worse one that isn't favored.
   claim every other_y in 0..@height {
     every other_x in 0..@width {
       if @is_selectable_at(other_x, other_y)
           and squared_distance(other_x, other_y, x, y) <= reach * reach {
         result is some(hit)
-          and (squared_distance(hit.x, hit.y, x, y), @owner_at(hit.x, hit.y), hit.y, hit.x)
-            <= (
-              squared_distance(other_x, other_y, x, y),
-              @owner_at(other_x, other_y),
-              other_y,
-              other_x,
-            )
+          and (@is_favored_at(favorites, hit.x, hit.y)
+            or @is_as_good_as(hit, other_x, other_y, x, y))
       }
     }
   }
@@ -280,8 +288,24 @@ pub fn PickBuffer.pick(self, x: Int, y: Int, reach: Pixels) -> Hit? {
   under_tap = @objects[@owner_at(x, y)]
   if under_tap.is_selectable { return Hit { id: under_tap.id, x, y } }
 
-  found = try nearest.find(@rows, x, y, reach, owner => @is_selectable(owner))
+  var found = try nearest.find(@rows, x, y, reach, owner => @is_selectable(owner))
+  if not favorites.is_empty() {
+    is_favored = @mark_favored(favorites)
+    found = nearest.find(@rows, x, y, reach, owner => is_favored.get(owner) == true) else found
+  }
+
   Hit { id: @objects[found.owner].id, x: found.x, y: found.y }
+}
+
+// Whether each Owner is selectable, and is one of the favorites or inside one.
+fn PickBuffer.mark_favored(self, favorites: [ObjectId]) -> List<Bool> {
+  var is_favored = List.filled(@objects.size, false)
+  for id in @nesting.expand(favorites) {
+    owner = @owners.get(id) else continue
+    is_favored[owner] = @objects[owner].is_selectable
+  }
+
+  is_favored
 }
 
 // Finds the same pixel as `pick`, and gives the outermost group of this kind that its object is in,

@@ -128,6 +128,25 @@ spec fn PickBuffer.is_selected_at(self, selection: [ObjectId], x: Int, y: Int) -
   0 <= x < @width and 0 <= y < @height and any id in selection { @is_shown_at(id, x, y) }
 }
 
+// The pixel shows a selectable object that's one of the favorites, or inside one.
+internal spec fn PickBuffer.is_favored_at(self, favorites: [ObjectId], x: Int, y: Int) -> Bool {
+  @is_selectable_at(x, y) and any id in favorites { @is_shown_at(id, x, y) }
+}
+
+// The hit is at least as near as the other pixel to a tap at (x, y). A tie goes to the first owner,
+// and then to its first pixel in reading order.
+spec fn PickBuffer.is_as_good_as(
+  self,
+  hit: Hit,
+  other_x: Int,
+  other_y: Int,
+  x: Int,
+  y: Int,
+) -> Bool {
+  (squared_distance(hit.x, hit.y, x, y), @owner_at(hit.x, hit.y), hit.y, hit.x)
+    <= (squared_distance(other_x, other_y, x, y), @owner_at(other_x, other_y), other_y, other_x)
+}
+
 // The pixel isn't selected, but one within `thickness` of it is, both across and down.
 spec fn PickBuffer.is_on_outline(
   self,

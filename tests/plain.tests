@@ -42,7 +42,7 @@ fn Picture.objects_of(self, id: ObjectId) -> List<ObjectId> {
 }
 
 // Measures to every selectable pixel. Of equally good ones, it takes the first in reading order.
-pub fn Picture.pick(self, tap_x: Int, tap_y: Int, reach: Int) -> Hit? {
+pub fn Picture.pick(self, tap_x: Int, tap_y: Int, reach: Int, favorites: [ObjectId] = []) -> Hit? {
   var in_reach = List<(Int, Hit)>()
   for y, row in @cells {
     for x, cell in row {
@@ -53,7 +53,12 @@ pub fn Picture.pick(self, tap_x: Int, tap_y: Int, reach: Int) -> Hit? {
     }
   }
 
-  (try in_reach.min_by(((squared, hit)) => (squared, -@level_of(hit.id), hit.y, hit.x))).1
+  if in_reach.first_where(((squared, _)) => squared == 0) is some((_, direct)) { return direct }
+
+  objects = favorites.flat_map(id => @objects_of(id))
+  favored = in_reach.filter(((_, hit)) => objects.has(hit.id))
+  choices = if favored.is_empty() { in_reach } else { favored }
+  (try choices.min_by(((squared, hit)) => (squared, -@level_of(hit.id), hit.y, hit.x))).1
 }
 
 pub fn Picture.answer_for(self, id: ObjectId, kind: Int) -> ObjectId {
