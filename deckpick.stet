@@ -310,12 +310,19 @@ fn PickBuffer.mark_favored(self, favorites: [ObjectId]) -> List<Bool> {
 
 // Finds the same pixel as `pick`, and gives the outermost group of this kind that its object is in,
 // or the object itself if there's none.
-pub fn PickBuffer.pick_by_kind(self, x: Int, y: Int, reach: Pixels, kind: Kind) -> Hit? {
+pub fn PickBuffer.pick_by_kind(
+  self,
+  x: Int,
+  y: Int,
+  reach: Pixels,
+  kind: Kind,
+  favorites: [ObjectId] = [],
+) -> Hit? {
   claim never panics
   claim terminates
 
   // Only the id differs from the plain tap's.
-  claim match @pick(x, y, reach) {
+  claim match @pick(x, y, reach, favorites) {
     some(plain) => result is some(hit)
       and hit.x == plain.x
       and hit.y == plain.y
@@ -328,7 +335,7 @@ pub fn PickBuffer.pick_by_kind(self, x: Int, y: Int, reach: Pixels, kind: Kind) 
     @is_shown_at(hit.id, hit.x, hit.y) and @is_selectable_at(hit.x, hit.y)
   }
 
-  hit = try @pick(x, y, reach)
+  hit = try @pick(x, y, reach, favorites)
   Hit { ..hit, id: @nesting.answer_for(hit.id, kind) }
 }
 

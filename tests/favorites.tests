@@ -75,6 +75,26 @@ test "favoring 0 means the object with that id, and never the background" {
   expect deck([rect(0, 28, 4, 1, 1)]).pick(21, 4, 30, favorites: [0]) == Hit { id: 0, x: 28, y: 4 }
 }
 
+test "a tap by kind finds the same favored pixel, and only its id differs" {
+  buffer = deck()
+  for (kind, id) in [(1, 101), (2, 500), (7, 12)] {
+    expect buffer.pick_by_kind(-1, 4, 30, kind, favorites: [30, 12, 12]) == Hit { id, x: 5, y: 4 }
+  }
+
+  expect buffer.pick_by_kind(21, 4, 12, kind: 2, favorites: [101]) == Hit { id: 500, x: 9, y: 4 }
+  expect buffer.pick_by_kind(21, 4, 11, kind: 2, favorites: [101]) == lift
+}
+
+test "a suite favors its objects at any depth, but a door doesn't favor its cabin" {
+  buffer = deck()
+  expect buffer.pick_by_kind(21, 4, 12, kind: 1, favorites: [500]) == Hit { id: 102, x: 18, y: 4 }
+  expect buffer.pick_by_kind(21, 4, 12, kind: 1, favorites: [22]) == Hit { id: 102, x: 15, y: 7 }
+}
+
+test "a tap right on a cabin picks it by kind, though the next one is favored" {
+  expect deck().pick_by_kind(9, 4, 8, kind: 1, favorites: [102]) == Hit { id: 101, x: 9, y: 4 }
+}
+
 test "taps with favorites agree with measuring to every pixel" (seed: u32) {
   var rng = random.new(seed)
   (buffer, picture) = random_grouped(edit rng)
@@ -83,5 +103,9 @@ test "taps with favorites agree with measuring to every pixel" (seed: u32) {
     favorites = List.filled_by(rng.below(8), _ => rng.below(group_id_count))
     plain = picture.pick(x, y, reach, favorites)
     expect buffer.pick(x, y, reach, favorites) == plain
+
+    kind = rng.below(4)
+    expect buffer.pick_by_kind(x, y, reach, kind, favorites)
+      == plain.map(hit => Hit { ..hit, id: picture.answer_for(hit.id, kind) })
   }
 }
