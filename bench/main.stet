@@ -31,6 +31,16 @@ fn main() {
   group_ids = cabins.map(ship.group_id)
   (one_group, every_group) = (timing.inputs(group_ids), timing.inputs([group_ids]))
 
+  // These taps are on walls, since a direct hit never looks at its favorites.
+  wall_taps = timing.inputs(List.filled_by(10, _ => ship.corner_of(rng.below(ship.cabin_count))))
+  var free = copy group_ids
+  rng.shuffle(edit free)
+  free.truncate(ship.cabin_count / 2)
+
+  // From the bow, a tap has to search every row, past half of the cabins.
+  bow = timing.inputs([(ship.width - 1, ship.height / 2)])
+  aft = cabins.filter(ship.is_aft).map(ship.group_id)
+
   report = timing.run((edit bench) => {
     bench.time("draw", plan, all => PickBuffer(ship.width, ship.height, all).visible_pixels(0))
     bench.time("tap, reach 24", taps, ((x, y)) => buffer.pick(x, y, 24))
@@ -53,6 +63,9 @@ fn main() {
     bench.time("wide loop by kind", large_loop, shape => grouped.enclosed_by_kind(shape, kind).size)
     bench.time("outline one group", one_group, id => grouped.outline([id], 2).size)
     bench.time("outline every group", every_group, all => grouped.outline(all, 2).size)
+
+    bench.time("favor half", wall_taps, ((x, y)) => grouped.pick_by_kind(x, y, 24, kind, free))
+    bench.time("favor the far half", bow, ((x, y)) => grouped.pick_by_kind(x, y, 4000, kind, aft))
   })
 
   Console.print("{items.size} shapes on {ship.width} by {ship.height} pixels")

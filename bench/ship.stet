@@ -28,6 +28,9 @@ pub fn corner_of(cabin: Int) -> (Int, Int) {
   (60 + cabin % cabins_per_row * 34, cabin / cabins_per_deck * deck_height + [4, 32, 54, 82][row])
 }
 
+// Whether a cabin is in the left half of its row.
+pub fn is_aft(cabin: Int) -> Bool { cabin % cabins_per_row < cabins_per_row / 2 }
+
 pub fn items() -> List<Item> {
   var plan = List.filled_by(deck_count, deck => hull(F64(deck * deck_height)))
   for cabin in 0..cabin_count {

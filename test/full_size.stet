@@ -6,6 +6,7 @@ import ../bench/ship
 fn main() {
   check_ship()
   check_grouped_ship()
+  check_favorites()
   check_deep_groups()
   check_many_objects()
   check_inset_rect(4_000_000, 3)
@@ -65,6 +66,29 @@ fn check_grouped_ship() {
   }
 }
 
+fn check_favorites() {
+  buffer = PickBuffer(ship.width, ship.height, ship.items()).with_groups(ship.groups())
+  cabins = List.filled_by(ship.cabin_count, cabin => cabin)
+  halves = [0, 1].map(parity => cabins.filter(cabin => cabin % 2 == parity).map(ship.group_id))
+
+  // An odd cabin's wall is a pixel from its own floor, and from that of the even one to its left.
+  start = Clock.monotonic()
+  for odd in 1..ship.cabin_count by 16 {
+    (x, y) = ship.corner_of(odd)
+    for (cabin, column) in [(odd - 1, x - 1), (odd, x + 1)] {
+      hit = buffer.pick_by_kind(x, y + 9, 24, ship.cabin_kind, halves[cabin % 2])
+      check(hit == Hit { id: ship.group_id(cabin), x: column, y: y + 9 }, "a tap between cabins")
+    }
+  }
+
+  check(Clock.monotonic() - start < 5s, "1,000 taps with favorites, which were far too slow")
+
+  (left, top) = ship.corner_of(49)
+  aft = cabins.filter(ship.is_aft).map(ship.group_id)
+  far = buffer.pick(4_000_000, top + 9, 4_000_000, aft)
+  check(far == Hit { id: 49, x: left + 33, y: top + 9 }, "a favorite behind 50 other cabins")
+}
+
 // Group 1,000,000 + i has object i and the next group, so the last object is 100,000 deep.
 fn chain(kind_of: fn(Int) -> Int) -> List<Group> {
   List.filled_by(100_000, i => {
@@ -93,6 +117,10 @@ fn check_deep_groups() {
     check(
       buffer.outline(lower_half) == [deckpick.Span { y: 49, left: 0, right: 1000 }],
       "an outline of groups that are in each other",
+    )
+    check(
+      buffer.pick(7, -1, 51, favorites: lower_half) == Hit { id: 50_007, x: 7, y: 50 },
+      "favorites that are in each other",
     )
     check(Clock.monotonic() - start < 5s, "deep groups, which were far too slow")
   }
@@ -131,6 +159,9 @@ fn check_inset_rect(width: deckpick.Pixels, height: deckpick.Pixels) {
   check(buffer.visible_pixels(1) == area, "a large count")
   check(buffer.enclosed_by(item.shape)[0].pixels_inside == area, "a large loop")
   check(buffer.pick(width, height, 3) == Hit { id: 1, x: width - 2, y: height - 2 }, "a far tap")
+
+  unfavored = buffer.pick(0, 0, 4_000_000, favorites: [2])
+  check(unfavored == Hit { id: 1, x: 1, y: 1 }, "a search of every row for an absent favorite")
 
   margin = buffer.outline([1]).sum(span => span.right - span.left)
   check(margin == width * height - area, "a large outline")
