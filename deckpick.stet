@@ -299,8 +299,17 @@ pub fn PickBuffer.pick(self, x: Int, y: Int, reach: Pixels, favorites: [ObjectId
 
 // Whether each Owner is selectable, and is one of the favorites or inside one.
 fn PickBuffer.mark_favored(self, favorites: [ObjectId]) -> List<Bool> {
+  claim result.size == @objects.size and every owner, object in @objects {
+    result[owner] == (object.is_selectable and @nesting.is_in_any(object.id, favorites))
+  }
+
+  ids = @nesting.expand(favorites)
   var is_favored = List.filled(@objects.size, false)
-  for id in @nesting.expand(favorites) {
+  for done, id in ids {
+    invariant every owner, object in @objects {
+      is_favored[owner] == (object.is_selectable and ids[..done].has(object.id))
+    }
+
     owner = @owners.get(id) else continue
     is_favored[owner] = @objects[owner].is_selectable
   }

@@ -59,8 +59,14 @@ pub proof fn decorations_never_block_a_tap(
   buffer_shows_plan(plan, column, row)
 }
 
-pub proof fn what_is_picked_shows(plan: Plan, x: Int, y: Int, reach: Pixels) {
-  claim if plan.draw() returns buffer and buffer.pick(x, y, reach) is some(hit) {
+pub proof fn what_is_picked_shows(
+  plan: Plan,
+  x: Int,
+  y: Int,
+  reach: Pixels,
+  favorites: [ObjectId],
+) {
+  claim if plan.draw() returns buffer and buffer.pick(x, y, reach, favorites) is some(hit) {
     any at, item in plan.items { item.id == hit.id and plan.offers(at, hit.x, hit.y) }
   }
 }
@@ -158,10 +164,11 @@ pub proof fn a_covered_object_is_never_picked(
   x: Int,
   y: Int,
   reach: Pixels,
+  favorites: [ObjectId],
   lasso: Shape,
 ) {
   require plan.hides(id)
-  claim if plan.draw() returns buffer { buffer.pick(x, y, reach)?.id != id }
+  claim if plan.draw() returns buffer { buffer.pick(x, y, reach, favorites)?.id != id }
   claim if plan.draw() returns buffer and buffer.enclosed_by(lasso) returns found {
     every each in found { each.id != id }
   }
@@ -238,10 +245,11 @@ pub proof fn a_tap_gives_the_outermost(
   y: Int,
   reach: Pixels,
   kind: Kind,
+  favorites: [ObjectId],
   group: ObjectId,
 ) {
-  claim if buffer.pick(x, y, reach) is some(plain) {
-    buffer.pick_by_kind(x, y, reach, kind) is some(hit)
+  claim if buffer.pick(x, y, reach, favorites) is some(plain) {
+    buffer.pick_by_kind(x, y, reach, kind, favorites) is some(hit)
       and buffer.is_in(plain.id, hit.id)
       and (hit.id == plain.id or buffer.kind_of(hit.id) == kind)
       and if buffer.is_in(plain.id, group) and buffer.kind_of(group) == kind {
@@ -249,7 +257,9 @@ pub proof fn a_tap_gives_the_outermost(
       }
   }
 
-  if buffer.pick(x, y, reach) is some(plain) { is_outermost(buffer, plain.id, group, kind) }
+  if buffer.pick(x, y, reach, favorites) is some(plain) {
+    is_outermost(buffer, plain.id, group, kind)
+  }
 }
 
 spec fn Plan.shows_member(self, buffer: PickBuffer, id: ObjectId, x: Int, y: Int) -> Bool {
@@ -338,11 +348,12 @@ pub proof fn a_hidden_group_is_never_picked(
   x: Int,
   y: Int,
   reach: Pixels,
+  favorites: [ObjectId],
   lasso: Shape,
   kind: Kind,
 ) {
   claim if plan.draw_with(groups) returns buffer and plan.hides_group(buffer, id) {
-    buffer.pick_by_kind(x, y, reach, kind)?.id != id
+    buffer.pick_by_kind(x, y, reach, kind, favorites)?.id != id
   }
 
   claim if plan.draw_with(groups) returns buffer
@@ -366,6 +377,82 @@ pub proof fn a_hidden_group_is_never_picked(
       }
     }
   }
+}
+
+// However many cabins are favored, one that isn't can still be picked.
+pub proof fn a_direct_hit_beats_favorites(
+  plan: Plan,
+  groups: [Group],
+  at: Size,
+  x: Pixels,
+  y: Pixels,
+  reach: Pixels,
+  favorites: [ObjectId],
+) {
+  require plan.offers(at, x, y)
+  claim if plan.draw_with(groups) returns buffer {
+    buffer.pick(x, y, reach, favorites) == Hit { id: plan.items[at].id, x, y }
+  }
+
+  grouped_shows_plan(plan, groups, x, y)
+}
+
+pub proof fn favorites_never_change_whether_a_tap_finds(
+  buffer: PickBuffer,
+  x: Int,
+  y: Int,
+  reach: Pixels,
+  kind: Kind,
+  favorites: [ObjectId],
+) {
+  claim (buffer.pick(x, y, reach, favorites) is none) == (buffer.pick(x, y, reach) is none)
+  claim (buffer.pick_by_kind(x, y, reach, kind, favorites) is none)
+    == (buffer.pick_by_kind(x, y, reach, kind) is none)
+}
+
+pub proof fn favorites_out_of_reach_change_nothing(
+  buffer: PickBuffer,
+  x: Int,
+  y: Int,
+  reach: Pixels,
+  kind: Kind,
+  favorites: [ObjectId],
+) {
+  require every row in 0..buffer.height {
+    every column in 0..buffer.width {
+      if buffer.is_favored_at(favorites, column, row) {
+        squared_distance(column, row, x, y) > reach * reach
+      }
+    }
+  }
+
+  claim buffer.pick(x, y, reach, favorites) == buffer.pick(x, y, reach)
+  claim buffer.pick_by_kind(x, y, reach, kind, favorites) == buffer.pick_by_kind(x, y, reach, kind)
+}
+
+// Unless a tap is a direct hit, a favorite in reach gets it a favorite that's at least as near.
+pub proof fn a_favorite_in_reach_wins(
+  plan: Plan,
+  groups: [Group],
+  x: Int,
+  y: Int,
+  reach: Pixels,
+  favorites: [ObjectId],
+  at: Size,
+  column: Pixels,
+  row: Pixels,
+) {
+  require every other in 0..plan.items.size { not plan.offers(other, x, y) }
+  require plan.offers(at, column, row) and squared_distance(column, row, x, y) <= reach * reach
+  claim if plan.draw_with(groups) returns buffer
+      and any id in favorites { buffer.is_in(plan.items[at].id, id) } {
+    buffer.pick(x, y, reach, favorites) is some(hit)
+      and squared_distance(hit.x, hit.y, x, y) <= squared_distance(column, row, x, y)
+      and any id in favorites { buffer.is_in(hit.id, id) }
+  }
+
+  grouped_shows_plan(plan, groups, x, y)
+  grouped_shows_plan(plan, groups, column, row)
 }
 
 proof fn grouped_shows_plan(plan: Plan, groups: [Group], x: Int, y: Int) {
