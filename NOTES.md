@@ -11,7 +11,7 @@
 5. Pixel counts are exact, for a whole object and for the part of it inside a loop.
 6. An outline goes all the way around what I can see of my selection, and never paints over it.
 7. A group is exactly its members: its count and its outline are those of its objects taken together, and a loop by kind counts no pixel twice.
-8. Groups never change which pixel a tap finds, or whether it finds one.
+8. Groups never change which pixel a tap finds, or whether it finds one. A group among its favorites is only short for that group's objects.
 9. No tap or loop gives me a group unless one of its selectable objects is showing.
 10. Favorites never change whether a tap finds something.
 11. With no favorite in reach, a tap gives just what it gives with no list.

@@ -430,6 +430,27 @@ pub proof fn favorites_out_of_reach_change_nothing(
   claim buffer.pick_by_kind(x, y, reach, kind, favorites) == buffer.pick_by_kind(x, y, reach, kind)
 }
 
+// Two lists that stand for the same objects give the same tap, whatever their order, repeats or
+// groups, and even if one of them is given to the plan as it was before it had these groups.
+pub proof fn only_the_favored_objects_matter(
+  buffer: PickBuffer,
+  groups: [Group],
+  x: Int,
+  y: Int,
+  reach: Pixels,
+  favorites: [ObjectId],
+  others: [ObjectId],
+) {
+  claim if buffer.with_groups(groups) returns grouped
+      and (every row in 0..buffer.height {
+        every column in 0..buffer.width {
+          grouped.is_favored_at(favorites, column, row) == buffer.is_favored_at(others, column, row)
+        }
+      }) {
+    grouped.pick(x, y, reach, favorites) == buffer.pick(x, y, reach, others)
+  }
+}
+
 // Unless a tap is a direct hit, a favorite in reach gets it a favorite that's at least as near.
 pub proof fn a_favorite_in_reach_wins(
   plan: Plan,
