@@ -38,7 +38,7 @@ demo/main.stet is a longer example, with polygons, a freehand loop and groups, w
 | Call | What it does |
 |-|-|
 | `PickBuffer(width, height, items)` | Draws the plan. A buffer never changes, so draw a new one after an edit, a pan or a zoom. |
-| `pick(x, y, reach)` | Returns the selectable object at that pixel, or else the nearest within `reach` pixels. A tie goes to the one that's higher in the stack. |
+| `pick(x, y, reach, favorites)` | Returns the selectable object at that pixel, or else the nearest within `reach` pixels. A tie goes to the one that's higher in the stack. Favorites are optional, and come before other nearby objects. |
 | `object_at(x, y)` | Returns the object at exactly that pixel, selectable or not. |
 | `visible_pixels(id)` | Counts the pixels that show an object, or any object in a group. |
 | `enclosed_by(shape)` | Lists the selectable objects with a pixel in a loop, in order of id, with how many of their pixels are in it. |
@@ -46,7 +46,7 @@ demo/main.stet is a longer example, with polygons, a freehand loop and groups, w
 | `paint_outline(edit image, selection, color, thickness)` | Fills those spans in an image of the buffer's size, with pixels of any plain type. |
 | `with_groups(groups)` | Returns the buffer with these groups, in place of any that it had. |
 | `kind_of(id)`, `group_of(id)` | Return a group's kind, and the group that lists an id, or none. |
-| `pick_by_kind(x, y, reach, kind)` | Finds the same pixel as `pick`, and gives the id that its object answers as. |
+| `pick_by_kind(x, y, reach, kind, favorites)` | Finds the same pixel as `pick`, and gives the id that its object answers as. |
 | `enclosed_by_kind(shape, kind)` | Lists what the selectable objects with a pixel in a loop answer as, once each and in order of id. A group's counts take in its solid objects too. |
 
 **Roles.** An item is `:selectable` unless you say otherwise. A `:solid` one hides what's under it but can't be picked. A `:see_through` one has no pixels in the buffer. Items with the same id are parts of one object, which can't be both selectable and solid.
@@ -97,6 +97,36 @@ fn main() {
 
 **Refusals.** `with_groups` fails with a `GroupError` that names an id at fault. It's `:id_taken` if a group's id is also another group's or that of an item that isn't see-through, `:in_two_groups` if two groups list the same id, even an absent one, and `:inside_itself` for a group on a cycle.
 
+## Favorites
+
+A tap between a booked cabin and a free one nearly always means the free one. Give a tap a list of favorites, and it picks the nearest of those in reach. The list may change with each tap, with no new drawing.
+
+```stet
+import ship/deckpick { Item, PickBuffer }
+
+fn main() {
+  (booked, free) = (8101, 8102)
+  buffer = PickBuffer(200, 100, [
+    Item { id: booked, shape: :rect(10, 10, 38, 30) },
+    Item { id: free, shape: :rect(52, 10, 38, 30) },
+  ])
+
+  // This tap is between the cabins, and nearer to the booked one. It prints "8102 at 52,20".
+  if buffer.pick(48, 20, reach: 8, favorites: [free]) is some(hit) {
+    Console.print("{hit.id} at {hit.x},{hit.y}")
+  }
+
+  // This one is right on the booked cabin. It prints "8101 at 47,20".
+  if buffer.pick(47, 20, reach: 8, favorites: [free]) is some(hit) {
+    Console.print("{hit.id} at {hit.x},{hit.y}")
+  }
+}
+```
+
+**A direct hit still wins,** so a cabin that isn't favored can always be picked. With no favorite in reach, a tap answers as it would without the list. Reach and ties work as in any tap, whatever the list's order.
+
+**A group** is short for each of its objects, at any depth. A repeated id counts once, and one that's absent, solid, see-through or has no visible pixel adds nothing. `pick_by_kind` takes favorites too, and finds the same pixel as `pick` does with them.
+
 ## Speed
 
 bench/main.stet draws a ship of 8,000 cabins, with their walls, doors, icons and labels: 40,020 shapes on 3840 by 2160 pixels. With groups, each cabin is grouped with its door and its icon, each pair is a suite, and taps and loops are by kind. These times are for one x86-64 core, and the whole benchmark peaks at 46 MB.
@@ -108,6 +138,8 @@ bench/main.stet draws a ship of 8,000 cabins, with their walls, doors, icons and
 | A loop that's 340 pixels across, or most of the screen | 34 µs, or 1.5 ms | 38 µs, or 1.6 ms |
 | An outline around one cabin, or all 8,000 | 1.8 µs, or 5 ms | 2.1 µs, or 4 ms |
 
+With half of the cabins' groups favored, a tap with a reach of 24 takes 0.4 ms, nearly all of it to go through the list. It takes about 1 ms if they're all at the far end of the ship and the reach is the whole screen. A direct hit, or a tap with nothing in reach, never reads the list.
+
 A tap by kind takes a step for each group around its object, which comes to 0.5 ms at 100,000 deep. Drawing that plan, grouping it and looping around all of it take 60 ms together.
 
 It's meant for buffers about the size of a screen. Drawing takes time for the buffer's area even if it's empty, and a polygon or a path takes time for its corners times its height. An empty buffer of 400,000 by 400,000 takes 6 s, so the largest would take about ten minutes, and a path of 640,000 corners down 1,280,000 rows takes 27 s.
@@ -116,14 +148,15 @@ It's meant for buffers about the size of a screen. Drawing takes time for the bu
 
 These are **proved** for every plan, tap, loop and selection:
 - **Drawing.** Each pixel has the id and role of the topmost item that covers it and isn't see-through, and is empty if there's none. That holds for all four kinds of shape, by the rule under Pixels, once their coordinates have been rounded.
-- **Taps.** A tap on a selectable object picks it. Any other tap picks the nearest selectable pixel in reach, and picks nothing if there's none. A tie goes to the higher object, and then to its first pixel in reading order.
+- **Taps.** A tap on a selectable object picks it, whatever it favors. Any other tap picks the nearest pixel of a selectable favorite in reach, or else the nearest selectable pixel in reach, and picks nothing if there's none. A tie goes to the higher object, and then to its first pixel in reading order.
+- **Favorites** never change whether a tap finds something, plain or by kind. With none in reach, it gives just what it gives with no list. A favored group stands for its objects, at any depth.
 - **Covered and see-through things.** No tap or loop picks an object that's completely covered. A see-through item never blocks a tap.
 - **Counts.** `visible_pixels` is exactly the number of pixels that show the object, or any object in the group.
 - **Loops.** A loop lists just the selectable objects that show inside it, once each and in order of id, and both counts are exact. `is_whole` is true just when the loop has every pixel that shows the object.
 - **Outlines.** An outline has just the unselected pixels that are within its thickness of a visible, selected one. Its spans are on the buffer, in reading order, and don't touch. Painting it changes no other pixel.
 - **Refusals.** A plan or a loop fails if, and only if, it has a bad coordinate or radius, or an id that's both selectable and solid. The object and the reason that it gives really are at fault. See-through items are ignored.
 - **Groups.** `kind_of` and `group_of` give just what your groups say. Groups are refused if, and only if, they have one of the three faults, and the id that's named has the fault that's named. A group's count and its outline are those of its objects taken together.
-- **Taps by kind.** Groups never change what's at a pixel, which pixel a tap finds or whether it finds one. A tap by kind gives the outermost group of that kind around its object, or else the object.
+- **Taps by kind.** Groups never change what's at a pixel, which pixel a tap with no favorites finds or whether it finds one. A tap by kind finds the same pixel as the plain tap with the same favorites, and gives the outermost group of that kind around its object, or else the object.
 - **Loops by kind.** A loop lists just what the selectable objects that show inside it answer as, once each and in order of id. Both counts are exact, no pixel is counted twice, and `is_whole` is true just when the loop has every pixel that shows the group.
 - **Hidden groups.** No tap or loop by kind gives a group unless one of its selectable objects is showing.
 - **No panics or hangs.** Each call in the table ends without a panic, if its arguments pass the run-time checks below.
@@ -132,6 +165,6 @@ proved.stet states the promises in SPEC.md and NOTES.md from the plan to the ans
 
 **Where the proofs stop.** "Covered" and "visible" are about pixels, after rounding, which is proved to move a coordinate by no more than about 10⁻⁸ of a pixel. The proofs say nothing of time or memory, and rely on the claims of Stet's own library. Painting is proved for pixels of type `u8` and `u32`.
 
-**Only tested:** that a coordinate is rounded to the nearest 2⁻³², that an object stays covered through a pan, a zoom or a turn (tests/covering.tests), and a refusal's wording. The tests also compare random plans and groups with a plain version that paints every pixel (tests/plain.tests), which is a check on the claims' own definitions. test/full_size.stet checks the whole ship, with groups and without, 280,000 objects, groups that are 100,000 deep, and the widest and tallest buffers, against answers that were worked out by hand.
+**Only tested:** that a coordinate is rounded to the nearest 2⁻³², that an object stays covered through a pan, a zoom or a turn (tests/covering.tests), and a refusal's wording. The tests also compare random plans, groups and favorites with a plain version that paints every pixel (tests/plain.tests), which is a check on the claims' own definitions. test/full_size.stet checks the whole ship, with and without groups and favorites, 280,000 objects, groups that are 100,000 deep, and the widest and tallest buffers, against answers that were worked out by hand.
 
 **Checked at run time:** a size, reach or thickness that's out of range panics. So does an image that's larger or smaller than the buffer, and a plan with too many items.
