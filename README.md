@@ -53,7 +53,7 @@ demo/main.stet is a longer example, with polygons, a freehand loop and groups, w
 
 **Shapes** are `:rect(x, y, width, height)`, `:circle(x, y, radius)`, `:polygon(points)` and `:path(rings)`. The last two are filled by the nonzero winding rule, as in SVG, so a ring that runs the other way cuts a hole. Apply your own pan and zoom first, and pass curves and thick lines as polygons.
 
-**Pixels.** Coordinates are floats, in pixels from the top left, and are rounded to 2⁻³². A shape covers a pixel if the pixel's center is inside it, and a center on its left or top edge counts as inside, even for a circle. To be exact, the point that's tested is 2⁻¹⁶ to the right of the center and 2⁻²⁸ below it, so that rounding doesn't let an object show through a cover that just fits it. For that to work, do your pan and zoom in F64.
+**Pixels.** Coordinates are floats, in pixels from the top left, and are rounded to 2⁻³². A shape covers a pixel if the pixel's center is inside it, and a center on its left or top edge counts as inside, even for a circle. To be exact, the point that's tested is 2⁻¹⁶ to the right of the center and 2⁻²⁸ below it, so that rounding rarely lets an object show through a cover that just fits it (see Where the proofs stop). For that to work, do your pan and zoom in F64.
 
 **Limits.** To keep the arithmetic exact, coordinates and radii have to be within ±4,000,000, and so does a rectangle's far corner. A plan or a loop fails if it has one that isn't, a NaN or a negative radius. A width, height, reach or thickness is from 0 to 4,000,000, and a plan has fewer than 2^32 items.
 
@@ -149,22 +149,24 @@ It's meant for buffers about the size of a screen. Drawing takes time for the bu
 These are **proved** for every plan, tap, loop and selection:
 - **Drawing.** Each pixel has the id and role of the topmost item that covers it and isn't see-through, and is empty if there's none. That holds for all four kinds of shape, by the rule under Pixels, once their coordinates have been rounded.
 - **Taps.** A tap on a selectable object picks it, whatever it favors. Any other tap picks the nearest pixel of a selectable favorite in reach, or else the nearest selectable pixel in reach, and picks nothing if there's none. A tie goes to the higher object, and then to its first pixel in reading order.
-- **Favorites** never change whether a tap finds something, plain or by kind. With none in reach, it gives just what it gives with no list. A favored group stands for its objects, at any depth.
-- **Covered and see-through things.** No tap or loop picks an object that's completely covered. A see-through item never blocks a tap.
+- **Favorites** never change whether a tap finds something, plain or by kind. With no favorite in reach, a tap answers as it would without the list. A favored group stands for its objects, at any depth.
+- **Covered and see-through things.** No tap or loop picks an object whose pixels are all covered. A see-through item never blocks a tap.
 - **Counts.** `visible_pixels` is exactly the number of pixels that show the object, or any object in the group.
 - **Loops.** A loop lists just the selectable objects that show inside it, once each and in order of id, and both counts are exact. `is_whole` is true just when the loop has every pixel that shows the object.
 - **Outlines.** An outline has just the unselected pixels that are within its thickness of a visible, selected one. Its spans are on the buffer, in reading order, and don't touch. Painting it changes no other pixel.
 - **Refusals.** A plan or a loop fails if, and only if, it has a bad coordinate or radius, or an id that's both selectable and solid. The object and the reason that it gives really are at fault. See-through items are ignored.
 - **Groups.** `kind_of` and `group_of` give just what your groups say. Groups are refused if, and only if, they have one of the three faults, and the id that's named has the fault that's named. A group's count and its outline are those of its objects taken together.
-- **Taps by kind.** Groups never change what's at a pixel, which pixel a tap with no favorites finds or whether it finds one. A tap by kind finds the same pixel as the plain tap with the same favorites, and gives the outermost group of that kind around its object, or else the object.
-- **Loops by kind.** A loop lists just what the selectable objects that show inside it answer as, once each and in order of id. Both counts are exact, no pixel is counted twice, and `is_whole` is true just when the loop has every pixel that shows the group.
+- **Taps by kind.** Adding groups never changes what's at a pixel, or the answer to a plain tap with no favorites. A tap by kind finds the same pixel as the plain tap with the same favorites, and gives the outermost group of that kind around its object, or else the object.
+- **Loops by kind.** For each selectable object that shows inside it, a loop lists the outermost group of that kind around the object, or else the object. It lists just those, once each and in order of id. Both counts are exact, no pixel is counted twice, and `is_whole` is true just when the loop has every pixel that shows the group.
 - **Hidden groups.** No tap or loop by kind gives a group unless one of its selectable objects is showing.
-- **No panics or hangs.** Each call in the table ends without a panic, if its arguments pass the run-time checks below.
+- **No panics or hangs.** Each call in the table under Using it ends without a panic, if its arguments pass the run-time checks below.
 
-proved.stet states the promises in SPEC.md and NOTES.md from the plan to the answer. The other claims are on the calls in deckpick.stet, in words that src/terms.stet, src/group_terms.stet and src/geometry.stet define. src/proofs/ only helps the prover.
+proved.stet states the main promises in SPEC.md and NOTES.md. The other claims are on the calls in deckpick.stet, in words that src/terms.stet, src/group_terms.stet and src/geometry.stet define. src/proofs/ only helps the prover.
 
-**Where the proofs stop.** "Covered" and "visible" are about pixels, after rounding, which is proved to move a coordinate by no more than about 10⁻⁸ of a pixel. The proofs say nothing of time or memory, and rely on the claims of Stet's own library. Painting is proved for pixels of type `u8` and `u32`.
+**Where the proofs stop.** "Covered" and "visible" are about pixels, after rounding, which is proved to move a coordinate by no more than about 10⁻⁸ of a pixel. It isn't proved that an object stays covered through that rounding, and in rare cases it doesn't. If it shares a nearly level side with its cover, at a slope of about 1 in 4,000, a pixel of it can show and be picked. REVIEWS.md has an example.
 
-**Only tested:** that a coordinate is rounded to the nearest 2⁻³², that an object stays covered through a pan, a zoom or a turn (tests/covering.tests), and a refusal's wording. The tests also compare random plans, groups and favorites with a plain version that paints every pixel (tests/plain.tests), which is a check on the claims' own definitions. test/full_size.stet checks the whole ship, with and without groups and favorites, 280,000 objects, groups that are 100,000 deep, and the widest and tallest buffers, against answers that were worked out by hand.
+The proofs say nothing of time or memory, and rely on the claims of Stet's own library. Painting is proved for pixels of type `u8` and `u32`.
+
+**Only tested:** that a coordinate is rounded to the nearest 2⁻³², that an object otherwise stays covered through rounding, a pan, a zoom or a turn (tests/covering.tests), and a refusal's wording. The tests also compare random plans, groups and favorites with a plain version that paints every pixel (tests/plain.tests), which is a check on the claims' own definitions. test/full_size.stet checks the whole ship, with and without groups and favorites, 280,000 objects, groups that are 100,000 deep, and the widest and tallest buffers, against answers that were worked out by hand.
 
 **Checked at run time:** a size, reach or thickness that's out of range panics. So does an image that's larger or smaller than the buffer, and a plan with too many items.
