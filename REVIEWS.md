@@ -48,3 +48,24 @@ Each of these follows from README.md or NOTES.md, but could hurt a user.
 - A cabin under a cover that just fits, turned in steps of 0.1° through a full circle.
 - Refused plans and groups, and a size, reach or thickness that's out of range.
 - Times, on a noisy machine. On the ship with half of the groups favored, a tap takes 0.3 to 0.4 ms with a reach of 24, and 1.2 to 2.2 ms when it has to search the whole screen, where the ticket asks for about 1 ms. Patterned ids, zooms of 0.05 and 1,000, and thick outlines cost no more than plain ones. Favoring all of 100,000 nested groups takes 8 ms, a scribbled loop of 20,000 points 0.9 s, and drawing 8,000 screen-sized rectangles 4 s.
+
+## 2027-01-08, at 8b8c5c0
+
+I looked where the review above didn't, and found no new bug. Its bug isn't fixed, and its input still gives the same wrong answer.
+
+### For the owner to decide
+
+Each of these follows from README.md, but could hurt a user. The buffer is 200 by 100, and cabin 1 is the rectangle (40, 30, 40, 30). The outer ring goes around (0, 0, 120, 90), and the inner one around (20, 20, 80, 50).
+
+1. **Should a path be able to use the even-odd rule?** Put a solid path of those two rings, both clockwise, in front of the cabin. A visible plan that's drawn with SVG's `fill-rule="evenodd"` shows the whole cabin through the hole. Here the cabin has 0 pixels, and a tap at (60, 45) with reach 8 gives nothing, with no warning. The caller has to reverse the inner ring, and then it has all 1,200.
+2. **Should circling a cabin again, the other way, take it out of a loop?** A freehand loop that goes clockwise around the outer ring, and then counterclockwise around the inner one, lists nothing. With one lap, or both clockwise, it lists the cabin as whole.
+3. **Should an item that's far off the screen get the whole plan refused?** Add a rectangle (99000, 0, 40, 30), and zoom it. At 40 times the plan is drawn. At 41 that item is past 4,000,000, so there's no buffer, and the cabin on the screen can't be picked either. The refusal does name the item.
+
+### What I tried, with nothing wrong
+
+- 68,000 answers on 2,000 random plans, against a separate model in exact fractions, from an importing program built natively, as JavaScript and as Wasm. They covered every pixel, counts, taps, favorites, loops and outlines, with nested groups. Corners were arbitrary floats, or within 2⁻³¹ of the point that's tested, or at ±4,000,000. Rims and sides millions of pixels long crossed the buffer, and ids were around 2^32, 2^53 and 2^63.
+- Painting in eleven types that it isn't proved for, among them floats with -0 and NaN, three-byte colors, padded records and optionals. Each went into the middle of a larger list, at widths of 1 to 139.
+- The wording of each refusal as an importing program sees it, and using a buffer after its new groups were refused or a copy was regrouped.
+- The demo, `stet release`, and 16 tasks that share one buffer.
+- The tests in tests/ and the benchmark from before favorites, on today's code. They pass unchanged, and plain taps take the same time within the noise.
+- Plans shaped like a CAD export, on 3840 by 2160: all walls as one path of 16,000 rings, hatching over the whole screen, a hull of a million corners, 8,000 long thin routes, and a million icons. The slowest drawing took 0.55 s, and the slowest tap, loop or outline 82 ms.
