@@ -1,7 +1,8 @@
 // Objects that are only just covered, because they reach right up to the edge of their cover.
 //
-// The claims and the plain picture say what's covered one pixel at a time. These tests don't depend
-// on any rule about pixels, since their shapes are known to be covered from how they were built.
+// The claims and the plain picture say what's covered one point at a time. These tests' answers
+// don't depend on any such rule, since their shapes are known to be covered from how they were
+// built.
 import deckpick { Item, PickBuffer, Point, Shape }
 import math { tau }
 import random { Rng }
@@ -37,8 +38,19 @@ test "what a plan covers stays covered, at any pan, zoom or angle" (seed: u32) {
   var rng = random.new(seed)
   for _ in 0..20 {
     view = random_view(edit rng)
+    for (hidden, cover) in snug_fits(edit rng) + [far_corridor(edit rng)] {
+      buffer = view.draw(hidden, cover)
+      expect buffer.visible_pixels(1) == 0 and buffer.visible_pixels(2) > 0
+    }
+  }
+}
+
+test "what a plan covers stays covered, however near its edges come to a probe" (seed: u32) {
+  var rng = random.new(seed)
+  for _ in 0..20 {
     for (hidden, cover) in snug_fits(edit rng) {
-      buffer = PickBuffer(screen_size, screen_size, view.items(1, hidden) + view.items(2, cover))
+      on_edges = (hidden + cover).flat_map(points_on_edge)
+      buffer = aimed_view(edit rng, on_edges[rng.below(on_edges.size)]).draw(hidden, cover)
       expect buffer.visible_pixels(1) == 0 and buffer.visible_pixels(2) > 0
     }
   }
@@ -67,12 +79,7 @@ fn snug_fits(edit rng: Rng) -> List<(List<Shape>, List<Shape>)> {
     :rect(x - 5 * unit, y - 5 * unit, 10 * unit, 5 * unit),
   ]
 
-  // A corridor starts so far off the screen that its floats have few digits to spare.
-  far = F64(rng.between(1_000_000, 1_400_000))  // It stays in range in any view.
-  corridor = Shape.rect(x - far, y - far, far + unit, far + unit)
-
   [
-    ([corridor], [:rect(x - 200, y - 200, 200 + unit, 200 + unit)]),
     (pieces, [cabin]),
     ([cabin], pieces),
     (halves, [square]),
@@ -82,6 +89,41 @@ fn snug_fits(edit rng: Rng) -> List<(List<Shape>, List<Shape>)> {
     ([:rect(x - 3 * unit, y - 4 * unit, 6 * unit, 8 * unit)], [circle]),
     ([circle], [:circle(x + dx, y + dy, 5 * unit + 5)]),
   ]
+}
+
+// A corridor and its cover. It starts so far off the screen that its floats have few digits to
+// spare.
+fn far_corridor(edit rng: Rng) -> (List<Shape>, List<Shape>) {
+  (x, y, unit) = (F64(rng.between(-9, 9)), F64(rng.between(-9, 9)), F64(rng.between(1, 6)))
+  far = F64(rng.between(1_000_000, 1_400_000))  // It stays in range in any view.
+  (
+    [:rect(x - far, y - far, far + unit, far + unit)],
+    [:rect(x - 200, y - 200, 200 + unit, 200 + unit)],
+  )
+}
+
+// For the shapes of a snug fit, these are all multiples of 1/8.
+fn points_on_edge(shape: Shape) -> List<Point> {
+  match shape {
+    :rect(x, y, width, height) => points_on_ring([
+      Point { x, y },
+      Point { x: x + width, y },
+      Point { x: x + width, y: y + height },
+      Point { x, y: y + height },
+    ])
+    :circle(x, y, radius) =>
+      on_rim.map(((dx, dy)) => Point { x: x + dx * radius / 5.0, y: y + dy * radius / 5.0 })
+    :polygon(corners) => points_on_ring(corners)
+    :path(rings) => rings.flat_map(ring => points_on_ring(ring))
+  }
+}
+
+fn points_on_ring(corners: [Point]) -> List<Point> {
+  List.filled_by(8 * corners.size, step => {
+    (from, to) = (corners[step / 8], corners[(step / 8 + 1) % corners.size])
+    along = F64(step % 8) / 8.0
+    Point { x: from.x + (to.x - from.x) * along, y: from.y + (to.y - from.y) * along }
+  })
 }
 
 // These are exactly 5 from the origin.
@@ -124,6 +166,24 @@ fn random_view(edit rng: Rng) -> View {
 
 fn fraction(edit rng: Rng, low: Int, high: Int, steps: Int) -> F64 {
   F64(rng.between(low * steps, high * steps)) / F64(steps)
+}
+
+// Puts the target on the probe of a pixel in the middle of the screen, or very near it. A snug
+// fit's coordinates all come out as multiples of 2^-42 below 1,024, so none of them is rounded.
+fn aimed_view(edit rng: Rng, target: Point) -> View {
+  zoom = fraction(edit rng, 1, 2, if rng.chance(0.2) { 1 } else { 1 << 39 })
+  x = 100.5 + F64(2).powi(-16) + near_miss(edit rng)
+  y = 100.5 + F64(2).powi(-28) + near_miss(edit rng)
+  View { angle: 0, zoom, pan: Point { x: x - target.x * zoom, y: y - target.y * zoom } }
+}
+
+fn near_miss(edit rng: Rng) -> F64 {
+  most = if rng.chance(0.5) { 0 } else { 1 << rng.below(14) }
+  F64(rng.between(-most, most)).ldexp(-42)
+}
+
+fn View.draw(self, hidden: [Shape], cover: [Shape]) -> PickBuffer {
+  PickBuffer(screen_size, screen_size, @items(1, hidden) + @items(2, cover))
 }
 
 fn View.items(self, id: Int, shapes: [Shape]) -> List<Item> {
