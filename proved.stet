@@ -4,7 +4,7 @@ import ./deckpick {
   Group, Hit, Item, Kind, ObjectId, PickBuffer, Pixels, Shape, is_outermost, level_of,
   listed_has_its_objects, listed_is_showing,
 }
-import ./src/grid { count_of_part, count_pixels, counts_agree }
+import ./src/grid { count_is_positive, count_of_part, count_pixels, counts_agree }
 import ./src/nearest { squared_distance }
 
 pub data Plan { width: Pixels, height: Pixels, items: List<Item> }
@@ -180,6 +180,36 @@ pub proof fn a_covered_object_is_never_picked(
       buffer_shows_plan(plan, column, row)
     }
   }
+}
+
+// By the caller's own numbers, and with no word of pixels: each point of the object that's on the
+// screen is under some other object that isn't see-through. A pixel is 2^1074 grains wide.
+spec fn Plan.buries(self, id: ObjectId) -> Bool {
+  every at, item in @items {
+    every y in 0..@height * (1 << 1074) {
+      every x in 0..@width * (1 << 1074) {
+        if item.id == id and item.role != :see_through and item.shape.contains(x, y) {
+          any above in at + 1..@items.size {
+            @items[above].id != id
+              and @items[above].role != :see_through
+              and @items[above].shape.contains(x, y)
+          }
+        }
+      }
+    }
+  }
+}
+
+// So the proof above holds of such an object, whatever the slope or position of its sides.
+pub proof fn a_covered_object_has_no_pixel(plan: Plan, id: ObjectId) {
+  require plan.buries(id)
+  claim plan.hides(id)
+  claim if plan.draw() returns buffer { buffer.visible_pixels(id) == 0 }
+
+  prove plan.hides(id)
+
+  counts_are_exact(plan, id)
+  count_is_positive(plan.width, plan.height, (x, y) => plan.shows_object(id, x, y))
 }
 
 // A generic function is proved for the types that it's called with, so this covers 32-bit colors.

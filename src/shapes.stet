@@ -4,6 +4,7 @@
 // pixel's center, and much less below it. Edges often pass right through centers, where the least
 // rounding could put a pixel in one shape and not in another that covers it. They miss the probes
 // by far more than that, so shapes that share an edge neither overlap nor leave a gap.
+import ./exact { grains, in_grains }
 import ./grid { Bounds, Pixels, max_coordinate }
 import ./rows { Owner, Stroke, background }
 
@@ -176,7 +177,7 @@ inline fn add_ring(edit edges: List<Edge>, edit extent: Extent, corners: [Point]
   claim if succeeds {
     every y in clip.top..clip.bottom {
       every x in clip.left..clip.right {
-        winding_at(edges, x, y) == winding_at(old edges, x, y) + turns_around(corners, x, y)
+        winding_at(edges, x, y) == winding_at(old edges, x, y) + ring_turns(corners, x, y)
       }
     }
   }

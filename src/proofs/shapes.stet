@@ -1,6 +1,10 @@
 // What edges and crossings mean, and the arithmetic that scanning relies on.
 part of shapes
 
+spec fn units(coordinate: F64) -> Int {
+  snap(coordinate) catch _ { 0 }
+}
+
 spec fn Disc.covers(self, x: Int, y: Int) -> Bool {
   (probe_x(x) - @x) * (probe_x(x) - @x) + (probe_y(y) - @y) * (probe_y(y) - @y) < @radius * @radius
 }
@@ -87,19 +91,27 @@ spec fn Extent.has_pixel(self, x: Int, y: Int) -> Bool {
   @left <= probe_x(x) < @right and @top <= probe_y(y) < @bottom
 }
 
+spec fn turn_at(corners: [Point], index: Int, x: Int, y: Int) -> Int {
+  turn(corners, index, in_grains(probe_x(x)), in_grains(probe_y(y)))
+}
+
+spec fn ring_turns(corners: [Point], x: Int, y: Int) -> Int {
+  turns_around(corners, in_grains(probe_x(x)), in_grains(probe_y(y)))
+}
+
 spec fn total_turns(rings: [List<Point>], x: Int, y: Int) -> Int {
-  rings.sum(corners => turns_around(corners, x, y))
+  rings.sum(corners => ring_turns(corners, x, y))
 }
 
 // The turns of the sides that end at the first `count` corners.
 spec fn turns_before(corners: [Point], count: Int, x: Int, y: Int) -> Int {
   decreases max(count, 0)
-  claim result == range_list(0, count).sum(index => turn(corners, index, x, y))
+  claim result == range_list(0, count).sum(index => turn_at(corners, index, x, y))
 
   if count <= 0 {
     0
   } else {
-    turns_before(corners, count - 1, x, y) + turn(corners, count - 1, x, y)
+    turns_before(corners, count - 1, x, y) + turn_at(corners, count - 1, x, y)
   }
 }
 
@@ -108,7 +120,7 @@ proof fn no_turns_outside(rings: [List<Point>], extent: Extent, x: Int, y: Int) 
   claim extent.has_pixel(x, y) or total_turns(rings, x, y) == 0
 
   if extent.has_pixel(x, y) { return }
-  prove every corners in rings { turns_around(corners, x, y) == 0 } by {
+  prove every corners in rings { ring_turns(corners, x, y) == 0 } by {
     if corners.size > 0 { turns_cancel(corners, corners.size, extent, x, y) }
   }
 }
