@@ -1,10 +1,17 @@
 // Turns shapes into the spans of pixels that they cover.
 //
-// A shape covers a pixel if the pixel's probe is inside it. The probe is a hair to the right of the
-// pixel's center, and much less below it. Edges often pass right through centers, where the least
-// rounding could put a pixel in one shape and not in another that covers it. They miss the probes
-// by far more than that, so shapes that share an edge neither overlap nor leave a gap.
-import ./exact { grains, in_grains }
+// A shape covers a pixel if the pixel's probe is inside it. That's decided exactly, so no shape has
+// a pixel that's missed by the shapes which cover it.
+//
+// The probe is a hair to the right of the pixel's center, and much less below it. Edges often pass
+// right through centers, where the least rounding in a caller's pan or zoom could put a pixel in
+// one shape and not in another that was meant to cover it. They miss the probes by far more.
+import hint
+
+import ./exact {
+  Coordinate, Position, Units, beyond_rim, compare_to_rim, grains, in_grains, is_line_left_of,
+  is_sum_at_most, max_units, passes_left, units_per_pixel,
+}
 import ./grid { Bounds, Pixels, max_coordinate }
 import ./rows { Owner, Stroke, background }
 
@@ -34,18 +41,12 @@ ShapeError is Shown {
   }
 }
 
-const units_per_pixel = 1 << 32
-const max_units = max_coordinate * units_per_pixel
-
 // Where a probe is in its pixel. Even the smaller step from the center is more than the error in a
 // caller's floats, which are 2 units apart at the largest coordinates.
 const probe_across = units_per_pixel / 2 + 65_536
 const probe_down = units_per_pixel / 2 + 16
 
-type Units = Int where -max_units <= it <= max_units
-type Offset = Int where -2 * max_units <= it <= 2 * max_units
-
-// A shape that has been checked, converted to integers and clipped to a buffer.
+// A shape that has been checked and clipped to a buffer.
 pub type Figure { pub readonly bounds: Bounds, form: Form }
   claim if @form is :edges(edges) { are_closed(edges) }
 
@@ -60,20 +61,13 @@ pub spec fn Figure.covers(self, x: Int, y: Int) -> Bool {
 }
 
 type Form = box | disc(Disc) | edges(List<Edge>)
-type Disc { x: Units, y: Units, radius: Units }
 
-// An edge goes from its upper end at (x, y) to (x + run, y + drop), and crosses the probes of the
-// rows top..bottom.
-type Edge {
-  x: Units,
-  y: Units,
-  run: Offset,
-  drop: Offset,
-  top: Pixels,
-  bottom: Pixels,
-  winding: i8,
-}
-  claim if @top < @bottom { @y <= probe_y(@top) and probe_y(@bottom - 1) < @y + @drop }
+type Disc { center: Position, radius: Coordinate }
+  claim @radius.value() >= 0
+
+// An edge crosses the probes of the rows top..bottom.
+type Edge { upper: Position, lower: Position, top: Pixels, bottom: Pixels, winding: i8 }
+  claim if @top < @bottom { @upper.y.units < @lower.y.units }
 
 // An edge's winding applies to the pixels of a row from x on.
 type Crossing { x: Pixels, winding: i8 }
@@ -99,28 +93,41 @@ pub fn Figure.new(shape: Shape, clip: Bounds) -> Figure fails ShapeError {
 
   match shape {
     :rect(x, y, width, height) => {
-      (x0, y0, x1, y1) = (snap(x), snap(y), snap(x + width), snap(y + height))
+      (x0, x1) = sides_of(x, width, probe_across)
+      (y0, y1) = sides_of(y, height, probe_down)
       bounds = pixels_within(clip, min(x0, x1), min(y0, y1), max(x0, x1), max(y0, y1))
       Figure { bounds, form: :box }
     }
-    :circle(center_x, center_y, size) => {
-      if size < 0.0 { fail :negative_radius }
-      (x, y, radius) = (snap(center_x), snap(center_y), snap(size))
-      bounds = pixels_within(clip, x - radius, y - radius, x + radius, y + radius)
-      disc = Disc { x, y, radius }
-      prove every row in clip.top..clip.bottom {
-        every column in clip.left..clip.right {
-          if disc.covers(column, row) { bounds.has(column, row) }
-        }
-      } by {
-        within_radius(probe_x(column) - x, probe_y(row) - y, radius)
-      }
-
-      Figure { bounds, form: :disc(disc) }
+    :circle(x, y, radius) => {
+      if radius < 0.0 { fail :negative_radius }
+      disc = Disc { center: position_of(Point { x, y }), radius: coordinate_of(radius) }
+      Figure { bounds: disc.bounds(clip), form: :disc(disc) }
     }
     :polygon(corners) => figure_of_rings([corners], clip)
     :path(rings) => figure_of_rings(rings, clip)
   }
+}
+
+// Where a rectangle starts and ends along one axis, in units. Each is at or before a probe just
+// when the exact side is. `probe` says where a probe is in its pixel.
+fn sides_of(start: F64, length: F64, probe: Units) -> (Int, Int) fails ShapeError {
+  claim succeeds == (is_in_range(start) and is_in_range(start + length))
+  claim if fails reason { reason == :out_of_range }
+  claim if succeeds {
+    every pixel: Pixels {
+      place = pixel * units_per_pixel + probe
+      (result.0 <= place) == (grains(start) <= in_grains(place))
+        and (result.1 <= place) == (grains(start) + grains(length) <= in_grains(place))
+    }
+  }
+
+  check_range(start + length)
+  (near, size) = (coordinate_of(start), Coordinate.new(length))
+
+  // Both were rounded up, so this may be a unit too far. That only matters if it passes a probe.
+  far = near.units + size.units
+  is_just_past = (far - 1 - probe) % units_per_pixel == 0
+  (near.units, if is_just_past and is_sum_at_most(near, size, far - 1) { far - 1 } else { far })
 }
 
 fn figure_of_rings(rings: [List<Point>], clip: Bounds) -> Figure fails ShapeError {
@@ -183,16 +190,16 @@ inline fn add_ring(edit edges: List<Edge>, edit extent: Extent, corners: [Point]
   }
 
   last = corners.last() else return
-  var from = (snap(last.x), snap(last.y))
+  var from = position_of(last)
   for done, corner in corners {
     spec previous = corners[if done == 0 { corners.size - 1 } else { done - 1 }]
 
-    invariant from.0 == units(previous.x) and from.1 == units(previous.y)
+    invariant from.x.value() == grains(previous.x) and from.y.value() == grains(previous.y)
     invariant are_in_range(corners[..done])
       and extent.has_all(corners[..done])
       and extent.includes(old extent)
     invariant every row in 0..max_coordinate {
-      net_winding(edges, row) == direction(units(last.y), from.1, row, clip)
+      net_winding(edges, row) == direction(grains(last.y), from.y.value(), row, clip)
     }
 
     invariant every y in clip.top..clip.bottom {
@@ -201,24 +208,23 @@ inline fn add_ring(edit edges: List<Edge>, edit extent: Extent, corners: [Point]
       }
     }
 
-    to = (snap(corner.x), snap(corner.y))
-    (extent.left, extent.right) = (min(extent.left, to.0), max(extent.right, to.0))
-    (extent.top, extent.bottom) = (min(extent.top, to.1), max(extent.bottom, to.1))
+    to = position_of(corner)
+    (extent.left, extent.right) = (min(extent.left, to.x.units), max(extent.right, to.x.units))
+    (extent.top, extent.bottom) = (min(extent.top, to.y.units), max(extent.bottom, to.y.units))
     add_edge(edit edges, from, to, clip)
     from = to
   }
 }
 
-inline fn add_edge(edit edges: List<Edge>, from: (Units, Units), to: (Units, Units), clip: Bounds) {
+inline fn add_edge(edit edges: List<Edge>, from: Position, to: Position, clip: Bounds) {
   claim every row in 0..max_coordinate {
-    net_winding(edges, row) == net_winding(old edges, row) + direction(from.1, to.1, row, clip)
+    net_winding(edges, row)
+      == net_winding(old edges, row) + direction(from.y.value(), to.y.value(), row, clip)
   }
 
   claim every y in clip.top..clip.bottom {
     every x in clip.left..clip.right {
-      winding_at(edges, x, y)
-        == winding_at(old edges, x, y)
-          + side_turn(from.0, from.1, to.0, to.1, probe_x(x), probe_y(y))
+      winding_at(edges, x, y) == winding_at(old edges, x, y) + turn_between(from, to, x, y)
     }
   }
 
@@ -226,46 +232,48 @@ inline fn add_edge(edit edges: List<Edge>, from: (Units, Units), to: (Units, Uni
   if edge.top < edge.bottom { edges.push(edge) }
 }
 
-fn Edge.new(from: (Units, Units), to: (Units, Units), clip: Bounds) -> Edge {
+fn Edge.new(from: Position, to: Position, clip: Bounds) -> Edge {
   claim every row in 0..max_coordinate {
-    result.winding_in(row) == direction(from.1, to.1, row, clip)
+    result.winding_in(row) == direction(from.y.value(), to.y.value(), row, clip)
   }
 
   claim every row in clip.top..clip.bottom {
     every column in clip.left..clip.right {
-      result.winding_at(column, row)
-        == side_turn(from.0, from.1, to.0, to.1, probe_x(column), probe_y(row))
+      result.winding_at(column, row) == turn_between(from, to, column, row)
     }
   }
 
-  is_downward = from.1 < to.1
-  ((x, y), (lower_x, lower_y)) = if is_downward { (from, to) } else { (to, from) }
+  is_downward = from.y.units < to.y.units
+  (upper, lower) = if is_downward { (from, to) } else { (to, from) }
   Edge {
-    x,
-    y,
-    run: lower_x - x,
-    drop: lower_y - y,
-    top: first_row_from(y, clip),
-    bottom: first_row_from(lower_y, clip),
+    upper,
+    lower,
+    top: first_row_from(upper.y.units, clip),
+    bottom: first_row_from(lower.y.units, clip),
     winding: if is_downward { 1 } else { -1 },
   }
 }
 
-fn snap(coordinate: F64) -> Units fails ShapeError {
-  claim never panics
-  claim succeeds == (coordinate.abs() <= 4_000_000.0)
-  claim if succeeds { coordinate < 0.0 or result >= 0 }
-  claim if succeeds { (F64(result) / 4_294_967_296.0 - coordinate).abs() <= 1e-8 }
-
-  if not coordinate.abs() <= F64(max_coordinate) { fail :out_of_range }
-  scaled = coordinate * F64(units_per_pixel)
-  prove scaled.abs() <= F64(max_units)
-  rounded = scaled.round_half_ceiling()
-  prove rounded.abs() <= F64(max_units)
-  rounded.to_int(-max_units, max_units) else never
+fn check_range(float: F64) fails ShapeError {
+  if not float.abs() <= F64(max_coordinate) { fail :out_of_range }
 }
 
-fn level_of_probes(row: Pixels) -> Int { row * units_per_pixel + probe_down }
+fn coordinate_of(float: F64) -> Coordinate fails ShapeError {
+  claim never panics
+  claim succeeds == (float.abs() <= 4_000_000.0)
+  claim if fails reason { reason == :out_of_range }
+  claim if succeeds { result.value() == grains(float) }
+
+  check_range(float)
+  Coordinate.new(float)
+}
+
+fn position_of(point: Point) -> Position fails ShapeError {
+  Position { x: coordinate_of(point.x), y: coordinate_of(point.y) }
+}
+
+fn place_of_probes(column: Pixels) -> Units { column * units_per_pixel + probe_across }
+fn level_of_probes(row: Pixels) -> Units { row * units_per_pixel + probe_down }
 
 // These give the first column or row whose probes are at or after a position, within the clip.
 fn first_column_from(x: Int, clip: Bounds) -> Pixels {
@@ -450,6 +458,7 @@ fn Scratch.find_crossings(edit self, edges: [Edge], window: Bounds) {
       are_crossings(@crossings[row], edges[..done], window.top + row, window.left, window.right)
     }
 
+    if edge.bottom <= window.top or edge.top >= window.bottom { continue }
     spec before = @crossings
     for y in max(edge.top, window.top)..min(edge.bottom, window.bottom) {
       invariant every row in 0..row_count {
@@ -490,9 +499,30 @@ inline fn Edge.crossing(self, y: Pixels, window: Bounds) -> Crossing {
   claim result.winding == @winding and window.left <= result.x <= window.right
   claim every x in window.left..window.right { (result.x <= x) == @is_left_of(x, y) }
 
-  offset = (level_of_probes(y) - @y).mul_div(@run, @drop, :ceiling) else never
-  prove every x in window.left..window.right { (@x + offset <= probe_x(x)) == @is_left_of(x, y) }
-  Crossing { x: first_column_from(@x + offset, window), winding: @winding }
+  level = level_of_probes(y)
+  (run, drop) = (@lower.x.units - @upper.x.units, @lower.y.units - @upper.y.units)
+  offset = (level - @upper.y.units).mul_div(run, drop, :ceiling) else never
+
+  // The more nearly level an edge is, the further its rounding moves a crossing.
+  error = 4 * run.abs() / drop + 12
+  x = first_column_near(@upper.x.units + offset, error, window, column => {
+    is_line_left_of(@upper, @lower, place_of_probes(column), level)
+  })
+
+  Crossing { x, winding: @winding }
+}
+
+// A probe is a whole number of units, so rounding up can't take the left or top side past one.
+fn Disc.bounds(self, clip: Bounds) -> Bounds {
+  claim result.right <= clip.right and result.bottom <= clip.bottom
+  claim every row in clip.top..clip.bottom {
+    every column in clip.left..clip.right {
+      if @covers(column, row) { result.has(column, row) }
+    }
+  }
+
+  (x, y, radius) = (@center.x.units, @center.y.units, @radius.units)
+  pixels_within(clip, x - radius, y - radius, x + radius, y + radius)
 }
 
 fn Disc.span(self, y: Pixels, clip: Bounds) -> (Pixels, Pixels)? {
@@ -501,22 +531,45 @@ fn Disc.span(self, y: Pixels, clip: Bounds) -> (Pixels, Pixels)? {
     @covers(x, y) == (result is some((from, to)) and from <= x < to)
   }
 
-  rise = level_of_probes(y) - @y
-  room = squared(@radius) - squared(rise)
-  if room <= 0 { return none }
+  (x, level) = (@center.x.units, level_of_probes(y))
+  (radius, rise) = (@radius.units, level - @center.y.units)
+  if rise.abs() > radius { return none }
+  half_width = half_chord(radius, rise)
 
-  // This is the greatest distance whose square is less than room, since a probe on the rim is
-  // outside.
-  half_width = square_root(room - 1)
-  prove every x in clip.left..clip.right {
-    @covers(x, y) == (-half_width <= probe_x(x) - @x <= half_width)
-  } by {
-    within_root(probe_x(x) - @x, half_width, room)
+  // Rounding moves the rim's crossings furthest near its top and bottom.
+  error = 4 * radius / (half_width + 1) + 8
+
+  // A probe on the rim is inside if it's to the left of the center.
+  left = first_column_near(x - half_width, error, clip, column => {
+    place = place_of_probes(column)
+    place >= x or compare_to_rim(@center, @radius, place, level) <= 0
+  })
+
+  right = first_column_near(x + half_width, error, clip, column => {
+    place = place_of_probes(column)
+    place >= x and compare_to_rim(@center, @radius, place, level) >= 0
+  })
+
+  if left < right { (left, right) } else { none }
+}
+
+// Finds the first column that's past an edge, given where the edge is to within some error. There's
+// hardly ever a probe that near, so the exact test is hardly ever run.
+inline fn first_column_near(
+  estimate: Int,
+  error: Int,
+  clip: Bounds,
+  is_past: fn(Pixels) -> Bool,
+) -> Pixels {
+  var low = first_column_from(estimate - error, clip)
+  var high = first_column_from(estimate + error, clip)
+  while low < high {
+    hint.cold_path()
+    middle = (low + high) / 2
+    if is_past(middle) { high = middle } else { low = middle + 1 }
   }
 
-  left = first_column_from(@x - half_width, clip)
-  right = first_column_from(@x + half_width + 1, clip)
-  if left < right { (left, right) } else { none }
+  low
 }
 
 fn squared(length: Int) -> i128 {
@@ -526,12 +579,15 @@ fn squared(length: Int) -> i128 {
   i128(length) * length
 }
 
-// Rounds down. The float's root is within a few units, so the loops are short.
-fn square_root(area: i128) -> Units {
-  proved require 0 <= area <= max_units * max_units
-  claim result >= 0 and result * result <= area < (result + 1) * (result + 1)
+// Half of a circle's width at some height above its center, rounded down. The float's root is
+// within a few units, so the loops are short.
+fn half_chord(radius: Units, rise: Units) -> Units {
+  proved require -radius <= rise <= radius
+  claim result >= 0
+    and result * result <= radius * radius - rise * rise < (result + 1) * (result + 1)
 
-  var root: Units = F64(area).sqrt().to_int_clamped(0, max_units)
+  area = squared(radius) - squared(rise)
+  var root: Units = (F64(radius - rise) * F64(radius + rise)).sqrt().to_int_clamped(0, max_units)
   while squared(root) > area { root -= 1 }
   while squared(root + 1) <= area { root += 1 }
   root

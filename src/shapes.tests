@@ -86,18 +86,32 @@ test "fewer than three corners cover nothing" {
   expect picture(:polygon(corners), 2, 2) == ".. .."
 }
 
+const probe = Point { x: 0.5 + F64(2).powi(-16), y: 0.5 + F64(2).powi(-28) }
+
 test "a center is on an edge if it's within 2^-16 across, or 2^-28 down" {
-  (across, down, unit) = (0.5 + F64(2).powi(-16), 0.5 + F64(2).powi(-28), F64(2).powi(-32))
-  expect picture(:rect(across + 0.49 * unit, 0, 1, 1), 2, 1) == "#."
-  expect picture(:rect(across + 0.51 * unit, 0, 1, 1), 2, 1) == ".#"
-  expect picture(:rect(0, down + 0.49 * unit, 1, 1), 1, 2) == "# ."
-  expect picture(:rect(0, down + 0.51 * unit, 1, 1), 1, 2) == ". #"
+  expect picture(:rect(probe.x, 0, 1, 1), 2, 1) == "#."
+  expect picture(:rect(probe.x.nextafter(1), 0, 1, 1), 2, 1) == ".#"
+  expect picture(:rect(0, probe.y, 1, 1), 1, 2) == "# ."
+  expect picture(:rect(0, probe.y.nextafter(1), 1, 1), 1, 2) == ". #"
 }
 
-// The claims only bound snap's error. Far from zero, a float has no room for the offset.
-test "any coordinate is rounded to the nearest unit, and a half goes up" (units: Units) {
-  nearest = units / each(1, 4, 4096, 1 << 32)
-  exact = F64(nearest) + each(-0.5, -0.499, 0.0, 0.499)
-  error = F64(snap(exact / 4_294_967_296.0)) - exact
-  expect -0.5 < error <= 0.5
+test "a shape has a probe that it reaches by a hair, and not one that it misses by a hair" {
+  (tiny, x, y) = (each(1e-12, 1e-100, F64.from_bits(1)), probe.x, probe.y)
+  expect picture(:rect(x, y, tiny, tiny), 1, 1) == "#"
+  for (shift, mark) in [(-tiny, "."), (0.0, "."), (tiny, "#")] {
+    expect picture(:rect(shift, 0, x, 1), 1, 1) == mark
+    expect picture(:rect(0, shift, 1, y), 1, 1) == mark
+    expect picture(:polygon(ring([(shift, 0), (2 * x, 2 * y), (0, 2 * y)])), 1, 1) == mark
+    expect picture(:circle(shift, y, x), 1, 1) == mark
+  }
+}
+
+test "a probe on a circle's rim is inside if it's to the left of the center" {
+  circle = Shape.circle(probe.x + 1, probe.y + 1, 1)
+  expect picture(circle, 3, 3) == "... ##. ..."
+}
+
+test "a side that's all but level crosses a row where it should" {
+  (above, below) = (probe.y.nextafter(0), probe.y.nextafter(1))
+  expect picture(:polygon(ring([(0, above), (10, below), (10, 1), (0, 1)])), 10, 1) == "#####....."
 }

@@ -1,19 +1,30 @@
 // What edges and crossings mean, and the arithmetic that scanning relies on.
 part of shapes
 
-spec fn units(coordinate: F64) -> Int {
-  snap(coordinate) catch _ { 0 }
-}
-
 spec fn Disc.covers(self, x: Int, y: Int) -> Bool {
-  (probe_x(x) - @x) * (probe_x(x) - @x) + (probe_y(y) - @y) * (probe_y(y) - @y) < @radius * @radius
+  is_in_circle(
+    in_grains(probe_x(x)) - @center.x.value(),
+    in_grains(probe_y(y)) - @center.y.value(),
+    @radius.value(),
+  )
 }
 
 // The edge's line passes through the pixel's probe, or to the left of it.
 spec fn Edge.is_left_of(self, x: Int, y: Int) -> Bool {
   opaque
 
-  (probe_y(y) - @y) * @run <= (probe_x(x) - @x) * @drop
+  passes_left(@upper, @lower, probe_x(x), probe_y(y))
+}
+
+spec fn turn_between(from: Position, to: Position, x: Int, y: Int) -> Int {
+  side_turn(
+    from.x.value(),
+    from.y.value(),
+    to.x.value(),
+    to.y.value(),
+    in_grains(probe_x(x)),
+    in_grains(probe_y(y)),
+  )
 }
 
 spec fn Edge.winding_in(self, y: Int) -> Int {
@@ -32,7 +43,11 @@ spec fn net_winding(edges: [Edge], y: Int) -> Int { edges.sum(edge => edge.windi
 
 // This is 1 for a move down across the probes of one of the clip's rows, and -1 for a move up.
 spec fn direction(from: Int, to: Int, y: Int, clip: Bounds) -> Int {
-  if clip.top <= y < clip.bottom { Int(probe_y(y) < to) - Int(probe_y(y) < from) } else { 0 }
+  if clip.top <= y < clip.bottom {
+    Int(in_grains(probe_y(y)) < to) - Int(in_grains(probe_y(y)) < from)
+  } else {
+    0
+  }
 }
 
 // As many cross each row going up as going down.
@@ -79,7 +94,8 @@ proof fn winding_between(crossings: [Crossing], passed: Int, x: Int) {
 
 spec fn Extent.has_all(self, corners: [Point]) -> Bool {
   every corner in corners {
-    @left <= units(corner.x) <= @right and @top <= units(corner.y) <= @bottom
+    in_grains(@left - 1) < grains(corner.x) <= in_grains(@right)
+      and in_grains(@top - 1) < grains(corner.y) <= in_grains(@bottom)
   }
 }
 
@@ -131,15 +147,22 @@ proof fn turns_cancel(corners: [Point], count: Int, extent: Extent, x: Int, y: I
   require 0 < count <= corners.size and extent.has_all(corners) and not extent.has_pixel(x, y)
   claim turns_before(corners, count, x, y)
     == if probe_x(x) >= extent.right {
-      Int(probe_y(y) < units(corners[count - 1].y))
-        - Int(probe_y(y) < units(corners[corners.size - 1].y))
+      Int(in_grains(probe_y(y)) < grains(corners[count - 1].y))
+        - Int(in_grains(probe_y(y)) < grains(corners[corners.size - 1].y))
     } else {
       0
     }
 
   if count > 1 { turns_cancel(corners, count - 1, extent, x, y) }
   (from, to) = (corners[if count == 1 { corners.size - 1 } else { count - 2 }], corners[count - 1])
-  beside_a_side(units(from.x), units(from.y), units(to.x), units(to.y), probe_x(x), probe_y(y))
+  beside_a_side(
+    grains(from.x),
+    grains(from.y),
+    grains(to.x),
+    grains(to.y),
+    in_grains(probe_x(x)),
+    in_grains(probe_y(y)),
+  )
 }
 
 proof fn beside_a_side(x0: Int, y0: Int, x1: Int, y1: Int, x: Int, y: Int) {
@@ -152,9 +175,4 @@ proof fn within_radius(across: Int, down: Int, radius: Int) {
   claim if across * across + down * down < radius * radius {
     -radius < across < radius and -radius < down < radius
   }
-}
-
-proof fn within_root(across: Int, root: Int, room: Int) {
-  require root >= 0 and root * root < room <= (root + 1) * (root + 1)
-  claim (across * across < room) == (-root <= across <= root)
 }
