@@ -5,6 +5,8 @@
 import big { Integer, power }
 import hint
 
+part proofs/exact
+
 // Every F64 is a whole number of grains, which are 2^-1074 of a pixel. This is that number, as
 // IEEE 754 defines it.
 pub spec fn grains(coordinate: F64) -> Int {
@@ -35,17 +37,21 @@ pub spec fn Coordinate.value(self) -> Int { grains(@float) }
 
 pub inline fn Coordinate.new(float: F64) -> Coordinate {
   proved require float.abs() < 8_388_608.0
+  claim never panics
   claim result.value() == grains(float)
+  claim float < 0.0 or result.value() >= 0
 
   // The digits are multiplied by 4 so that even the largest coordinate is shifted to the right.
   Scaled { digits, shift } = Scaled.of_float(float)
-  Coordinate { units: -((-4 * digits) >> min(unit_shift + 2 - shift, 63)), float }
+  units = -((-4 * digits) >> min(unit_shift + 2 - shift, 63))
+  proof shift_rounds_up(digits, shift, units)
+  Coordinate { units, float }
 }
 
 pub data Position { x: Coordinate, y: Coordinate }
 
 // Whether start + length is at or before a position.
-pub fn is_sum_at_most(start: Coordinate, length: Coordinate, limit: Units) -> Bool {
+pub fn is_sum_at_most(start: Coordinate, length: Coordinate, limit: Int) -> Bool {
   claim result == (start.value() + length.value() <= in_grains(limit))
 
   hint.no_inline()
@@ -83,12 +89,14 @@ pub spec fn beyond_rim(center: Position, radius: Coordinate, x: Int, y: Int) -> 
 }
 
 // A number of grains, which is digits * 2^shift.
-type Scaled { digits: Units, shift: Int } where 0 <= shift < 2048
+type Scaled { digits: Int, shift: Int } where 0 <= shift < 2048
 
 spec fn Scaled.value(self) -> Int { @digits * power(2, @shift) }
 
 inline fn Scaled.of_float(float: F64) -> Scaled {
-  claim result.value() == grains(float)
+  claim result.value() == grains(float) and result.digits.abs() < 1 << 53
+  claim float < 0.0 or float.is_nan() or result.digits >= 0
+  claim if float.abs() < 8_388_608.0 { result.shift <= 1044 }
 
   bits = float.bits()
   (exponent, fraction) = (Int((bits >> 52) & 0x7ff), Int(bits & ((1 << 52) - 1)))
@@ -96,7 +104,7 @@ inline fn Scaled.of_float(float: F64) -> Scaled {
   Scaled { digits: if bits >> 63 == 0 { size } else { -size }, shift: max(exponent - 1, 0) }
 }
 
-fn Scaled.of_units(units: Units) -> Scaled {
+fn Scaled.of_units(units: Int) -> Scaled {
   claim result.value() == in_grains(units)
 
   Scaled { digits: units, shift: unit_shift }

@@ -15,7 +15,7 @@ import ./exact {
 import ./grid { Bounds, Pixels, max_coordinate }
 import ./rows { Owner, Stroke, background }
 
-part geometry, proofs/shapes
+part geometry, proofs/rounding, proofs/shapes
 
 pub data Point { x: F64, y: F64 }
 
@@ -67,7 +67,9 @@ type Disc { center: Position, radius: Coordinate }
 
 // An edge crosses the probes of the rows top..bottom.
 type Edge { upper: Position, lower: Position, top: Pixels, bottom: Pixels, winding: i8 }
-  claim if @top < @bottom { @upper.y.units < @lower.y.units }
+  claim if @top < @bottom {
+    @upper.y.units <= probe_y(@top) and probe_y(@bottom - 1) < @lower.y.units
+  }
 
 // An edge's winding applies to the pixels of a row from x on.
 type Crossing { x: Pixels, winding: i8 }
@@ -96,6 +98,16 @@ pub fn Figure.new(shape: Shape, clip: Bounds) -> Figure fails ShapeError {
       (x0, x1) = sides_of(x, width, probe_across)
       (y0, y1) = sides_of(y, height, probe_down)
       bounds = pixels_within(clip, min(x0, x1), min(y0, y1), max(x0, x1), max(y0, y1))
+      prove every column in clip.left..clip.right {
+        (bounds.left <= column < bounds.right)
+          == is_between(in_grains(probe_x(column)), grains(x), grains(x) + grains(width))
+      }
+
+      prove every row in clip.top..clip.bottom {
+        (bounds.top <= row < bounds.bottom)
+          == is_between(in_grains(probe_y(row)), grains(y), grains(y) + grains(height))
+      }
+
       Figure { bounds, form: :box }
     }
     :circle(x, y, radius) => {
@@ -111,6 +123,7 @@ pub fn Figure.new(shape: Shape, clip: Bounds) -> Figure fails ShapeError {
 // Where a rectangle starts and ends along one axis, in units. Each is at or before a probe just
 // when the exact side is. `probe` says where a probe is in its pixel.
 fn sides_of(start: F64, length: F64, probe: Units) -> (Int, Int) fails ShapeError {
+  claim never panics
   claim succeeds == (is_in_range(start) and is_in_range(start + length))
   claim if fails reason { reason == :out_of_range }
   claim if succeeds {
@@ -143,6 +156,7 @@ fn figure_of_rings(rings: [List<Point>], clip: Bounds) -> Figure fails ShapeErro
 
   var edges = List<Edge>(), extent = Extent {}
   for done, corners in rings {
+    invariant every ring in rings[..done] { extent.has_all(ring) }
     invariant every y in clip.top..clip.bottom {
       every x in clip.left..clip.right {
         winding_at(edges, x, y) == total_turns(rings[..done], x, y)
@@ -262,7 +276,9 @@ fn coordinate_of(float: F64) -> Coordinate fails ShapeError {
   claim never panics
   claim succeeds == (float.abs() <= 4_000_000.0)
   claim if fails reason { reason == :out_of_range }
-  claim if succeeds { result.value() == grains(float) }
+  claim if succeeds {
+    result.value() == grains(float) and (float < 0.0 or result.value() >= 0)
+  }
 
   check_range(float)
   Coordinate.new(float)
@@ -272,7 +288,6 @@ fn position_of(point: Point) -> Position fails ShapeError {
   Position { x: coordinate_of(point.x), y: coordinate_of(point.y) }
 }
 
-fn place_of_probes(column: Pixels) -> Units { column * units_per_pixel + probe_across }
 fn level_of_probes(row: Pixels) -> Units { row * units_per_pixel + probe_down }
 
 // These give the first column or row whose probes are at or after a position, within the clip.
@@ -458,19 +473,37 @@ fn Scratch.find_crossings(edit self, edges: [Edge], window: Bounds) {
       are_crossings(@crossings[row], edges[..done], window.top + row, window.left, window.right)
     }
 
+    prove every row in 0..row_count {
+      if not edge.top <= window.top + row < edge.bottom {
+        are_crossings(
+          @crossings[row],
+          edges[..done + 1],
+          window.top + row,
+          window.left,
+          window.right,
+        )
+      }
+    } by {
+      one_more_edge(@crossings[row], @crossings[row], edges, done, window.top + row, window)
+    }
+
+    // The loop below is costly to start, even for no rows.
     if edge.bottom <= window.top or edge.top >= window.bottom { continue }
-    spec before = @crossings
+
     for y in max(edge.top, window.top)..min(edge.bottom, window.bottom) {
       invariant every row in 0..row_count {
-        @crossings[row]
-          == if edge.top <= window.top + row < min(y, edge.bottom) {
-            before[row] + [edge.crossing(window.top + row, window)]
-          } else {
-            before[row]
-          }
+        are_crossings(
+          @crossings[row],
+          edges[..done + Int(not y <= window.top + row < edge.bottom)],
+          window.top + row,
+          window.left,
+          window.right,
+        )
       }
 
+      spec before = @crossings[y - window.top]
       @crossings[y - window.top].push(edge.crossing(y, window))
+      proof one_more_edge(before, @crossings[y - window.top], edges, done, y, window)
     }
   }
 
@@ -496,19 +529,18 @@ fn Scratch.find_crossings(edit self, edges: [Edge], window: Bounds) {
 
 inline fn Edge.crossing(self, y: Pixels, window: Bounds) -> Crossing {
   proved require @top <= y < @bottom and window.left < window.right
-  claim result.winding == @winding and window.left <= result.x <= window.right
-  claim every x in window.left..window.right { (result.x <= x) == @is_left_of(x, y) }
+  claim never panics
+  claim @is_crossed_at(result, y, window)
 
   level = level_of_probes(y)
   (run, drop) = (@lower.x.units - @upper.x.units, @lower.y.units - @upper.y.units)
+  proof product_is_within(level - @upper.y.units, run, drop, 2 * max_units)
   offset = (level - @upper.y.units).mul_div(run, drop, :ceiling) else never
 
   // The more nearly level an edge is, the further its rounding moves a crossing.
-  error = 4 * run.abs() / drop + 12
-  x = first_column_near(@upper.x.units + offset, error, window, column => {
-    is_line_left_of(@upper, @lower, place_of_probes(column), level)
-  })
-
+  error = 2 * run.abs() / drop + 4
+  proof edge_crosses_near(self, y, offset, error)
+  x = Border.line(@upper, @lower).first_column(y, @upper.x.units + offset, error, window)
   Crossing { x, winding: @winding }
 }
 
@@ -519,6 +551,8 @@ fn Disc.bounds(self, clip: Bounds) -> Bounds {
     every column in clip.left..clip.right {
       if @covers(column, row) { result.has(column, row) }
     }
+  } by {
+    within_radius(self, column, row)
   }
 
   (x, y, radius) = (@center.x.units, @center.y.units, @radius.units)
@@ -526,6 +560,7 @@ fn Disc.bounds(self, clip: Bounds) -> Bounds {
 }
 
 fn Disc.span(self, y: Pixels, clip: Bounds) -> (Pixels, Pixels)? {
+  proved require clip.left <= clip.right
   claim if result is some((from, to)) { clip.left <= from < to <= clip.right }
   claim every x in clip.left..clip.right {
     @covers(x, y) == (result is some((from, to)) and from <= x < to)
@@ -533,43 +568,60 @@ fn Disc.span(self, y: Pixels, clip: Bounds) -> (Pixels, Pixels)? {
 
   (x, level) = (@center.x.units, level_of_probes(y))
   (radius, rise) = (@radius.units, level - @center.y.units)
+  prove every column in clip.left..clip.right {
+    if @covers(column, y) { rise.abs() <= radius }
+  } by {
+    within_radius(self, column, y)
+  }
+
   if rise.abs() > radius { return none }
   half_width = half_chord(radius, rise)
 
   // Rounding moves the rim's crossings furthest near its top and bottom.
   error = 4 * radius / (half_width + 1) + 8
-
-  // A probe on the rim is inside if it's to the left of the center.
-  left = first_column_near(x - half_width, error, clip, column => {
-    place = place_of_probes(column)
-    place >= x or compare_to_rim(@center, @radius, place, level) <= 0
-  })
-
-  right = first_column_near(x + half_width, error, clip, column => {
-    place = place_of_probes(column)
-    place >= x and compare_to_rim(@center, @radius, place, level) >= 0
-  })
-
+  proof rim_crosses_near(self, y, half_width, error)
+  left = Border.left_rim(self).first_column(y, x - half_width, error, clip)
+  right = Border.right_rim(self).first_column(y, x + half_width, error, clip)
   if left < right { (left, right) } else { none }
 }
 
-// Finds the first column that's past an edge, given where the edge is to within some error. There's
-// hardly ever a probe that near, so the exact test is hardly ever run.
-inline fn first_column_near(
-  estimate: Int,
-  error: Int,
-  clip: Bounds,
-  is_past: fn(Pixels) -> Bool,
-) -> Pixels {
+// Something that crosses a row once. A line is given by its upper end, and then its lower one.
+type Border = line(Position, Position) | left_rim(Disc) | right_rim(Disc)
+
+// Finds the first column whose probe is on the border or to its right, given where it crosses the
+// row to within some error. A probe is hardly ever that near, so the loop hardly ever runs.
+inline fn Border.first_column(self, y: Pixels, estimate: Int, error: Int, clip: Bounds) -> Pixels {
+  proved require 0 <= error <= 1 << 58 and estimate.abs() <= 1 << 58
+  proved require clip.left <= clip.right and @crosses_near(y, estimate, error)
+  claim clip.left <= result <= clip.right
+  claim every x in clip.left..clip.right { (result <= x) == @is_left_of(x, y) }
+
   var low = first_column_from(estimate - error, clip)
   var high = first_column_from(estimate + error, clip)
   while low < high {
+    invariant clip.left <= low <= high <= clip.right
+    invariant every x in clip.left..low { not @is_left_of(x, y) }
+    invariant every x in high..clip.right { @is_left_of(x, y) }
+
     hint.cold_path()
     middle = (low + high) / 2
-    if is_past(middle) { high = middle } else { low = middle + 1 }
+    if @is_passed_by(middle, y) { high = middle } else { low = middle + 1 }
   }
 
   low
+}
+
+fn Border.is_passed_by(self, column: Pixels, row: Pixels) -> Bool {
+  claim result == @is_left_of(column, row)
+
+  (x, y) = (column * units_per_pixel + probe_across, level_of_probes(row))
+  match self {
+    :line(upper, lower) => is_line_left_of(upper, lower, x, y)
+    :left_rim(Disc { center, radius }) =>
+      x >= center.x.units or compare_to_rim(center, radius, x, y) <= 0
+    :right_rim(Disc { center, radius }) =>
+      x >= center.x.units and compare_to_rim(center, radius, x, y) >= 0
+  }
 }
 
 fn squared(length: Int) -> i128 {

@@ -13,7 +13,7 @@ spec fn Disc.covers(self, x: Int, y: Int) -> Bool {
 spec fn Edge.is_left_of(self, x: Int, y: Int) -> Bool {
   opaque
 
-  passes_left(@upper, @lower, probe_x(x), probe_y(y))
+  Border.line(@upper, @lower).is_left_of(x, y)
 }
 
 spec fn turn_between(from: Position, to: Position, x: Int, y: Int) -> Int {
@@ -84,6 +84,39 @@ proof fn order_is_ignored(
 ) {
   require is_permutation(after, before) and are_crossings(before, edges, y, left, right)
   claim are_crossings(after, edges, y, left, right)
+}
+
+proof fn one_more_edge(
+  before: [Crossing],
+  after: [Crossing],
+  edges: [Edge],
+  at: Size,
+  y: Pixels,
+  window: Bounds,
+) {
+  require at < edges.size and are_crossings(before, edges[..at], y, window.left, window.right)
+  require if edges[at].top <= y < edges[at].bottom {
+    after.size == before.size + 1
+      and before.is_prefix_of(after)
+      and edges[at].is_crossed_at(after[before.size], y, window)
+  } else {
+    after == before
+  }
+
+  claim are_crossings(after, edges[..at + 1], y, window.left, window.right)
+
+  prove net_winding(edges[..at + 1], y) == net_winding(edges[..at], y) + edges[at].winding_in(y)
+  prove every x in window.left..window.right {
+    winding_at(edges[..at + 1], x, y) == winding_at(edges[..at], x, y) + edges[at].winding_at(x, y)
+  }
+
+  prove after == before or after == before + [after[before.size]]
+}
+
+spec fn Edge.is_crossed_at(self, crossing: Crossing, y: Int, window: Bounds) -> Bool {
+  crossing.winding == @winding
+    and window.left <= crossing.x <= window.right
+    and every x in window.left..window.right { (crossing.x <= x) == @is_left_of(x, y) }
 }
 
 proof fn winding_between(crossings: [Crossing], passed: Int, x: Int) {
@@ -170,9 +203,23 @@ proof fn beside_a_side(x0: Int, y0: Int, x1: Int, y1: Int, x: Int, y: Int) {
   claim if x >= max(x0, x1) { side_turn(x0, y0, x1, y1, x, y) == Int(y < y1) - Int(y < y0) }
 }
 
-proof fn within_radius(across: Int, down: Int, radius: Int) {
+proof fn within_radius(disc: Disc, x: Int, y: Int) {
+  spec radius = disc.radius.units
+  claim if disc.covers(x, y) {
+    -radius <= probe_x(x) - disc.center.x.units < radius
+      and -radius <= probe_y(y) - disc.center.y.units < radius
+  }
+
+  within_square(
+    in_grains(probe_x(x)) - disc.center.x.value(),
+    in_grains(probe_y(y)) - disc.center.y.value(),
+    disc.radius.value(),
+  )
+}
+
+proof fn within_square(across: Int, down: Int, radius: Int) {
   require radius >= 0
-  claim if across * across + down * down < radius * radius {
-    -radius < across < radius and -radius < down < radius
+  claim if is_in_circle(across, down, radius) {
+    -radius <= across < radius and -radius < down < radius
   }
 }
