@@ -599,6 +599,7 @@ inline fn Border.first_column(self, y: Pixels, estimate: Int, error: Int, clip: 
   var low = first_column_from(estimate - error, clip)
   var high = first_column_from(estimate + error, clip)
   while low < high {
+    // Only the columns low..high are still in doubt.
     invariant clip.left <= low <= high <= clip.right
     invariant every x in clip.left..low { not @is_left_of(x, y) }
     invariant every x in high..clip.right { @is_left_of(x, y) }

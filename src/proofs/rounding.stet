@@ -120,14 +120,6 @@ proof fn offset_is_near(
     <= in_grains(offset + error) * true_drop
 
   // First with the rounded run, and then with what that leaves out.
-  slip = true_down * drop - down * true_drop
-  product_is_within(slip, run, 2 * true_drop, run.abs())
-  mul_monotonic((offset - 1) * drop, down * run, true_drop)
-  mul_monotonic(down * run, offset * drop, true_drop)
-  mul_monotonic(2 * run.abs(), (error - 3) * drop, true_drop)
-  prove true_down * run * drop == down * run * true_drop + slip * run
-  scaling_keeps_order(true_down * run, (offset - error + 1) * true_drop, drop)
-  scaling_keeps_order((offset + error - 1) * true_drop, true_down * run, drop)
   prove (offset - error + 1) * true_drop <= true_down * run <= (offset + error - 1) * true_drop
 
   product_is_within(true_down, true_run - in_grains(run), true_drop, in_grains(1))
@@ -136,9 +128,6 @@ proof fn offset_is_near(
 proof fn product_is_within(a: Int, b: Int, most_a: Int, most_b: Int) {
   require 0 <= a <= most_a and -most_b <= b <= most_b
   claim -(most_a * most_b) <= a * b <= most_a * most_b
-
-  product_grows(a, b, most_a, most_b)
-  product_grows(a, -b, most_a, most_b)
 }
 
 spec fn Disc.beyond(self, x: Int, y: Int) -> Int {
@@ -231,13 +220,6 @@ proof fn root_is_near(across: Int, root: Int, radius: Int, error: Int) {
   claim if across.abs() <= root - error {
     across * across + 2 * across.abs() + 1 < root * root - 4 * radius - 1
   }
-
-  size = across.abs()
-  prove across * across == size * size
-  prove (error - 7) * (root + 1) > 4 * radius
-  product_grows(root + error - 1, root + error - 1, size - 1, size - 1)
-  product_grows(size + 1, size + 1, root - error + 1, root - 1)
-  mul_nonnegative(error - 2, error - 2)
 }
 
 // Along a row, a probe is further beyond the rim the further it is from the center.

@@ -106,10 +106,6 @@ proof fn one_more_edge(
   claim are_crossings(after, edges[..at + 1], y, window.left, window.right)
 
   prove net_winding(edges[..at + 1], y) == net_winding(edges[..at], y) + edges[at].winding_in(y)
-  prove every x in window.left..window.right {
-    winding_at(edges[..at + 1], x, y) == winding_at(edges[..at], x, y) + edges[at].winding_at(x, y)
-  }
-
   prove after == before or after == before + [after[before.size]]
 }
 
