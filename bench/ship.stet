@@ -72,4 +72,4 @@ fn hull(y: F64) -> Item {
   Item { id: hull_id, shape, role: :solid }
 }
 
-fn polygon(corners: [(F64, F64)]) -> Shape { :polygon(corners.map(((x, y)) => Point { x, y })) }
+pub fn polygon(corners: [(F64, F64)]) -> Shape { :polygon(corners.map(((x, y)) => Point { x, y })) }

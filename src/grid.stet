@@ -1,7 +1,7 @@
 // Positions on the pixel grid, where x grows to the right and y grows downward.
 
-// Shapes are placed to 2^-32 of a pixel. Within this limit, the product of two distances in those
-// units fits in 128 bits, so deciding which pixels a shape covers never needs to round.
+// Shapes are scanned in units of 2^-32 of a pixel. Within this limit, the product of two distances
+// in those units fits in 128 bits.
 pub const max_coordinate = 4_000_000
 
 // A length in pixels, or a position that's counted from the buffer's top left corner.

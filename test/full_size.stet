@@ -9,6 +9,7 @@ fn main() {
   check_favorites()
   check_deep_groups()
   check_many_objects()
+  check_close_calls()
   check_inset_rect(4_000_000, 3)
   check_inset_rect(3, 4_000_000)
   check_inset_rect(70_000, 70_000)  // This one's count doesn't fit in 32 bits.
@@ -149,6 +150,19 @@ fn check_many_objects() {
     check(buffer.object_at(x, y) == id, "one of many pixels")
     check(buffer.pick(x + 1, y, 1) == Hit { id, x, y }, "a tap beside one of many objects")
   }
+}
+
+// Rounded coordinates can't say which side of these edges a probe is on.
+fn check_close_calls() {
+  (x, y) = (0.5 + F64(2).powi(-16), 0.5 + F64(2).powi(-28))
+  (above, below) = (y.nextafter(0), y.nextafter(1))
+  wedge = ship.polygon([(-2e6, above), (4e6, below), (4e6, 1), (-2e6, 1)])
+  widest = PickBuffer(4_000_000, 1, [Item { id: 1, shape: wedge }])
+  check(widest.visible_pixels(1) == 1_000_000, "a long side that's all but level")
+
+  column = ship.polygon([(x, 0), (x + 1.0, 0), (x + 1.0, 4e6), (x, 4e6)])
+  tall = PickBuffer(2, 400_000, [Item { id: 1, shape: column }])
+  check(tall.visible_pixels(1) == 400_000 and tall.object_at(0, 399_999) == 1, "sides on probes")
 }
 
 // Draws one rectangle that leaves a margin of a pixel all around.

@@ -49,6 +49,29 @@ test "a cabin doesn't show along an ordinary slope" {
   expect buffer.visible_pixels(1) == 0 and buffer.pick(30, 25, 20) is none
 }
 
+// Here the view's own rounding leaves slivers, which are far too thin to reach a probe.
+test "cabins all along a nearly level side stay covered in ordinary views" {
+  length = each(4000.0, 4100.0, 4200.0)
+  pan = each(0.0, 0.5)
+  for percent in 50..=150 {
+    zoom = F64(percent) / 100.0
+    cabins = List.filled_by(100, i => strip(1, F64(40 * i), F64(40 * i + 40), length, zoom, pan))
+    buffer = PickBuffer(3840, 50, cabins + [strip(9, 0, length, length, zoom, pan)])
+    expect buffer.visible_pixels(1) == 0 and buffer.visible_pixels(9) > 0
+  }
+}
+
+// Its top side is on a line that drops 1 pixel in `length`.
+fn strip(id: Int, left: F64, right: F64, length: F64, zoom: F64, pan: F64) -> Item {
+  corners = [
+    (left, 10.0 + left / length),
+    (right, 10.0 + right / length),
+    (right, 30.0),
+    (left, 30.0),
+  ]
+  polygon(id, corners.map(((x, y)) => (x * zoom + pan, y * zoom + pan)))
+}
+
 test "a cabin that sticks out by one pixel can be picked" {
   buffer = under_long_cover([rect(1, 1960, 9, 1, 16)])
   expect buffer.visible_pixels(1) == 1 and buffer.pick(1960, 12, 8) == Hit { id: 1, x: 1960, y: 9 }
