@@ -1,14 +1,14 @@
 # Notes
 
 ## Open questions
-- **Does a tap right on a booked cabin pick it, even with a favorite in reach?** Here it does. The ticket for favorites picks the nearest favored object "in place of the nearest object", but doesn't mention direct hits, and SPEC.md says that one always wins. Otherwise a booked cabin among free ones might not be pickable at all. This goes for any selectable object, so a tap right on a door picks the door, even if only its floor is favored.
+None.
 
 ## Rules that must always hold
 1. What I see is what I hit: each pixel belongs to the topmost shape there that isn't see-through.
 2. A tap right on a selectable object picks that object, whatever it favors. Any other tap picks the nearest favored one in reach, or else the nearest one in reach.
-3. I can never pick an object that's completely covered, by a tap or by a loop.
+3. An object that's completely covered has no visible pixel, and I can never pick it by a tap or by a loop, whatever the slope or position of its sides. "Covered" goes by the numbers that I pass, under one shape or several.
 4. A see-through decoration never blocks a tap, or changes any other answer.
-5. Pixel counts are exact, for a whole object and for the part of it inside a loop.
+5. An object that shows can be picked, even by one pixel. Pixel counts are exact, for a whole object and for the part of it inside a loop.
 6. An outline goes all the way around what I can see of my selection, and never paints over it.
 7. A group is exactly its members: its count and its outline are those of its objects taken together, and a loop by kind counts no pixel twice.
 8. Groups never change which pixel a tap finds, or whether it finds one. A group among its favorites is only short for that group's objects.
@@ -19,9 +19,13 @@
 ## Other rules
 - One visible pixel is enough to be picked, from anywhere in reach.
 - A shape that misses every pixel's center can't be tapped.
-- A solid decoration doesn't swallow a tap. It only hides what's under it.
+- A solid decoration doesn't swallow a tap. It only hides what's under it. A tap on one isn't a direct hit, so a favorite nearby beats the cabin around it.
+- A tap right on a door picks the door, even if only its floor is favored.
 - A see-through decoration has no pixels. They count for whatever shows through it.
 - A loop reports the objects that it cuts, with counts.
+- A loop's "whole" and an outline go only by what's on the buffer. A cabin that's mostly off it can be whole, and one that fills it has no outline.
+- Paths and loops are filled by the nonzero rule alone, so a loop that circles a cabin again the other way drops it.
+- An item that's out of range gets the plan refused, even if it's far off the buffer.
 - Buffers far larger than a screen needn't be fast.
 - A tap's reach passes over walls and other solid objects. It's measured between the centers of pixels.
 - For breaking a tie, an object with several parts is as high in the stack as its topmost part that isn't see-through, even if that part is covered or off the buffer.

@@ -53,7 +53,11 @@ demo/main.stet is a longer example, with polygons, a freehand loop and groups, w
 
 **Shapes** are `:rect(x, y, width, height)`, `:circle(x, y, radius)`, `:polygon(points)` and `:path(rings)`. The last two are filled by the nonzero winding rule, as in SVG, so a ring that runs the other way cuts a hole. Apply your own pan and zoom first, and pass curves and thick lines as polygons.
 
-**Pixels.** Coordinates are floats, in pixels from the top left, and are rounded to 2⁻³². A shape covers a pixel if the pixel's center is inside it, and a center on its left or top edge counts as inside, even for a circle. To be exact, the point that's tested is 2⁻¹⁶ to the right of the center and 2⁻²⁸ below it, so that rounding rarely lets an object show through a cover that just fits it (see Where the proofs stop). For that to work, do your pan and zoom in F64.
+**Pixels.** Coordinates are floats, in pixels from the top left. A shape covers a pixel if the pixel's center is inside it, and a center on its left or top edge counts as inside, even for a circle. To be exact, the point that's tested, called the *probe*, is 2⁻¹⁶ to the right of the center and 2⁻²⁸ below it. It's tested against just the numbers that you pass, with no rounding, even of a rectangle's `x + width`. So an object that's completely covered, by one shape or several, has no pixel, whatever the slope or position of its sides.
+
+**Slivers.** Your own pan, zoom or turn rounds, and may leave a sliver of an object sticking out of a cover that it was meant to fit. The same rule holds: **a sliver shows just where it has a probe in it.** Edges often pass right through centers, but they miss the probes by far more than F64 rounds, so such a sliver hardly ever shows. Two limits remain:
+- Do your pan, zoom and turn in F64. The slivers that F32 leaves are wide enough to show.
+- If a side drops exactly 1 pixel in 4,096 to the right, and passes through a center, it passes through that pixel's probe too, so even the thinnest sliver may show there. So may one that meets a probe by chance. To rule that out, make the cover a little larger than what it hides.
 
 **Limits.** To keep the arithmetic exact, coordinates and radii have to be within ±4,000,000, and so does a rectangle's far corner. A plan or a loop fails if it has one that isn't, a NaN or a negative radius. A width, height, reach or thickness is from 0 to 4,000,000, and a plan has fewer than 2^32 items.
 
@@ -133,24 +137,26 @@ bench/main.stet draws a ship of 8,000 cabins, with their walls, doors, icons and
 
 | Job | Time | With groups |
 |-|-:|-:|
-| Draw the buffer | 11 ms | 12 ms |
+| Draw the buffer | 10 ms | 11 ms |
 | A tap, with a reach of 24 | 0.6 µs | 0.8 µs |
-| A loop that's 340 pixels across, or most of the screen | 34 µs, or 1.5 ms | 38 µs, or 1.6 ms |
-| An outline around one cabin, or all 8,000 | 1.8 µs, or 5 ms | 2.1 µs, or 4 ms |
+| A loop that's 340 pixels across, or most of the screen | 31 µs, or 0.9 ms | 33 µs, or 1 ms |
+| An outline around one cabin, or all 8,000 | 1.5 µs, or 2.5 ms | 1.6 µs, or 1.7 ms |
 
 With half of the cabins' groups favored, a tap with a reach of 24 takes 0.4 ms, nearly all of it to go through the list. It takes about 1 ms if they're all at the far end of the ship and the reach is the whole screen. A direct hit, or a tap with nothing in reach, never reads the list.
 
 A tap by kind takes a step for each group around its object, which comes to 0.5 ms at 100,000 deep. Drawing that plan, grouping it and looping around all of it take 60 ms together.
+
+Where an edge all but touches a probe, it takes big integers to tell which side it's on. That's rare, but a ship that's panned to put every corner on a probe takes 60 ms to draw.
 
 It's meant for buffers about the size of a screen. Drawing takes time for the buffer's area even if it's empty, and a polygon or a path takes time for its corners times its height. An empty buffer of 400,000 by 400,000 takes 6 s, so the largest would take about ten minutes, and a path of 640,000 corners down 1,280,000 rows takes 27 s.
 
 ## What's proved, and what's tested
 
 These are **proved** for every plan, tap, loop and selection:
-- **Drawing.** Each pixel has the id and role of the topmost item that covers it and isn't see-through, and is empty if there's none. That holds for all four kinds of shape, by the rule under Pixels, once their coordinates have been rounded.
+- **Drawing.** Each pixel has the id and role of the topmost item that covers it and isn't see-through, and is empty if there's none. That holds for all four kinds of shape, by the rule under Pixels, for the exact values of their coordinates.
 - **Taps.** A tap on a selectable object picks it, whatever it favors. Any other tap picks the nearest pixel of a selectable favorite in reach, or else the nearest selectable pixel in reach, and picks nothing if there's none. A tie goes to the higher object, and then to its first pixel in reading order.
 - **Favorites** never change whether a tap finds something, plain or by kind. With no favorite in reach, a tap answers as it would without the list. A favored group stands for its objects, at any depth.
-- **Covered and see-through things.** No tap or loop picks an object whose pixels are all covered. A see-through item never blocks a tap.
+- **Covered and see-through things.** If every point of an object that's on the buffer is under some other object that isn't see-through, it has no visible pixel, and no tap or loop picks it. The same goes if just its pixels are all covered. A see-through item never blocks a tap.
 - **Counts.** `visible_pixels` is exactly the number of pixels that show the object, or any object in the group.
 - **Loops.** A loop lists just the selectable objects that show inside it, once each and in order of id, and both counts are exact. `is_whole` is true just when the loop has every pixel that shows the object.
 - **Outlines.** An outline has just the unselected pixels that are within its thickness of a visible, selected one. Its spans are on the buffer, in reading order, and don't touch. Painting it changes no other pixel.
@@ -161,12 +167,12 @@ These are **proved** for every plan, tap, loop and selection:
 - **Hidden groups.** No tap or loop by kind gives a group unless one of its selectable objects is showing.
 - **No panics or hangs.** Each call in the table under Using it ends without a panic, if its arguments pass the run-time checks below.
 
-proved.stet states the main promises in SPEC.md and NOTES.md. The other claims are on the calls in deckpick.stet, in words that src/terms.stet, src/group_terms.stet and src/geometry.stet define. src/proofs/ only helps the prover.
+proved.stet states the main promises in SPEC.md and NOTES.md. The other claims are on the calls in deckpick.stet, in words that src/terms.stet, src/group_terms.stet, src/geometry.stet and src/exact.stet define. src/proofs/ only helps the prover.
 
-**Where the proofs stop.** "Covered" and "visible" are about pixels, after rounding, which is proved to move a coordinate by no more than about 10⁻⁸ of a pixel. It isn't proved that an object stays covered through that rounding, and in rare cases it doesn't. If it shares a nearly level side with its cover, at a slope of about 1 in 4,000, a pixel of it can show and be picked. REVIEWS.md has an example.
+**Where the proofs stop.** They count a point that's right on an edge as part of a shape if the shape is just to its right, or for a level side, just below it. That this rule opens no gap along a shared edge is only tested. An object that shows only between probes has no pixel, so it can't be picked.
 
 The proofs say nothing of time or memory, and rely on the claims of Stet's own library. Painting is proved for pixels of type `u8` and `u32`.
 
-**Only tested:** that a coordinate is rounded to the nearest 2⁻³², that an object otherwise stays covered through rounding, a pan, a zoom or a turn (tests/covering.tests), and a refusal's wording. The tests also compare random plans, groups and favorites with a plain version that paints every pixel (tests/plain.tests), which is a check on the claims' own definitions. test/full_size.stet checks the whole ship, with and without groups and favorites, 280,000 objects, groups that are 100,000 deep, and the widest and tallest buffers, against answers that were worked out by hand.
+**Only tested:** that an object stays covered through your own pan, zoom or turn, or where it only touches its cover's edge (tests/covering.tests and tests/shared_edges.tests), that the claims read a float's value rightly from its bits (src/exact.tests), and a refusal's wording. The tests also compare random plans, groups and favorites with a plain version that paints every pixel (tests/plain.tests), which is a check on the claims' own definitions. test/full_size.stet checks the whole ship, with and without groups and favorites, 280,000 objects, groups that are 100,000 deep, long edges that all but touch their probes, and the widest and tallest buffers, against answers that were worked out by hand.
 
 **Checked at run time:** a size, reach or thickness that's out of range panics. So does an image that's larger or smaller than the buffer, and a plan with too many items.

@@ -1,5 +1,7 @@
 # Reviews
 
+Nothing below is still open. The bug has been fixed, and the owner settled each question as built.
+
 ## 2027-01-08, at 49f1f0e
 
 I found one bug, which is rare.
