@@ -3,7 +3,6 @@
 // The comparisons take big integers, which are slow. So a coordinate also has its value in units of
 // 2^-32 of a pixel, which is enough to settle all but the closest calls.
 import big { Integer, power }
-import hint
 
 part proofs/exact
 
@@ -54,7 +53,6 @@ pub data Position { x: Coordinate, y: Coordinate }
 pub fn is_sum_at_most(start: Coordinate, length: Coordinate, limit: Int) -> Bool {
   claim result == (start.value() + length.value() <= in_grains(limit))
 
-  hint.no_inline()
   start.scaled().integer().compare(Scaled.of_units(limit).minus(length.scaled())) <= 0
 }
 
@@ -62,7 +60,6 @@ pub fn is_sum_at_most(start: Coordinate, length: Coordinate, limit: Int) -> Bool
 pub fn is_line_left_of(upper: Position, lower: Position, x: Units, y: Units) -> Bool {
   claim result == passes_left(upper, lower, x, y)
 
-  hint.no_inline()
   (x0, y0, x1, y1) = (upper.x.scaled(), upper.y.scaled(), lower.x.scaled(), lower.y.scaled())
   product(Scaled.of_units(y), y0, x1, x0).compare(product(Scaled.of_units(x), x0, y1, y0)) <= 0
 }
@@ -76,7 +73,6 @@ pub spec fn passes_left(upper: Position, lower: Position, x: Int, y: Int) -> Boo
 pub fn compare_to_rim(center: Position, radius: Coordinate, x: Units, y: Units) -> Int {
   claim result == beyond_rim(center, radius, x, y).sign()
 
-  hint.no_inline()
   (x0, y0, x1, y1) = (center.x.scaled(), center.y.scaled(), Scaled.of_units(x), Scaled.of_units(y))
   size = radius.scaled()
   product(x1, x0, x1, x0).add(product(y1, y0, y1, y0)).compare(size.times(size.integer()))

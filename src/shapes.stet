@@ -6,7 +6,6 @@
 // The probe is a hair to the right of the pixel's center, and much less below it. Edges often pass
 // right through centers, where the least rounding in a caller's pan or zoom could put a pixel in
 // one shape and not in another that was meant to cover it. They miss the probes by far more.
-import hint
 
 import ./exact {
   Coordinate, Position, Units, beyond_rim, compare_to_rim, grains, in_grains, is_line_left_of,
@@ -604,7 +603,6 @@ inline fn Border.first_column(self, y: Pixels, estimate: Int, error: Int, clip: 
     invariant every x in clip.left..low { not @is_left_of(x, y) }
     invariant every x in high..clip.right { @is_left_of(x, y) }
 
-    hint.cold_path()
     middle = (low + high) / 2
     if @is_passed_by(middle, y) { high = middle } else { low = middle + 1 }
   }
