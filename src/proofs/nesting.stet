@@ -104,7 +104,7 @@ spec fn rank_in(listers: Map<ObjectId, Position>, order: [Position], id: ObjectI
   if listers.get(id) is some(at) and order.find(at) is some(place) { place + 1 } else { 0 }
 }
 
-spec fn Nesting.rank_of(self, id: ObjectId) -> Int {
+spec fn Nesting.rank_of(self, id: CodeId) -> Int {
   opaque
 
   claim result >= 0
@@ -136,7 +136,7 @@ proof fn has_no_cycle(
 }
 
 // A list that has the members of each group in it has them to any depth.
-proof fn has_all_within(nesting: Nesting, ids: [ObjectId], id: ObjectId, outer: ObjectId) {
+proof fn has_all_within(nesting: Nesting, ids: [ObjectId], id: CodeId, outer: ObjectId) {
   require every member: ObjectId {
     if nesting.group_of(member) is some(group) and ids.has(group) { ids.has(member) }
   }
@@ -172,7 +172,7 @@ spec fn Nesting.end_of(self, path: [Position], id: ObjectId) -> ObjectId {
   id_at(@groups, path.last()) else id
 }
 
-pub proof fn is_in_group(nesting: Nesting, id: ObjectId, outer: ObjectId) {
+pub proof fn is_in_group(nesting: Nesting, id: CodeId, outer: CodeId) {
   decreases nesting.rank_of(id)
   claim if nesting.is_in(id, outer) and id != outer {
     nesting.kind_of(outer) is not none and nesting.rank_of(outer) < nesting.rank_of(id)
@@ -181,7 +181,7 @@ pub proof fn is_in_group(nesting: Nesting, id: ObjectId, outer: ObjectId) {
   if nesting.group_of(id) is some(group) { is_in_group(nesting, group, outer) }
 }
 
-pub proof fn is_in_a_member(nesting: Nesting, id: ObjectId, at: Position) {
+pub proof fn is_in_a_member(nesting: Nesting, id: CodeId, at: Position) {
   require at < nesting.groups.size
   decreases nesting.rank_of(id)
   claim nesting.is_in(id, nesting.groups[at].id)
@@ -191,7 +191,7 @@ pub proof fn is_in_a_member(nesting: Nesting, id: ObjectId, at: Position) {
 }
 
 // Of two groups around one id, one is in the other.
-pub proof fn are_nested(nesting: Nesting, id: ObjectId, one: ObjectId, other: ObjectId) {
+pub proof fn are_nested(nesting: Nesting, id: CodeId, one: CodeId, other: CodeId) {
   decreases nesting.rank_of(id)
   claim if nesting.is_in(id, one) and nesting.is_in(id, other) {
     nesting.is_in(one, other) or nesting.is_in(other, one)
@@ -200,7 +200,7 @@ pub proof fn are_nested(nesting: Nesting, id: ObjectId, one: ObjectId, other: Ob
   if nesting.group_of(id) is some(group) { are_nested(nesting, group, one, other) }
 }
 
-pub proof fn members_are_apart(nesting: Nesting, id: ObjectId, at: Position, i: Size, j: Size) {
+pub proof fn members_are_apart(nesting: Nesting, id: CodeId, at: Position, i: Size, j: Size) {
   require at < nesting.groups.size and i < j < nesting.groups[at].members.size
   claim not (nesting.is_in(id, nesting.groups[at].members[i])
     and nesting.is_in(id, nesting.groups[at].members[j]))
@@ -215,7 +215,7 @@ pub proof fn members_are_apart(nesting: Nesting, id: ObjectId, at: Position, i: 
 }
 
 // All that's in a group of this kind answers as the group does.
-pub proof fn answers_as_group(nesting: Nesting, id: ObjectId, outer: ObjectId, kind: Kind) {
+pub proof fn answers_as_group(nesting: Nesting, id: CodeId, outer: CodeId, kind: Kind) {
   decreases nesting.rank_of(id)
   claim if nesting.is_in(id, outer) and nesting.kind_of(outer) == kind {
     nesting.answers_as(id, kind) == nesting.answers_as(outer, kind)
@@ -227,9 +227,9 @@ pub proof fn answers_as_group(nesting: Nesting, id: ObjectId, outer: ObjectId, k
 // Whatever one object answers as, just the objects in that answer as it too.
 pub proof fn answer_together(
   nesting: Nesting,
-  one: ObjectId,
-  other: ObjectId,
-  answer: ObjectId,
+  one: CodeId,
+  other: CodeId,
+  answer: CodeId,
   kind: Kind,
 ) {
   require nesting.kind_of(one) is none and nesting.answers_as(one, kind) == answer
