@@ -8,6 +8,7 @@ type Stack {
 }
 
 fn Stack.new(items: [Item], width: Pixels, height: Pixels) -> Stack fails PlanError {
+  proved require items.size <= u32.max_value()
   claim succeeds == is_valid_plan(items)
   claim if fails error { is_fault_of(error, items) }
   claim if succeeds { are_numbered(result.objects, result.owners, items, 0) }
