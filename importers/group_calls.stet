@@ -1,5 +1,8 @@
 // A user's program that makes each call that's about groups, and rests its own claims on the
 // package's.
+
+must terminate
+
 import deckpick { Enclosed, Group, Hit, Item, Kind, ObjectId, PickBuffer, Shape }
 
 fn regroup(buffer: PickBuffer, groups: [Group]) -> PickBuffer {

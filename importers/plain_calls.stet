@@ -1,6 +1,9 @@
 // A user's program that makes each call that needs no groups, and rests its own claims on the
 // package's. An importer only proves the claims that it relies on, so a new call belongs here or in
 // group_calls.stet.
+
+must terminate
+
 import deckpick { Enclosed, Hit, Item, ObjectId, PickBuffer, Pixels, Shape, Span }
 
 // The package's own checks only paint numbers.
