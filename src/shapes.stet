@@ -639,7 +639,12 @@ fn half_chord(radius: Units, rise: Units) -> Units {
 
   area = squared(radius) - squared(rise)
   var root: Units = (F64(radius - rise) * F64(radius + rise)).sqrt().to_int_clamped(0, max_units)
-  while squared(root) > area { root -= 1 }
+  while squared(root) > area {
+    decreases root + max_units  // An importer's `must terminate` can't work this out.
+
+    root -= 1
+  }
+
   while squared(root + 1) <= area { root += 1 }
   root
 }
