@@ -511,6 +511,7 @@ fn Scratch.find_crossings(edit self, edges: [Edge], window: Bounds) {
       are_crossings(@crossings[other], edges, window.top + other, window.left, window.right)
     }
 
+    // The rows above are sorted already.
     invariant every other in 0..row { go_rightward(@crossings[other]) }
 
     spec before = @crossings[row]
@@ -600,6 +601,8 @@ inline fn Border.first_column(self, y: Pixels, estimate: Int, error: Int, clip: 
   while low < high {
     // Only the columns low..high are still in doubt.
     invariant clip.left <= low <= high <= clip.right
+
+    // The border is past the columns before those, and to the left of the ones after.
     invariant every x in clip.left..low { not @is_left_of(x, y) }
     invariant every x in high..clip.right { @is_left_of(x, y) }
 

@@ -20,6 +20,8 @@ fn Stack.new(items: [Item], width: Pixels, height: Pixels) -> Stack fails PlanEr
   for at, item in reverse items {
     invariant are_numbered(stack.objects, stack.owners, items, at)
     invariant are_layered(stack.layers, stack.objects, items, at, width, height)
+
+    // A bad shape would have got the plan refused by now.
     invariant every i in at..items.size {
       if items[i].is_drawn() { items[i].shape.is_valid() }
     }
@@ -56,6 +58,7 @@ inline fn Stack.number(edit self, items: [Item], at: Size) -> Owner fails PlanEr
   owner = @owners.get_or_insert(id, u32(@objects.size))
   if owner == @objects.size { @objects.push(Object { id, is_selectable }) }
   if @objects[owner].is_selectable != is_selectable {
+    // The object's topmost part is the one with the other role.
     prove items[level_of(items, id)].role != items[at].role
     fail :both_selectable_and_solid(id)
   }

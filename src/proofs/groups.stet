@@ -110,6 +110,8 @@ proof fn one_more_member(buffer: PickBuffer, nested: Nesting, at: Position, adde
     (x, y) => shows_in(buffer.rows, buffer.objects, nested, member, x, y),
     (x, y) => buffer.shows_first(nested, members, added + 1, x, y),
   )
+
+  // The sum fits in an Int, since it's a count of pixels.
   count_is_bounded(width, height, (x, y) => buffer.shows_first(nested, members, added + 1, x, y))
 }
 
