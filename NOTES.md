@@ -15,6 +15,8 @@ None.
 9. No tap or loop gives me a group unless one of its selectable objects is showing.
 10. Favorites never change whether a tap finds something.
 11. With no favorite in reach, a tap gives just what it gives with no list.
+12. A program that imports the package as README.md shows can be proved and released, whichever calls it uses.
+13. The released program gives the same answers as an ordinary build of it.
 
 ## Other rules
 - One visible pixel is enough to be picked, from anywhere in reach.

@@ -6,7 +6,7 @@ must terminate
 
 import deckpick { Enclosed, Hit, Item, ObjectId, PickBuffer, Pixels, Shape, Span }
 
-// The package's own checks only paint numbers.
+// Painting is generic, so an importer proves it again for its own type of pixel.
 data Color { red: u8, green: u8, blue: u8 }
 
 fn draw(width: Pixels, height: Pixels, items: [Item]) -> PickBuffer {

@@ -5,7 +5,7 @@
 # release and its ordinary build both have to print what's given.
 #
 # An importer proves the package's claims again, by stricter rules than the package's own checks
-# use. Nothing in this folder gets those rules, not even the demo.
+# use. A program inside the package, such as the demo, doesn't get those rules.
 set -eu
 
 package=$PWD
