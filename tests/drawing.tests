@@ -1,4 +1,4 @@
-import deckpick { Item, PickBuffer, PlanError }
+import deckpick { Item, PickBuffer, PlanError, Point }
 import random
 
 import ./plans { id_count, random_plan, rect }
@@ -40,6 +40,19 @@ test "a refused plan gives the shape's own reason, unless that shape is see-thro
   bad = Item { id: 3, shape: :circle(1, 1, -1) }
   expect PickBuffer(9, 9, [bad]) fails :bad_shape(3, :negative_radius)
   expect PickBuffer(9, 9, [Item { ..bad, role: :see_through }]) succeeds
+}
+
+test "an item that's out of range gets the plan refused, even far off the buffer" {
+  items: List<Item> = [rect(1, 40, 30, 40, 30), rect(2, 4_059_000, 0, 40, 30)]
+  expect PickBuffer(200, 100, items) fails :bad_shape(2, :out_of_range)
+}
+
+test "a polygon with two corners has no pixel, and is only refused for a bad coordinate" {
+  line = Item { id: 1, shape: :polygon([Point { x: 1, y: 1 }, Point { x: 5, y: 5 }]) }
+  expect PickBuffer(200, 100, [line]).visible_pixels(1) == 0
+
+  bad = Item { id: 1, shape: :polygon([Point { x: 1, y: 1 }, Point { x: F64.nan(), y: 5 }]) }
+  expect PickBuffer(200, 100, [bad]) fails :bad_shape(1, :out_of_range)
 }
 
 fn message(error: PlanError) -> Text { "{error}" }

@@ -70,6 +70,18 @@ test "a direct hit beats a favorite in reach" {
   expect deck().pick(5, 4, 30, favorites: [11]) == Hit { id: 12, x: 5, y: 4 }
 }
 
+test "a tap on a solid decoration isn't a direct hit, so a favorite beats the cabin around it" {
+  buffer = PickBuffer(200, 100, [
+    rect(1, 10, 10, 38, 30),
+    rect(2, 52, 10, 38, 30),
+    rect(3, 42, 18, 4, 4, :solid),
+  ])
+
+  expect buffer.pick(45, 20, 8, favorites: [2]) == Hit { id: 2, x: 52, y: 20 }
+  expect buffer.pick(47, 20, 8, favorites: [2]) == Hit { id: 1, x: 47, y: 20 }
+  expect buffer.pick(45, 20, 8) == Hit { id: 1, x: 46, y: 20 }
+}
+
 test "favoring 0 means the object with that id, and never the background" {
   expect deck().pick(21, 4, 30, favorites: [0]) == lift
   expect deck([rect(0, 28, 4, 1, 1)]).pick(21, 4, 30, favorites: [0]) == Hit { id: 0, x: 28, y: 4 }

@@ -30,10 +30,25 @@ test "a cabin isn't whole if a single pixel is outside the loop" {
   expect cabin.pixels_inside == 199 and not cabin.is_whole()
 }
 
+test "a cabin that's mostly off the buffer is whole if the loop has the rest" {
+  found = PickBuffer(200, 100, [rect(1, 199, 10, 40, 30)]).enclosed_by(:rect(190, 0, 10, 50))
+  expect found == [Enclosed { id: 1, pixels_inside: 30, visible_pixels: 30 }]
+  expect found[0].is_whole()
+}
+
 test "circling twice counts each pixel once" {
   lap = [(10.0, 0.0), (20.0, 0.0), (20.0, 10.0), (10.0, 10.0)]
   expect cabins().enclosed_by(drag(lap.repeat(2)))
     == [Enclosed { id: 2, pixels_inside: 100, visible_pixels: 100 }]
+}
+
+test "circling a cabin again drops it, but only if the second lap goes the other way" {
+  buffer = PickBuffer(200, 100, [rect(1, 40, 30, 40, 30)])
+  first: List<(F64, F64)> = [(0, 0), (120, 0), (120, 90), (0, 90), (0, 0)]
+  other_way: List<(F64, F64)> = [(20, 20), (20, 70), (100, 70), (100, 20), (20, 20)]
+  expect buffer.enclosed_by(drag(first + other_way)).is_empty()
+  expect buffer.enclosed_by(drag(first + other_way.reversed()))
+    == [Enclosed { id: 1, pixels_inside: 1200, visible_pixels: 1200 }]
 }
 
 test "a drag that has only just begun encloses nothing" {

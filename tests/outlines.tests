@@ -28,6 +28,18 @@ test "a hole is outlined, and the buffer's edge isn't" {
   expect painted(buffer, [1]) == "..... .###. .#.#. .###. ....."
 }
 
+test "a cabin that fills the buffer has no outline" {
+  buffer = PickBuffer(200, 100, [rect(1, -10, -10, 300, 200)])
+  expect buffer.visible_pixels(1) == 20_000 and buffer.outline([1], 1).is_empty()
+}
+
+test "a solid object can be outlined and counted, though no tap or loop finds it" {
+  buffer = PickBuffer(6, 5, [rect(1, 2, 2, 2, 1, :solid)])
+  expect buffer.visible_pixels(1) == 2
+  expect painted(buffer, [1]) == "...... .####. .#..#. .####. ......"
+  expect buffer.pick(2, 2, 9) is none and buffer.enclosed_by(:rect(0, 0, 6, 5)).is_empty()
+}
+
 test "a covered or unknown object has no outline" {
   buffer = PickBuffer(5, 5, [rect(1, 2, 2, 1, 1), rect(2, 1, 1, 3, 3)])
   expect buffer.outline([0, 1, 99]).is_empty() and buffer.outline([]).is_empty()

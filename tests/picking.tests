@@ -29,6 +29,12 @@ test "in a tie, an object is as high as its topmost part that isn't see-through"
   expect PickBuffer(3, 1, [west, east, rect(1, 0, 0, 1, 1, :see_through)]).pick(1, 0, 1)?.id == 2
 }
 
+test "of an object's equally near pixels, the hit has the first in reading order" {
+  pillar = rect(2, 3, 3, 1, 1, :solid)
+  expect PickBuffer(7, 7, [rect(1, 0, 0, 7, 7), pillar]).pick(3, 3, 1) == Hit { id: 1, x: 3, y: 2 }
+  expect PickBuffer(7, 7, [rect(1, 0, 3, 7, 1), pillar]).pick(3, 3, 1) == Hit { id: 1, x: 2, y: 3 }
+}
+
 test "a tap may be anywhere off the buffer" {
   buffer = PickBuffer(4, 4, [rect(1, -9, -9, 30, 30)])
   expect buffer.pick(-3, 7, 5) == Hit { id: 1, x: 0, y: 3 } and buffer.pick(-3, 7, 4) is none
