@@ -1,6 +1,39 @@
-// Checks a plan, numbers its objects from the top down, and turns its items into layers.
+// Checks a plan, and draws it into a buffer.
 part of deckpick
 
+// Draws the items in the order of the visible plan, so that each covers those before it.
+pub fn PickBuffer.new(width: Pixels, height: Pixels, items: [Item]) -> PickBuffer fails PlanError {
+  require items.size <= u32.max_value(), "a buffer numbers its objects in 32 bits"
+  claim never panics
+  claim terminates
+
+  // Every valid plan is drawn, and no other.
+  claim succeeds == is_valid_plan(items)
+  claim if fails error { is_fault_of(error, items) }
+  claim if succeeds { result.width == width and result.height == height }
+
+  // What I see is what I hit.
+  claim if succeeds { result.shows(items) }
+
+  // The objects are ranked as they're stacked.
+  claim if succeeds { result.is_ranked_as(items) }
+
+  // It has just the plan's objects, showing or not, and no groups.
+  claim if succeeds {
+    every id: ObjectId {
+      result.has_object(id) == (any item in items { item.is_drawn() and item.id == id })
+        and result.kind_of(id) is none
+        and result.group_of(id) is none
+    }
+  }
+
+  Stack { objects, owners, layers } = Stack.new(items, width, height)
+  drawn = compositor.draw(width, height, layers)
+  totals = Tally.of_image(drawn, width, objects.size)
+  PickBuffer { width, height, rows: drawn, objects, owners, counts: totals.counts }
+}
+
+// A plan's objects, numbered from the top down, and its items as layers.
 type Stack {
   objects: List<Object> = [Object { id: 0, is_selectable: false }],
   owners: Map<ObjectId, Owner> = Map(),
