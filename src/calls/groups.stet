@@ -71,3 +71,35 @@ fn PickBuffer.count_groups(self, nested: Nesting) -> List<Int> {
 
   totals
 }
+
+// Some of a buffer's objects.
+type Marks {
+  is_marked: List<Bool>,  // By Owner.
+  bounds: Bounds,         // All of their runs are in here.
+}
+
+// Marks the objects that have these ids, or are in groups that do. This is inline so that a tap,
+// which has no use for the bounds, doesn't work them out.
+inline fn PickBuffer.mark_objects(self, ids: [ObjectId]) -> Marks {
+  claim result.is_marked.size == @objects.size and every owner, object in @objects {
+    result.is_marked[owner] == (owner != background and @nesting.is_in_any(object.id, ids))
+      and if result.is_marked[owner] { result.bounds.includes(object.bounds) }
+  }
+
+  claim result.bounds.right <= @width and result.bounds.bottom <= @height
+
+  expanded = @nesting.expand(ids)
+  var is_marked = List.filled(@objects.size, false), bounds = Bounds.of_nothing()
+  for done, id in expanded {
+    invariant every owner, object in @objects {
+      is_marked[owner] == (owner != background and expanded[..done].has(object.id))
+        and if is_marked[owner] { bounds.includes(object.bounds) }
+    }
+
+    owner = @owners.get(id) else continue
+    is_marked[owner] = true
+    bounds.include(@objects[owner].bounds)
+  }
+
+  Marks { is_marked, bounds }
+}

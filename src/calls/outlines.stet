@@ -55,18 +55,6 @@ fn PickBuffer.region_of(self, selection: [ObjectId]) -> Region {
     every x: Pixels { result.has(x, y) == @is_selected_at(selection, x, y) }
   }
 
-  ids = @nesting.expand(selection)
-  var is_selected = List.filled(@objects.size, false), bounds = Bounds.of_nothing()
-  for done, id in ids {
-    invariant every owner, object in @objects {
-      is_selected[owner] == (owner != background and ids[..done].has(object.id))
-        and if is_selected[owner] { bounds.includes(object.bounds) }
-    }
-
-    owner = @owners.get(id) else continue
-    is_selected[owner] = true
-    bounds.include(@objects[owner].bounds)
-  }
-
-  Region.of_owners(@rows, bounds, is_selected)
+  selected = @mark_objects(selection)
+  Region.of_owners(@rows, selected.bounds, selected.is_marked)
 }

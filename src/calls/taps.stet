@@ -54,8 +54,10 @@ pub fn PickBuffer.pick(self, x: Int, y: Int, reach: Pixels, favorites: [ObjectId
 
   var found = try nearest.find(@rows, x, y, reach, owner => @is_selectable(owner))
   if not favorites.is_empty() {
-    is_favored = @mark_favored(favorites)
-    found = nearest.find(@rows, x, y, reach, owner => is_favored.get(owner) == true) else found
+    Marks { is_marked, .. } = @mark_objects(favorites)
+    found = nearest.find(@rows, x, y, reach, owner => {
+      is_marked.get(owner) == true and @is_selectable(owner)
+    }) else found
   }
 
   Hit { id: @objects[found.owner].id, x: found.x, y: found.y }
@@ -90,24 +92,4 @@ pub fn PickBuffer.pick_by_kind(
 
   hit = try @pick(x, y, reach, favorites)
   Hit { ..hit, id: @nesting.answer_for(hit.id, kind) }
-}
-
-// Whether each Owner is selectable, and is one of the favorites or inside one.
-fn PickBuffer.mark_favored(self, favorites: [ObjectId]) -> List<Bool> {
-  claim result.size == @objects.size and every owner, object in @objects {
-    result[owner] == (object.is_selectable and @nesting.is_in_any(object.id, favorites))
-  }
-
-  ids = @nesting.expand(favorites)
-  var is_favored = List.filled(@objects.size, false)
-  for done, id in ids {
-    invariant every owner, object in @objects {
-      is_favored[owner] == (object.is_selectable and ids[..done].has(object.id))
-    }
-
-    owner = @owners.get(id) else continue
-    is_favored[owner] = @objects[owner].is_selectable
-  }
-
-  is_favored
 }
