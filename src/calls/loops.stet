@@ -36,14 +36,7 @@ pub fn PickBuffer.enclosed_by(self, lasso: Shape) -> List<Enclosed> fails ShapeE
     }
   }
 
-  figure = Figure.new(lasso, Bounds.of_size(@width, @height))
-  inside = Tally.of_figure(@rows, @width, @objects.size, figure)
-  prove every owner in 1..@objects.size {
-    @is_count_inside(inside.counts[owner], owner, lasso)
-  } by {
-    counts_by_id(self, inside.counts[owner], owner, figure, lasso)
-  }
-
+  inside = @tally_inside(lasso)
   var touched = inside.touched.filter(owner => @is_selectable(owner))
   touched.sort_by_int(owner => @objects[owner].id)
   prove every j in 0..touched.size {
@@ -51,21 +44,21 @@ pub fn PickBuffer.enclosed_by(self, lasso: Shape) -> List<Enclosed> fails ShapeE
   }
 
   prove every owner in touched { @is_selectable(owner) and inside.counts[owner] > 0 }
+  prove every owner in touched {
+    @is_enclosed(@enclosed_object(owner, inside.counts[owner]), lasso)
+  } by {
+    owner_is_enclosed(self, owner, inside.counts[owner], lasso)
+  }
+
   prove every y in 0..@height {
     every x in 0..@width {
       if lasso.covers(x, y) and @is_selectable_at(x, y) { touched.has(@owner_at(x, y)) }
     }
   } by {
-    if lasso.covers(x, y) and @is_selectable_at(x, y) { prove inside.counts[@owner_at(x, y)] > 0 }
+    pixel_is_counted(self, lasso, x, y)
   }
 
-  touched.map(owner => {
-    Enclosed {
-      id: @objects[owner].id,
-      pixels_inside: inside.counts[owner],
-      visible_pixels: @counts[owner],
-    }
-  })
+  touched.map(owner => @enclosed_object(owner, inside.counts[owner]))
 }
 
 // Like `enclosed_by`, but each object answers as the outermost group of this kind that it's in, or
@@ -98,16 +91,42 @@ pub fn PickBuffer.enclosed_by_kind(self, lasso: Shape, kind: Kind) -> List<Enclo
     }
   }
 
+  inside = @tally_inside(lasso)
+  touched = inside.touched.filter(owner => owner != background)
+  outers = @nesting.outermost_of_each(touched.map(owner => @objects[owner].id), kind)
+  sums = @sum_by_group(inside, touched, outers, proof_only(lasso), proof_only(kind))
+  var found = @list_answers(inside, touched, outers, sums, proof_only(lasso), proof_only(kind))
+  found.sort_by_int(each => each.id)
+  found
+}
+
+// Counts each owner's pixels inside a loop.
+fn PickBuffer.tally_inside(self, lasso: Shape) -> Tally fails ShapeError {
+  claim succeeds == lasso.is_valid()
+  claim if fails reason { lasso.has_fault(reason) }
+  claim if succeeds { @is_tally_of(result, lasso) }
+
   figure = Figure.new(lasso, Bounds.of_size(@width, @height))
   inside = Tally.of_figure(@rows, @width, @objects.size, figure)
   prove every owner in 0..@objects.size { inside.counts[owner] == @owner_inside(lasso, owner) } by {
     counts_owner(self, inside.counts[owner], owner, figure, lasso)
   }
 
-  touched = inside.touched.filter(owner => owner != background)
-  prove @are_touched(touched, lasso)
-  outers = @nesting.outermost_of_each(touched.map(owner => @objects[owner].id), kind)
-  prove @are_outers(outers, touched, kind)
+  inside
+}
+
+// Adds each touched object's count to that of the group that it answers as, which is in `outers`.
+fn PickBuffer.sum_by_group(
+  self,
+  inside: Tally,
+  touched: [Owner],
+  outers: [Position?],
+  lasso: ProofOnly<Shape>,
+  kind: ProofOnly<Kind>,
+) -> List<Int> {
+  proved require @is_tally_of(inside, lasso) and @are_touched(touched, lasso)
+  proved require @are_outers(outers, touched, kind)
+  claim @are_sums(result, touched, touched.size, lasso, kind)
 
   var sums = List.filled(@group_counts.size, 0)
   proof sums_start(self, sums, touched, lasso, kind)
@@ -118,34 +137,54 @@ pub fn PickBuffer.enclosed_by_kind(self, lasso: Shape, kind: Kind) -> List<Enclo
     if outers[done] is some(at) { sums[at] += inside.counts[owner] }
   }
 
+  sums
+}
+
+// Lists what the selectable ones of the touched objects answer as, once each.
+fn PickBuffer.list_answers(
+  self,
+  inside: Tally,
+  touched: [Owner],
+  outers: [Position?],
+  sums: [Int],
+  lasso: ProofOnly<Shape>,
+  kind: ProofOnly<Kind>,
+) -> List<Enclosed> {
+  proved require @is_tally_of(inside, lasso) and @are_touched(touched, lasso)
+  proved require @are_outers(outers, touched, kind)
+  proved require @are_sums(sums, touched, touched.size, lasso, kind)
+  claim every each in result { @is_enclosed_by_kind(each, lasso, kind) }
+  claim have_different_ids(result) and @leaves_none_out(result, lasso, kind)
+
   var found = List<Enclosed>(), is_listed = List.filled(@group_counts.size, false)
   for done, owner in touched {
     invariant every each in found { @is_enclosed_by_kind(each, lasso, kind) }
     invariant @has_answers(found, is_listed, touched, done, kind)
 
-    Object { id, is_selectable, .. } = @objects[owner]
-    if not is_selectable { continue }
+    if not @objects[owner].is_selectable { continue }
     if outers[done] is some(at) {
       if is_listed[at] { continue }
       is_listed[at] = true
       proof group_is_enclosed(self, sums, touched, done, at, lasso, kind)
-      group = @nesting.groups[at]
-      found.push(Enclosed {
-        id: group.id,
-        pixels_inside: sums[at],
-        visible_pixels: @group_counts[at],
-      })
+      found.push(@enclosed_group(at, sums[at]))
     } else {
       proof object_is_enclosed(self, touched, done, inside.counts[owner], lasso, kind)
-      found.push(Enclosed {
-        id,
-        pixels_inside: inside.counts[owner],
-        visible_pixels: @counts[owner],
-      })
+      found.push(@enclosed_object(owner, inside.counts[owner]))
     }
   }
 
   proof all_are_answered(self, found, is_listed, touched, lasso, kind)
-  found.sort_by_int(each => each.id)
   found
+}
+
+inline fn PickBuffer.enclosed_object(self, owner: Owner, pixels_inside: Int) -> Enclosed {
+  proved require owner < @objects.size and owner < @counts.size
+
+  Enclosed { id: @objects[owner].id, pixels_inside, visible_pixels: @counts[owner] }
+}
+
+inline fn PickBuffer.enclosed_group(self, at: Position, pixels_inside: Int) -> Enclosed {
+  proved require at < @nesting.groups.size and at < @group_counts.size
+
+  Enclosed { id: @nesting.groups[at].id, pixels_inside, visible_pixels: @group_counts[at] }
 }

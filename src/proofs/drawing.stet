@@ -72,44 +72,3 @@ spec fn are_layered(
       }
     }
 }
-
-spec fn PickBuffer.is_count_inside(self, count: Int, owner: Int, lasso: Shape) -> Bool {
-  require 0 <= owner < @objects.size
-
-  found = Enclosed { id: @objects[owner].id, pixels_inside: count, visible_pixels: @counts[owner] }
-  (if count > 0 and @objects[owner].is_selectable { @is_enclosed(found, lasso) })
-    and every y in 0..@height {
-      every x in 0..@width {
-        if lasso.covers(x, y) and @owner_at(x, y) == owner { count > 0 }
-      }
-    }
-}
-
-proof fn counts_by_id(buffer: PickBuffer, count: Int, owner: Int, figure: Figure, lasso: Shape) {
-  spec (width, height) = (buffer.width, buffer.height)
-
-  require 0 < owner < buffer.objects.size and figure.is_of(lasso, Bounds.of_size(width, height))
-  require count == count_pixels(
-    width,
-    height,
-    (x, y) => figure.covers(x, y) and is_owner(buffer.rows, owner, x, y),
-  )
-
-  claim buffer.is_count_inside(count, owner, lasso)
-
-  id = buffer.objects[owner].id
-
-  counts_agree(
-    width,
-    height,
-    (x, y) => buffer.object_at(x, y) == id,
-    (x, y) => is_owner(buffer.rows, owner, x, y),
-  )
-  counts_agree(
-    width,
-    height,
-    (x, y) => lasso.covers(x, y) and buffer.object_at(x, y) == id,
-    (x, y) => figure.covers(x, y) and is_owner(buffer.rows, owner, x, y),
-  )
-  count_is_positive(width, height, (x, y) => lasso.covers(x, y) and buffer.object_at(x, y) == id)
-}

@@ -1,4 +1,4 @@
-// How a loop by kind gathers its owners' counts.
+// How a loop counts each owner's pixels, and how a loop by kind gathers those counts.
 part of deckpick
 
 spec fn PickBuffer.is_inside_at(self, lasso: Shape, owner: Int, x: Int, y: Int) -> Bool {
@@ -9,6 +9,11 @@ spec fn PickBuffer.owner_inside(self, lasso: Shape, owner: Int) -> Int {
   opaque
 
   count_pixels(@width, @height, (x, y) => @is_inside_at(lasso, owner, x, y))
+}
+
+spec fn PickBuffer.is_tally_of(self, inside: Tally, lasso: Shape) -> Bool {
+  inside.counts.size == @objects.size
+    and every owner in 0..@objects.size { inside.counts[owner] == @owner_inside(lasso, owner) }
 }
 
 proof fn counts_owner(buffer: PickBuffer, count: Int, owner: Int, figure: Figure, lasso: Shape) {
@@ -29,6 +34,38 @@ proof fn counts_owner(buffer: PickBuffer, count: Int, owner: Int, figure: Figure
     (x, y) => buffer.is_inside_at(lasso, owner, x, y),
     (x, y) => figure.covers(x, y) and is_owner(buffer.rows, owner, x, y),
   )
+}
+
+proof fn pixel_is_counted(buffer: PickBuffer, lasso: Shape, column: Pixels, row: Pixels) {
+  require column < buffer.width and row < buffer.height
+  claim if lasso.covers(column, row) {
+    buffer.owner_inside(lasso, buffer.owner_at(column, row)) > 0
+  }
+
+  owner = buffer.owner_at(column, row)
+  count_is_positive(buffer.width, buffer.height, (x, y) => buffer.is_inside_at(lasso, owner, x, y))
+}
+
+// An owner's counts are those of its object's id.
+proof fn owner_is_enclosed(buffer: PickBuffer, owner: Owner, count: Int, lasso: Shape) {
+  require buffer.is_selectable(owner)
+  require count == buffer.owner_inside(lasso, owner) and 0 < count <= Int.max_value()
+  claim buffer.is_enclosed(buffer.enclosed_object(owner, count), lasso)
+
+  (width, height, id) = (buffer.width, buffer.height, buffer.objects[owner].id)
+  counts_agree(
+    width,
+    height,
+    (x, y) => buffer.object_at(x, y) == id,
+    (x, y) => is_owner(buffer.rows, owner, x, y),
+  )
+  counts_agree(
+    width,
+    height,
+    (x, y) => lasso.covers(x, y) and buffer.object_at(x, y) == id,
+    (x, y) => buffer.is_inside_at(lasso, owner, x, y),
+  )
+  count_is_positive(width, height, (x, y) => lasso.covers(x, y) and buffer.object_at(x, y) == id)
 }
 
 // Each object that shows inside the loop is here, once.
@@ -58,9 +95,7 @@ proof fn is_touched(
     touched.has(buffer.owner_at(column, row))
   }
 
-  owner = buffer.owner_at(column, row)
-  count_is_positive(buffer.width, buffer.height, (x, y) => buffer.is_inside_at(lasso, owner, x, y))
-  prove if lasso.covers(column, row) { buffer.owner_inside(lasso, owner) > 0 }
+  pixel_is_counted(buffer, lasso, column, row)
 }
 
 spec fn PickBuffer.are_outers(self, outers: [Position?], touched: [Owner], kind: Kind) -> Bool {
@@ -254,11 +289,7 @@ proof fn group_is_enclosed(
   require buffer.is_selectable(touched[done])
   require buffer.owner_answers(touched[done], buffer.nesting.groups[at].id, kind)
 
-  spec found = Enclosed {
-    id: buffer.nesting.groups[at].id,
-    pixels_inside: sums[at],
-    visible_pixels: buffer.group_counts[at],
-  }
+  spec found = buffer.enclosed_group(at, sums[at])
 
   claim buffer.is_enclosed_by_kind(found, lasso, kind)
 
@@ -274,14 +305,10 @@ proof fn object_is_enclosed(
   kind: Kind,
 ) {
   require buffer.are_touched(touched, lasso) and done < touched.size
-
-  spec found = Enclosed {
-    id: buffer.objects[touched[done]].id,
-    pixels_inside: count,
-    visible_pixels: buffer.counts[touched[done]],
-  }
-
   require count == buffer.owner_inside(lasso, touched[done]) and count <= Int.max_value()
+
+  spec found = buffer.enclosed_object(touched[done], count)
+
   require buffer.is_selectable(touched[done])
     and buffer.owner_answers(touched[done], found.id, kind)
 
@@ -290,12 +317,7 @@ proof fn object_is_enclosed(
   (width, height, owner, id) = (buffer.width, buffer.height, touched[done], found.id)
   prove buffer.nesting.kind_of(id) is none
   counts_object(buffer, buffer.nesting, id)
-  counts_agree(
-    width,
-    height,
-    (x, y) => buffer.object_at(x, y) == id,
-    (x, y) => is_owner(buffer.rows, owner, x, y),
-  )
+  owner_is_enclosed(buffer, owner, count, lasso)
   counts_agree(
     width,
     height,
@@ -326,9 +348,24 @@ spec fn PickBuffer.has_answers(
         any each in found { @owner_answers(owner, each.id, kind) }
       }
     })
-    and every j in 0..found.size {
-      every i in 0..j { found[i].id != found[j].id }
+    and have_different_ids(found)
+}
+
+spec fn have_different_ids(found: [Enclosed]) -> Bool {
+  every j in 0..found.size {
+    every i in 0..j { found[i].id != found[j].id }
+  }
+}
+
+// Each selectable pixel inside the loop answers as something that's found.
+spec fn PickBuffer.leaves_none_out(self, found: [Enclosed], lasso: Shape, kind: Kind) -> Bool {
+  every y in 0..@height {
+    every x in 0..@width {
+      if lasso.covers(x, y) and @is_selectable_at(x, y) {
+        any each in found { @answers_at(each.id, kind, x, y) }
+      }
     }
+  }
 }
 
 proof fn all_are_answered(
@@ -341,7 +378,9 @@ proof fn all_are_answered(
 ) {
   require buffer.are_touched(touched, lasso)
   require buffer.has_answers(found, is_listed, touched, touched.size, kind)
-  claim every y in 0..buffer.height {
+  claim buffer.leaves_none_out(found, lasso, kind)
+
+  prove every y in 0..buffer.height {
     every x in 0..buffer.width {
       if lasso.covers(x, y) and buffer.is_selectable_at(x, y) {
         any each in found { buffer.answers_at(each.id, kind, x, y) }
