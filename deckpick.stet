@@ -11,7 +11,7 @@ import ./src/compositor { Layer, are_clipped, top_owner }
 import ./src/grid {
   Bounds, count_is_bounded, count_is_positive, count_pixels, counts_add_up, counts_agree,
 }
-import ./src/nearest { squared_distance }
+import ./src/nearest { Candidate, TapCoordinate, squared_distance }
 import ./src/nesting { Nesting, Position, are_valid, has_fault, kind_in, lister_in }
 import ./src/regions { Region, are_in_order, has_pixel }
 import ./src/rows { Owner, Row, background }

@@ -53,12 +53,7 @@ pub fn PickBuffer.pick(self, x: Int, y: Int, reach: Pixels, favorites: [ObjectId
   if under_tap.is_selectable { return Hit { id: under_tap.id, x, y } }
 
   var found = try nearest.find(@rows, x, y, reach, owner => @is_selectable(owner))
-  if not favorites.is_empty() {
-    Marks { is_marked, .. } = @mark_objects(favorites)
-    found = nearest.find(@rows, x, y, reach, owner => {
-      is_marked.get(owner) == true and @is_selectable(owner)
-    }) else found
-  }
+  if not favorites.is_empty() { found = @nearest_favorite(x, y, reach, favorites) else found }
 
   Hit { id: @objects[found.owner].id, x: found.x, y: found.y }
 }
@@ -92,4 +87,15 @@ pub fn PickBuffer.pick_by_kind(
 
   hit = try @pick(x, y, reach, favorites)
   Hit { ..hit, id: @nesting.answer_for(hit.id, kind) }
+}
+
+fn PickBuffer.nearest_favorite(
+  self,
+  x: TapCoordinate,
+  y: TapCoordinate,
+  reach: Pixels,
+  favorites: [ObjectId],
+) -> Candidate? {
+  Marks { is_marked, .. } = @mark_objects(favorites)
+  nearest.find(@rows, x, y, reach, owner => is_marked.get(owner) == true and @is_selectable(owner))
 }
