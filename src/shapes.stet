@@ -1,11 +1,7 @@
-// Turns shapes into the spans of pixels that they cover.
+// The shapes that a caller can draw. The parts in shapes/ turn them into spans of pixels.
 //
-// A shape covers a pixel if the pixel's probe is inside it. That's decided exactly, so no shape has
-// a pixel that's missed by the shapes which cover it.
-//
-// The probe is a hair to the right of the pixel's center, and much less below it. Edges often pass
-// right through centers, where the least rounding in a caller's pan or zoom could put a pixel in
-// one shape and not in another that was meant to cover it. They miss the probes by far more.
+// A shape covers a pixel if the pixel's probe, a point just beside its center, is inside it. That's
+// decided exactly, so no shape has a pixel that's missed by the shapes which cover it.
 
 import ./exact {
   Coordinate, Position, Units, beyond_rim, compare_to_rim, grains, in_grains, is_line_left_of,
@@ -14,7 +10,7 @@ import ./exact {
 import ./grid { Bounds, Pixels, max_coordinate }
 import ./rows { Owner, Stroke, background }
 
-part shapes/scanner, shapes/borders
+part shapes/checks, shapes/probes, shapes/figures, shapes/scanner, shapes/borders
 part geometry, proofs/rounding, proofs/shapes
 
 pub data Point { x: F64, y: F64 }
@@ -39,278 +35,4 @@ ShapeError is Shown {
       :negative_radius => "a circle's radius is negative"
     }
   }
-}
-
-// Where a probe is in its pixel. Even the smaller step from the center is more than the error in a
-// caller's floats, which are 2 units apart at the largest coordinates.
-const probe_across = units_per_pixel / 2 + 65_536
-const probe_down = units_per_pixel / 2 + 16
-
-// A shape that has been checked and clipped to a buffer.
-pub type Figure { pub readonly bounds: Bounds, form: Form }
-  claim if @form is :edges(edges) { are_closed(edges) }
-
-pub spec fn Figure.covers(self, x: Int, y: Int) -> Bool {
-  opaque
-
-  @bounds.has(x, y) and match @form {
-    :box => true
-    :disc(disc) => disc.covers(x, y)
-    :edges(edges) => winding_at(edges, x, y) != 0
-  }
-}
-
-type Form = box | disc(Disc) | edges(List<Edge>)
-
-type Disc { center: Position, radius: Coordinate }
-  claim @radius.value() >= 0
-
-// An edge crosses the probes of the rows top..bottom.
-type Edge { upper: Position, lower: Position, top: Pixels, bottom: Pixels, winding: i8 }
-  claim if @top < @bottom {
-    @upper.y.units <= probe_y(@top) and probe_y(@bottom - 1) < @lower.y.units
-  }
-
-// The figure has just the shape's pixels that are in the clip.
-pub spec fn Figure.is_of(self, shape: Shape, clip: Bounds) -> Bool {
-  @bounds.right <= clip.right
-    and @bounds.bottom <= clip.bottom
-    and every y in clip.top..clip.bottom {
-      every x in clip.left..clip.right { @covers(x, y) == shape.covers(x, y) }
-    }
-}
-
-pub fn Figure.new(shape: Shape, clip: Bounds) -> Figure fails ShapeError {
-  claim succeeds == shape.is_valid()
-  claim if fails reason { shape.has_fault(reason) }
-  claim if succeeds { result.is_of(shape, clip) }
-
-  match shape {
-    :rect(x, y, width, height) => {
-      (x0, x1) = sides_of(x, width, probe_across)
-      (y0, y1) = sides_of(y, height, probe_down)
-      bounds = pixels_within(clip, min(x0, x1), min(y0, y1), max(x0, x1), max(y0, y1))
-      prove every column in clip.left..clip.right {
-        (bounds.left <= column < bounds.right)
-          == is_between(in_grains(probe_x(column)), grains(x), grains(x) + grains(width))
-      }
-
-      prove every row in clip.top..clip.bottom {
-        (bounds.top <= row < bounds.bottom)
-          == is_between(in_grains(probe_y(row)), grains(y), grains(y) + grains(height))
-      }
-
-      Figure { bounds, form: :box }
-    }
-    :circle(x, y, radius) => {
-      if radius < 0.0 { fail :negative_radius }
-      disc = Disc { center: position_of(Point { x, y }), radius: coordinate_of(radius) }
-      Figure { bounds: disc.bounds(clip), form: :disc(disc) }
-    }
-    :polygon(corners) => figure_of_rings([corners], clip)
-    :path(rings) => figure_of_rings(rings, clip)
-  }
-}
-
-// Where a rectangle starts and ends along one axis, in units. Each is at or before a probe just
-// when the exact side is. `probe` says where a probe is in its pixel.
-fn sides_of(start: F64, length: F64, probe: Units) -> (Int, Int) fails ShapeError {
-  claim never panics
-  claim succeeds == (is_in_range(start) and is_in_range(start + length))
-  claim if fails reason { reason == :out_of_range }
-  claim if succeeds {
-    every pixel: Pixels {
-      place = pixel * units_per_pixel + probe
-      (result.0 <= place) == (grains(start) <= in_grains(place))
-        and (result.1 <= place) == (grains(start) + grains(length) <= in_grains(place))
-    }
-  }
-
-  check_range(start + length)
-  (near, size) = (coordinate_of(start), Coordinate.new(length))
-
-  // Both were rounded up, so this may be a unit too far. That only matters if it passes a probe.
-  far = near.units + size.units
-  is_just_past = (far - 1 - probe) % units_per_pixel == 0
-  (near.units, if is_just_past and is_sum_at_most(near, size, far - 1) { far - 1 } else { far })
-}
-
-fn figure_of_rings(rings: [List<Point>], clip: Bounds) -> Figure fails ShapeError {
-  claim succeeds == every corners in rings { are_in_range(corners) }
-  claim if fails reason { reason == :out_of_range }
-  claim if succeeds {
-    result.bounds.right <= clip.right
-      and result.bounds.bottom <= clip.bottom
-      and every y in clip.top..clip.bottom {
-        every x in clip.left..clip.right { result.covers(x, y) == (total_turns(rings, x, y) != 0) }
-      }
-  }
-
-  var edges = List<Edge>(), extent = Extent {}
-  for done, corners in rings {
-    invariant every ring in rings[..done] { extent.has_all(ring) }
-    invariant every y in clip.top..clip.bottom {
-      every x in clip.left..clip.right {
-        winding_at(edges, x, y) == total_turns(rings[..done], x, y)
-      }
-    }
-
-    add_ring(edit edges, edit extent, corners, clip)
-  }
-
-  bounds = pixels_within(clip, extent.left, extent.top, extent.right, extent.bottom)
-  prove every y in clip.top..clip.bottom {
-    every x in clip.left..clip.right {
-      if not bounds.has(x, y) { total_turns(rings, x, y) == 0 }
-    }
-  } by {
-    no_turns_outside(rings, extent, x, y)
-  }
-
-  Figure { bounds, form: :edges(edges) }
-}
-
-// The box around some corners, which starts inside out.
-type Extent {
-  left: Units = max_units,
-  top: Units = max_units,
-  right: Units = -max_units,
-  bottom: Units = -max_units,
-}
-
-inline fn add_ring(edit edges: List<Edge>, edit extent: Extent, corners: [Point], clip: Bounds)
-    fails ShapeError {
-  proved require are_closed(edges)
-  claim succeeds == are_in_range(corners)
-  claim if fails reason { reason == :out_of_range }
-  claim if succeeds {
-    are_closed(edges) and extent.has_all(corners) and extent.includes(old extent)
-  }
-
-  claim if succeeds {
-    every y in clip.top..clip.bottom {
-      every x in clip.left..clip.right {
-        winding_at(edges, x, y) == winding_at(old edges, x, y) + ring_turns(corners, x, y)
-      }
-    }
-  }
-
-  last = corners.last() else return
-  var from = position_of(last)
-  for done, corner in corners {
-    spec previous = corners[if done == 0 { corners.size - 1 } else { done - 1 }]
-
-    invariant from.x.value() == grains(previous.x) and from.y.value() == grains(previous.y)
-    invariant are_in_range(corners[..done])
-      and extent.has_all(corners[..done])
-      and extent.includes(old extent)
-    invariant every row in 0..max_coordinate {
-      net_winding(edges, row) == direction(grains(last.y), from.y.value(), row, clip)
-    }
-
-    invariant every y in clip.top..clip.bottom {
-      every x in clip.left..clip.right {
-        winding_at(edges, x, y) == winding_at(old edges, x, y) + turns_before(corners, done, x, y)
-      }
-    }
-
-    to = position_of(corner)
-    (extent.left, extent.right) = (min(extent.left, to.x.units), max(extent.right, to.x.units))
-    (extent.top, extent.bottom) = (min(extent.top, to.y.units), max(extent.bottom, to.y.units))
-    add_edge(edit edges, from, to, clip)
-    from = to
-  }
-}
-
-inline fn add_edge(edit edges: List<Edge>, from: Position, to: Position, clip: Bounds) {
-  claim every row in 0..max_coordinate {
-    net_winding(edges, row)
-      == net_winding(old edges, row) + direction(from.y.value(), to.y.value(), row, clip)
-  }
-
-  claim every y in clip.top..clip.bottom {
-    every x in clip.left..clip.right {
-      winding_at(edges, x, y) == winding_at(old edges, x, y) + turn_between(from, to, x, y)
-    }
-  }
-
-  edge = Edge.new(from, to, clip)
-  if edge.top < edge.bottom { edges.push(edge) }
-}
-
-fn Edge.new(from: Position, to: Position, clip: Bounds) -> Edge {
-  claim every row in 0..max_coordinate {
-    result.winding_in(row) == direction(from.y.value(), to.y.value(), row, clip)
-  }
-
-  claim every row in clip.top..clip.bottom {
-    every column in clip.left..clip.right {
-      result.winding_at(column, row) == turn_between(from, to, column, row)
-    }
-  }
-
-  is_downward = from.y.units < to.y.units
-  (upper, lower) = if is_downward { (from, to) } else { (to, from) }
-  Edge {
-    upper,
-    lower,
-    top: first_row_from(upper.y.units, clip),
-    bottom: first_row_from(lower.y.units, clip),
-    winding: if is_downward { 1 } else { -1 },
-  }
-}
-
-fn check_range(float: F64) fails ShapeError {
-  if not float.abs() <= F64(max_coordinate) { fail :out_of_range }
-}
-
-fn coordinate_of(float: F64) -> Coordinate fails ShapeError {
-  claim never panics
-  claim succeeds == (float.abs() <= 4_000_000.0)
-  claim if fails reason { reason == :out_of_range }
-  claim if succeeds {
-    result.value() == grains(float) and (float < 0.0 or result.value() >= 0)
-  }
-
-  check_range(float)
-  Coordinate.new(float)
-}
-
-fn position_of(point: Point) -> Position fails ShapeError {
-  Position { x: coordinate_of(point.x), y: coordinate_of(point.y) }
-}
-
-fn level_of_probes(row: Pixels) -> Units { row * units_per_pixel + probe_down }
-
-// These give the first column or row whose probes are at or after a position, within the clip.
-fn first_column_from(x: Int, clip: Bounds) -> Pixels {
-  min(max((x - probe_across).ceil_div(units_per_pixel), clip.left), clip.right)
-}
-
-fn first_row_from(y: Int, clip: Bounds) -> Pixels {
-  min(max((y - probe_down).ceil_div(units_per_pixel), clip.top), clip.bottom)
-}
-
-fn pixels_within(clip: Bounds, left: Int, top: Int, right: Int, bottom: Int) -> Bounds {
-  Bounds {
-    left: first_column_from(left, clip),
-    top: first_row_from(top, clip),
-    right: first_column_from(right, clip),
-    bottom: first_row_from(bottom, clip),
-  }
-}
-
-// A probe is a whole number of units, so rounding up can't take the left or top side past one.
-fn Disc.bounds(self, clip: Bounds) -> Bounds {
-  claim result.right <= clip.right and result.bottom <= clip.bottom
-  claim every row in clip.top..clip.bottom {
-    every column in clip.left..clip.right {
-      if @covers(column, row) { result.has(column, row) }
-    }
-  } by {
-    within_radius(self, column, row)
-  }
-
-  (x, y, radius) = (@center.x.units, @center.y.units, @radius.units)
-  pixels_within(clip, x - radius, y - radius, x + radius, y + radius)
 }
