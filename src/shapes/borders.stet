@@ -7,7 +7,7 @@ inline fn Edge.crossing(self, y: Pixels, window: Bounds) -> Crossing {
   claim never panics
   claim @is_crossed_at(result, y, window)
 
-  level = level_of_probes(y)
+  level = Axis.down.probe(y)
   (run, drop) = (@lower.x.units - @upper.x.units, @lower.y.units - @upper.y.units)
   proof product_is_within(level - @upper.y.units, run, drop, 2 * max_units)
   offset = (level - @upper.y.units).mul_div(run, drop, :ceiling) else never
@@ -26,7 +26,7 @@ fn Disc.span(self, y: Pixels, clip: Bounds) -> (Pixels, Pixels)? {
     @covers(x, y) == (result is some((from, to)) and from <= x < to)
   }
 
-  (x, level) = (@center.x.units, level_of_probes(y))
+  (x, level) = (@center.x.units, Axis.down.probe(y))
   (radius, rise) = (@radius.units, level - @center.y.units)
   prove every column in clip.left..clip.right {
     if @covers(column, y) { rise.abs() <= radius }
@@ -76,7 +76,7 @@ inline fn Border.first_column(self, y: Pixels, estimate: Int, error: Int, clip: 
 fn Border.is_passed_by(self, column: Pixels, row: Pixels) -> Bool {
   claim result == @is_left_of(column, row)
 
-  (x, y) = (column * units_per_pixel + probe_across, level_of_probes(row))
+  (x, y) = (Axis.across.probe(column), Axis.down.probe(row))
   match self {
     :line(upper, lower) => is_line_left_of(upper, lower, x, y)
     :left_rim(Disc { center, radius }) =>

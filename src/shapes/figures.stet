@@ -42,8 +42,8 @@ pub fn Figure.new(shape: Shape, clip: Bounds) -> Figure fails ShapeError {
 
   match shape {
     :rect(x, y, width, height) => {
-      (x0, x1) = sides_of(x, width, probe_across)
-      (y0, y1) = sides_of(y, height, probe_down)
+      (x0, x1) = sides_of(x, width, :across)
+      (y0, y1) = sides_of(y, height, :down)
       bounds = pixels_within(clip, min(x0, x1), min(y0, y1), max(x0, x1), max(y0, y1))
       prove every column in clip.left..clip.right {
         (bounds.left <= column < bounds.right)
@@ -68,14 +68,14 @@ pub fn Figure.new(shape: Shape, clip: Bounds) -> Figure fails ShapeError {
 }
 
 // Where a rectangle starts and ends along one axis, in units. Each is at or before a probe just
-// when the exact side is. `probe` says where a probe is in its pixel.
-fn sides_of(start: F64, length: F64, probe: Units) -> (Int, Int) fails ShapeError {
+// when the exact side is.
+fn sides_of(start: F64, length: F64, axis: Axis) -> (Int, Int) fails ShapeError {
   claim never panics
   claim succeeds == (is_in_range(start) and is_in_range(start + length))
   claim if fails reason { reason == :out_of_range }
   claim if succeeds {
     every pixel: Pixels {
-      place = pixel * units_per_pixel + probe
+      place = axis.probe(pixel)
       (result.0 <= place) == (grains(start) <= in_grains(place))
         and (result.1 <= place) == (grains(start) + grains(length) <= in_grains(place))
     }
@@ -86,7 +86,7 @@ fn sides_of(start: F64, length: F64, probe: Units) -> (Int, Int) fails ShapeErro
 
   // Both were rounded up, so this may be a unit too far. That only matters if it passes a probe.
   far = near.units + size.units
-  is_just_past = (far - 1 - probe) % units_per_pixel == 0
+  is_just_past = axis.has_probe_at(far - 1)
   (near.units, if is_just_past and is_sum_at_most(near, size, far - 1) { far - 1 } else { far })
 }
 

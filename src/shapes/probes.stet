@@ -7,18 +7,23 @@ part of shapes
 
 // Where a probe is in its pixel. Even the smaller step from the center is more than the error in a
 // caller's floats, which are 2 units apart at the largest coordinates.
-const probe_across = units_per_pixel / 2 + 65_536
-const probe_down = units_per_pixel / 2 + 16
+table Axis | offset: Units {
+  across   | units_per_pixel / 2 + 65_536
+  down     | units_per_pixel / 2 + 16
+}
 
-fn level_of_probes(row: Pixels) -> Units { row * units_per_pixel + probe_down }
+// Where the probes of a column are across the buffer, or those of a row down it.
+fn Axis.probe(self, pixel: Pixels) -> Units { pixel * units_per_pixel + @offset }
+
+fn Axis.has_probe_at(self, place: Int) -> Bool { (place - @offset) % units_per_pixel == 0 }
 
 // These give the first column or row whose probes are at or after a position, within the clip.
 fn first_column_from(x: Int, clip: Bounds) -> Pixels {
-  min(max((x - probe_across).ceil_div(units_per_pixel), clip.left), clip.right)
+  min(max((x - Axis.across.offset).ceil_div(units_per_pixel), clip.left), clip.right)
 }
 
 fn first_row_from(y: Int, clip: Bounds) -> Pixels {
-  min(max((y - probe_down).ceil_div(units_per_pixel), clip.top), clip.bottom)
+  min(max((y - Axis.down.offset).ceil_div(units_per_pixel), clip.top), clip.bottom)
 }
 
 fn pixels_within(clip: Bounds, left: Int, top: Int, right: Int, bottom: Int) -> Bounds {
