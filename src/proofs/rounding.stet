@@ -30,7 +30,7 @@ proof fn edge_crosses_near(edge: Edge, y: Int, offset: Int, error: Int) {
   spec drop = edge.lower.y.units - edge.upper.y.units
 
   require 0 <= down < drop and (offset - 1) * drop < down * run <= offset * drop
-  require error == 2 * run.abs() / drop + 4
+  require error == line_error(run, drop)
 
   claim Border.line(edge.upper, edge.lower).crosses_near(y, edge.upper.x.units + offset, error)
 
@@ -65,7 +65,7 @@ proof fn line_is_near(upper: Position, lower: Position, x: Int, y: Int, offset: 
   spec drop = lower.y.units - upper.y.units
 
   require 0 <= down < drop and (offset - 1) * drop < down * run <= offset * drop
-  require error == 2 * run.abs() / drop + 4
+  require error == line_error(run, drop)
 
   claim if x < upper.x.units + offset - error { not passes_left(upper, lower, x, y) }
   claim if x >= upper.x.units + offset + error { passes_left(upper, lower, x, y) }
@@ -102,8 +102,8 @@ proof fn share_is_near(down: Int, drop: Int, true_down: Int, true_drop: Int) {
 
 proof fn offset_is_near(
   down: Int,
-  run: Int,
-  drop: Int,
+  run: Distance,
+  drop: Distance,
   true_down: Int,
   true_run: Int,
   true_drop: Int,
@@ -114,7 +114,7 @@ proof fn offset_is_near(
     and 0 <= true_down < true_drop
     and (true_run - in_grains(run)).abs() < in_grains(1)
   require 0 <= true_down * drop - down * true_drop <= 2 * true_drop
-  require (offset - 1) * drop < down * run <= offset * drop and error == 2 * run.abs() / drop + 4
+  require (offset - 1) * drop < down * run <= offset * drop and error == line_error(run, drop)
   claim in_grains(offset - error) * true_drop
     <= true_down * true_run
     <= in_grains(offset + error) * true_drop
@@ -136,7 +136,7 @@ spec fn Disc.beyond(self, x: Int, y: Int) -> Int {
   beyond_rim(@center, @radius, probe_x(x), probe_y(y))
 }
 
-proof fn rim_crosses_near(disc: Disc, y: Int, half_width: Int, error: Int) {
+proof fn rim_crosses_near(disc: Disc, y: Int, half_width: Units, error: Int) {
   spec center = disc.center.x.units
   spec radius = disc.radius.units
   spec rise = probe_y(y) - disc.center.y.units
@@ -145,7 +145,7 @@ proof fn rim_crosses_near(disc: Disc, y: Int, half_width: Int, error: Int) {
   require half_width * half_width
     <= radius * radius - rise * rise
     < (half_width + 1) * (half_width + 1)
-  require error == 4 * radius / (half_width + 1) + 8
+  require error == rim_error(radius, half_width)
 
   claim Border.left_rim(disc).crosses_near(y, center - half_width, error)
   claim Border.right_rim(disc).crosses_near(y, center + half_width, error)
@@ -180,14 +180,14 @@ proof fn rim_is_near(
   radius: Coordinate,
   x: Int,
   y: Int,
-  half_width: Int,
+  half_width: Units,
   error: Int,
 ) {
   spec room = radius.units * radius.units - (y - center.y.units) * (y - center.y.units)
 
   require (y - center.y.units).abs() <= radius.units and half_width >= 0
   require half_width * half_width <= room < (half_width + 1) * (half_width + 1)
-  require error == 4 * radius.units / (half_width + 1) + 8
+  require error == rim_error(radius.units, half_width)
 
   claim if (x - center.x.units).abs() >= half_width + error { beyond_rim(center, radius, x, y) > 0 }
   claim if (x - center.x.units).abs() <= half_width - error { beyond_rim(center, radius, x, y) < 0 }
@@ -211,8 +211,8 @@ proof fn square_is_near(value: Int, units: Int) {
   product_is_within(units.abs(), slip, units.abs(), in_grains(1))
 }
 
-proof fn root_is_near(across: Int, root: Int, radius: Int, error: Int) {
-  require root >= 0 and radius >= 0 and error == 4 * radius / (root + 1) + 8
+proof fn root_is_near(across: Int, root: Units, radius: Units, error: Int) {
+  require root >= 0 and radius >= 0 and error == rim_error(radius, root)
   claim if across.abs() >= root + error {
     across * across - 2 * across.abs() > (root + 1) * (root + 1) + 4 * radius + 1
   }

@@ -12,11 +12,23 @@ inline fn Edge.crossing(self, y: Pixels, window: Bounds) -> Crossing {
   proof product_is_within(level - @upper.y.units, run, drop, 2 * max_units)
   offset = (level - @upper.y.units).mul_div(run, drop, :ceiling) else never
 
-  // The more nearly level an edge is, the further its rounding moves a crossing.
-  error = 2 * run.abs() / drop + 4
+  error = line_error(run, drop)
   proof edge_crosses_near(self, y, offset, error)
   x = Border.line(@upper, @lower).first_column(y, @upper.x.units + offset, error, window)
   Crossing { x, winding: @winding }
+}
+
+// How far one coordinate is past another, in units.
+type Distance = Int where -2 * max_units <= it <= 2 * max_units
+
+// How many units an edge's estimated crossing may be from the true one. Rounding the heights of its
+// ends changes the share of it that's above the row by up to 2 / drop, which moves the crossing by
+// that share of the run. The 4 allows a unit for each other rounding: of the upper end's x, of the
+// run, of the estimate's division and of this one.
+inline fn line_error(run: Distance, drop: Distance) -> Int {
+  proved require drop > 0
+
+  2 * run.abs() / drop + 4
 }
 
 fn Disc.span(self, y: Pixels, clip: Bounds) -> (Pixels, Pixels)? {
@@ -36,13 +48,22 @@ fn Disc.span(self, y: Pixels, clip: Bounds) -> (Pixels, Pixels)? {
 
   if rise.abs() > radius { return none }
   half_width = half_chord(radius, rise)
-
-  // Rounding moves the rim's crossings furthest near its top and bottom.
-  error = 4 * radius / (half_width + 1) + 8
+  error = rim_error(radius, half_width)
   proof rim_crosses_near(self, y, half_width, error)
   left = Border.left_rim(self).first_column(y, x - half_width, error, clip)
   right = Border.right_rim(self).first_column(y, x + half_width, error, clip)
   if left < right { (left, right) } else { none }
+}
+
+// How many units a rim's estimated crossing may be from the true one. Rounding the radius and the
+// rise changes each of their squares by up to about 2 * radius, and so the half width's square by
+// 4 * radius. The half width itself moves by that over its own size, which is most near the
+// circle's top and bottom. The 8 is a margin for rounding the center's x, the root and this
+// division.
+inline fn rim_error(radius: Units, half_width: Units) -> Int {
+  proved require half_width >= 0
+
+  4 * radius / (half_width + 1) + 8
 }
 
 // Something that crosses a row once. A line is given by its upper end, and then its lower one.
