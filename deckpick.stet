@@ -12,7 +12,7 @@ import ./src/grid {
   Bounds, count_is_bounded, count_is_positive, count_pixels, counts_add_up, counts_agree,
 }
 import ./src/nearest { Candidate, TapCoordinate, squared_distance }
-import ./src/nesting { Nesting, Position, are_valid, has_fault, kind_in, lister_in }
+import ./src/nesting { Nesting, GroupIndex, are_valid, has_fault, kind_in, lister_in }
 import ./src/regions { Region, are_in_order, has_pixel }
 import ./src/rows { Owner, Row, background }
 import ./src/shapes { Figure }
@@ -65,7 +65,7 @@ pub type PickBuffer {
   owners: Map<ObjectId, Owner>,
   counts: List<Int>,  // How many pixels each Owner has.
   nesting: Nesting = Nesting.empty(),
-  group_counts: List<Int> = [],  // How many pixels each group has, by its position.
+  group_counts: List<Int> = [],  // How many pixels each group has, by GroupIndex.
 }
   where rows.size == height
     and rows.all(row => row.width() == width)

@@ -41,13 +41,13 @@ pub fn draw(width: Pixels, height: Pixels, front_to_back: [Layer]) -> List<Row> 
   for band, indexes in bands {
     invariant lists.size == band_height and drawn.size == min(band * band_height, height)
     invariant compositor.is_clear() and compositor.owners.size == width
-    invariant every y, row in drawn { is_drawn(row, width, front_to_back, y) }
+    invariant every y, row in drawn { shows_layers(row, width, front_to_back, y) }
 
     top = band * band_height
     scan_band(front_to_back, indexes, band, edit scratch, edit lists)
     for row in 0..min(band_height, height - top) {
       invariant compositor.is_clear() and compositor.owners.size == width
-      invariant every y, each in drawn { is_drawn(each, width, front_to_back, y) }
+      invariant every y, each in drawn { shows_layers(each, width, front_to_back, y) }
 
       proof band_is_enough(lists[row], front_to_back, band, top + row, width, height)
       drawn.push(compositor.flatten(lists[row]))

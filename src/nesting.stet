@@ -27,23 +27,23 @@ pub GroupError is Shown {
 }
 
 // A group's place in the list of groups.
-pub type Position = Size
+pub type GroupIndex = Size
 
 pub type Nesting {
   pub readonly groups: List<Group>,  // With no member repeated.
-  positions: Map<ObjectId, Position>,
-  listers: Map<ObjectId, Position>,    // The group that lists each member.
-  parents: List<Position?>,            // The same for each group, to climb without hashing.
-  pub readonly order: List<Position>,  // Each group comes before those that are in it.
+  indexes: Map<ObjectId, GroupIndex>,
+  listers: Map<ObjectId, GroupIndex>,    // The group that lists each member.
+  parents: List<GroupIndex?>,            // The same for each group, to climb without hashing.
+  pub readonly order: List<GroupIndex>,  // Each group comes before those that are in it.
 }
-  claim are_positioned(@groups, @positions) and are_listed(@groups, @listers, @groups.size)
+  claim are_groups_indexed(@groups, @indexes) and are_listed(@groups, @listers, @groups.size)
   claim @parents.size == @groups.size and every at, group in @groups {
     @parents[at] == @listers.get(group.id) and has_no_repeats(group.members)
   }
   claim is_outer_first(@order, @parents) and every at in 0..@groups.size { @order.has(at) }
 
 pub fn Nesting.empty() -> Nesting {
-  Nesting { groups: [], positions: Map(), listers: Map(), parents: [], order: [] }
+  Nesting { groups: [], indexes: Map(), listers: Map(), parents: [], order: [] }
 }
 
 pub fn Nesting.new(groups: [Group], owners: Map<ObjectId, Owner>) -> Nesting fails GroupError {
@@ -55,7 +55,7 @@ pub fn Nesting.new(groups: [Group], owners: Map<ObjectId, Owner>) -> Nesting fai
     }
   }
 
-  positions = find_positions(groups, owners)
+  indexes = find_indexes(groups, owners)
   listers = find_listers(groups)
   parents = groups.map(group => listers.get(group.id))
   prove every id: ObjectId { lister_in(groups, id) == id_at(groups, listers.get(id)) }
@@ -66,7 +66,7 @@ pub fn Nesting.new(groups: [Group], owners: Map<ObjectId, Owner>) -> Nesting fai
     has_no_cycle(groups, listers, order, id, steps)
   }
 
-  Nesting { groups: groups.map(without_repeats), positions, listers, parents, order }
+  Nesting { groups: groups.map(without_repeats), indexes, listers, parents, order }
 }
 
 fn without_repeats(group: Group) -> Group {
@@ -78,31 +78,31 @@ fn without_repeats(group: Group) -> Group {
   Group { id: group.id, kind: group.kind, members }
 }
 
-fn find_positions(groups: [Group], owners: Map<ObjectId, Owner>) -> Map<ObjectId, Position>
+fn find_indexes(groups: [Group], owners: Map<ObjectId, Owner>) -> Map<ObjectId, GroupIndex>
     fails GroupError {
   claim if fails error { error is :id_taken(id) and is_taken(groups, owners, id) }
-  claim if succeeds { are_positioned(groups, result) }
+  claim if succeeds { are_groups_indexed(groups, result) }
   claim if succeeds {
     every group in groups { not owners.has(group.id) }
   }
 
-  var positions = Map<ObjectId, Position>()
+  var indexes = Map<ObjectId, GroupIndex>()
   for at, group in groups {
-    invariant are_positioned(groups[..at], positions)
+    invariant are_groups_indexed(groups[..at], indexes)
     invariant every i in 0..at { not owners.has(groups[i].id) }
 
-    if owners.has(group.id) or positions.has(group.id) { fail :id_taken(group.id) }
-    positions[group.id] = at
+    if owners.has(group.id) or indexes.has(group.id) { fail :id_taken(group.id) }
+    indexes[group.id] = at
   }
 
-  positions
+  indexes
 }
 
-fn find_listers(groups: [Group]) -> Map<ObjectId, Position> fails GroupError {
+fn find_listers(groups: [Group]) -> Map<ObjectId, GroupIndex> fails GroupError {
   claim if fails error { error is :in_two_groups(id) and is_in_two(groups, id) }
   claim if succeeds { are_listed(groups, result, groups.size) }
 
-  var listers = Map<ObjectId, Position>()
+  var listers = Map<ObjectId, GroupIndex>()
   for at, group in groups {
     invariant are_listed(groups, listers, at)
 
@@ -119,20 +119,20 @@ fn find_listers(groups: [Group]) -> Map<ObjectId, Position> fails GroupError {
 
 // Climbs from each group to one that's placed already, and then places those that it passed. A
 // climb that meets its own path has gone around a cycle, and the group where it does is on it.
-fn outer_first(groups: [Group], parents: [Position?]) -> List<Position> fails GroupError {
+fn outer_first(groups: [Group], parents: [GroupIndex?]) -> List<GroupIndex> fails GroupError {
   proved require are_parents(groups, parents)
   claim if fails error { error is :inside_itself(id) and is_inside_itself(groups, id) }
   claim if succeeds {
     is_outer_first(result, parents) and every at in 0..groups.size { result.has(at) }
   }
 
-  var order = List<Position>(), path = List<Position>()
+  var order = List<GroupIndex>(), path = List<GroupIndex>()
   var is_placed = List.filled(groups.size, false), is_seen = List.filled(groups.size, false)
   for start in 0..groups.size {
     invariant path.is_empty() and are_marked(is_placed, is_seen, order, path, parents)
     invariant is_outer_first(order, parents) and every at in 0..start { is_placed[at] }
 
-    var next: Position? = start
+    var next: GroupIndex? = start
     while next is some(at) and not is_placed[at] {
       decreases is_seen.count(seen => not seen)
       invariant are_marked(is_placed, is_seen, order, path, parents)
@@ -163,9 +163,9 @@ fn outer_first(groups: [Group], parents: [Position?]) -> List<Position> fails Gr
   order
 }
 
-pub fn Nesting.position_of(self, id: ObjectId) -> Position? { @positions.get(id) }
+pub fn Nesting.index_of(self, id: ObjectId) -> GroupIndex? { @indexes.get(id) }
 
-pub fn Nesting.kind_of(self, id: ObjectId) -> Kind? { @groups[try @positions.get(id)].kind }
+pub fn Nesting.kind_of(self, id: ObjectId) -> Kind? { @groups[try @indexes.get(id)].kind }
 
 pub fn Nesting.group_of(self, id: ObjectId) -> ObjectId? { @groups[try @listers.get(id)].id }
 
@@ -179,7 +179,7 @@ pub fn Nesting.expand(self, selection: [ObjectId]) -> List<ObjectId> {
     decreases (is_open.count(open => not open), ids.size - next)
     invariant selection.is_prefix_of(ids) and every id in ids { @is_in_any(id, selection) }
     invariant every i in 0..next {
-      if @positions.get(ids[i]) is some(at) { is_open[at] }
+      if @indexes.get(ids[i]) is some(at) { is_open[at] }
     }
 
     invariant every at, group in @groups {
@@ -188,7 +188,7 @@ pub fn Nesting.expand(self, selection: [ObjectId]) -> List<ObjectId> {
       }
     }
 
-    if @positions.get(ids[next]) is some(at) and not is_open[at] {
+    if @indexes.get(ids[next]) is some(at) and not is_open[at] {
       is_open[at] = true
       ids.extend(@groups[at].members)
     }
@@ -228,11 +228,11 @@ pub fn Nesting.answer_for(self, id: ObjectId, kind: Kind) -> ObjectId {
 
 // The outermost group of this kind that each id is in. This remembers the groups that it climbs
 // through, since climbing afresh would take the number of ids times their depth.
-pub fn Nesting.outermost_of_each(self, ids: [ObjectId], kind: Kind) -> List<Position?> {
+pub fn Nesting.outermost_of_each(self, ids: [ObjectId], kind: Kind) -> List<GroupIndex?> {
   claim result.size == ids.size and every i, id in ids { @is_outer_of(result[i], id, kind) }
 
-  var tops = List.filled(@groups.size, unknown)  // The position that each group answers as.
-  var outers = List<Position?>(), path = List<Position>()
+  var tops = List.filled(@groups.size, unknown)  // The index that each group answers as.
+  var outers = List<GroupIndex?>(), path = List<GroupIndex>()
   for done, id in ids {
     invariant path.is_empty() and @are_tops(tops, kind)
     invariant outers.size == done and every i in 0..done { @is_outer_of(outers[i], ids[i], kind) }
@@ -246,7 +246,7 @@ pub fn Nesting.outermost_of_each(self, ids: [ObjectId], kind: Kind) -> List<Posi
       next = @parents[at]
     }
 
-    var found: Position? = none
+    var found: GroupIndex? = none
     if next is some(at) and @groups[tops[at]].kind == kind { found = tops[at] }
     while path.pop() is some(at) {
       invariant @is_climb_from(path, id) and @are_tops(tops, kind)

@@ -57,7 +57,7 @@ fn PickBuffer.count_groups(self, nested: Nesting) -> List<Int> {
       invariant total == @pixels_of_first(nested, members, added)
 
       proof one_more_member(self, nested, at, added)
-      total += if nested.position_of(member) is some(inner) {
+      total += if nested.index_of(member) is some(inner) {
         totals[inner]
       } else {
         proof counts_object(self, nested, member)

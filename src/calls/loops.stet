@@ -120,7 +120,7 @@ fn PickBuffer.sum_by_group(
   self,
   inside: Tally,
   touched: [Owner],
-  outers: [Position?],
+  outers: [GroupIndex?],
   lasso: ProofOnly<Shape>,
   kind: ProofOnly<Kind>,
 ) -> List<Int> {
@@ -145,7 +145,7 @@ fn PickBuffer.list_answers(
   self,
   inside: Tally,
   touched: [Owner],
-  outers: [Position?],
+  outers: [GroupIndex?],
   sums: [Int],
   lasso: ProofOnly<Shape>,
   kind: ProofOnly<Kind>,
@@ -183,7 +183,7 @@ inline fn PickBuffer.enclosed_object(self, owner: Owner, pixels_inside: Int) -> 
   Enclosed { id: @objects[owner].id, pixels_inside, visible_pixels: @counts[owner] }
 }
 
-inline fn PickBuffer.enclosed_group(self, at: Position, pixels_inside: Int) -> Enclosed {
+inline fn PickBuffer.enclosed_group(self, at: GroupIndex, pixels_inside: Int) -> Enclosed {
   proved require at < @nesting.groups.size and at < @group_counts.size
 
   Enclosed { id: @nesting.groups[at].id, pixels_inside, visible_pixels: @group_counts[at] }

@@ -27,7 +27,7 @@ pub fn PickBuffer.visible_pixels(self, id: ObjectId) -> Int {
 
   proof counts_shown(self, id)
   proof counts_object(self, @nesting, id)
-  if @nesting.position_of(id) is some(at) { @group_counts[at] } else { @count_object(id) }
+  if @nesting.index_of(id) is some(at) { @group_counts[at] } else { @count_object(id) }
 }
 
 internal fn PickBuffer.owner_at(self, x: Int, y: Int) -> Owner {

@@ -71,7 +71,7 @@ spec fn Compositor.has_read(self, owner: Owner, end: Int) -> Bool {
     })
 }
 
-spec fn is_drawn(row: Row, width: Int, layers: [Layer], y: Int) -> Bool {
+spec fn shows_layers(row: Row, width: Int, layers: [Layer], y: Int) -> Bool {
   row.width() == width and every x in 0..Int(row.width()) {
     row.owner_at(x) == (top_owner(layers, x, y) else background)
   }

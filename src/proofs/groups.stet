@@ -85,7 +85,7 @@ proof fn counts_object(buffer: PickBuffer, nested: Nesting, id: nesting.CodeId) 
   }
 }
 
-proof fn one_more_member(buffer: PickBuffer, nested: Nesting, at: Position, added: Size) {
+proof fn one_more_member(buffer: PickBuffer, nested: Nesting, at: GroupIndex, added: Size) {
   require at < nested.groups.size and added < nested.groups[at].members.size
 
   spec all = nested.groups[at].members
@@ -115,7 +115,7 @@ proof fn one_more_member(buffer: PickBuffer, nested: Nesting, at: Position, adde
   count_is_bounded(width, height, (x, y) => buffer.shows_first(nested, members, added + 1, x, y))
 }
 
-proof fn all_members(buffer: PickBuffer, nested: Nesting, at: Position) {
+proof fn all_members(buffer: PickBuffer, nested: Nesting, at: GroupIndex) {
   require at < nested.groups.size and not buffer.owners.has(nested.groups[at].id)
 
   spec group = nested.groups[at]

@@ -98,7 +98,7 @@ proof fn is_touched(
   pixel_is_counted(buffer, lasso, column, row)
 }
 
-spec fn PickBuffer.are_outers(self, outers: [Position?], touched: [Owner], kind: Kind) -> Bool {
+spec fn PickBuffer.are_outers(self, outers: [GroupIndex?], touched: [Owner], kind: Kind) -> Bool {
   outers.size == touched.size and every i, owner in touched {
     owner < @objects.size and @nesting.is_outer_of(outers[i], @objects[owner].id, kind)
   }
@@ -206,7 +206,7 @@ proof fn gathers_one(
 proof fn one_more_owner(
   buffer: PickBuffer,
   sums: [Int],
-  outers: [Position?],
+  outers: [GroupIndex?],
   touched: [Owner],
   done: Size,
   lasso: Shape,
@@ -280,7 +280,7 @@ proof fn group_is_enclosed(
   sums: [Int],
   touched: [Owner],
   done: Size,
-  at: Position,
+  at: GroupIndex,
   lasso: Shape,
   kind: Kind,
 ) {

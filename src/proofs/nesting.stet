@@ -1,17 +1,17 @@
 // How a nesting's lists and maps fit together, and what follows from its having no cycles.
 part of nesting
 
-spec fn id_at(groups: [Group], position: Position?) -> ObjectId? {
-  if position is some(at) and at < groups.size { groups[at].id } else { none }
+spec fn id_at(groups: [Group], index: GroupIndex?) -> ObjectId? {
+  if index is some(at) and at < groups.size { groups[at].id } else { none }
 }
 
-spec fn are_positioned(groups: [Group], positions: Map<ObjectId, Position>) -> Bool {
-  (every id, at in positions { at < groups.size and groups[at].id == id })
-    and every at, group in groups { positions.get(group.id) == at }
+spec fn are_groups_indexed(groups: [Group], indexes: Map<ObjectId, GroupIndex>) -> Bool {
+  (every id, at in indexes { at < groups.size and groups[at].id == id })
+    and every at, group in groups { indexes.get(group.id) == at }
 }
 
 // The map has only true listings, and has all those of the groups before `end`.
-spec fn are_listed(groups: [Group], listers: Map<ObjectId, Position>, end: Int) -> Bool {
+spec fn are_listed(groups: [Group], listers: Map<ObjectId, GroupIndex>, end: Int) -> Bool {
   (every id, at in listers { at < groups.size and groups[at].members.has(id) })
     and every at, group in groups {
       if at < end {
@@ -27,7 +27,7 @@ pub spec fn has_no_repeats(ids: [ObjectId]) -> Bool {
 }
 
 // Each group's parent is in the order too, and only ever before it.
-spec fn is_outer_first(order: [Position], parents: [Position?]) -> Bool {
+spec fn is_outer_first(order: [GroupIndex], parents: [GroupIndex?]) -> Bool {
   (every at in order {
     at < parents.size and if parents[at] is some(outer) { order.has(outer) }
   })
@@ -41,9 +41,9 @@ spec fn is_outer_first(order: [Position], parents: [Position?]) -> Bool {
 spec fn are_marked(
   is_placed: [Bool],
   is_seen: [Bool],
-  order: [Position],
-  path: [Position],
-  parents: [Position?],
+  order: [GroupIndex],
+  path: [GroupIndex],
+  parents: [GroupIndex?],
 ) -> Bool {
   is_placed.size == parents.size
     and is_seen.size == parents.size
@@ -57,17 +57,17 @@ spec fn are_marked(
 }
 
 // Each group on the path is the parent of the one before.
-spec fn is_climb(path: [Position], parents: [Position?]) -> Bool {
+spec fn is_climb(path: [GroupIndex], parents: [GroupIndex?]) -> Bool {
   (every at in path { at < parents.size })
     and every i in 1..path.size { parents[path[i - 1]] == path[i] }
 }
 
 // Where a climb from `start` goes next.
-spec fn after(path: [Position], parents: [Position?], start: Position) -> Position? {
+spec fn after(path: [GroupIndex], parents: [GroupIndex?], start: GroupIndex) -> GroupIndex? {
   if path.last() is some(at) { try parents.get(at) } else { start }
 }
 
-spec fn are_parents(groups: [Group], parents: [Position?]) -> Bool {
+spec fn are_parents(groups: [Group], parents: [GroupIndex?]) -> Bool {
   parents.size == groups.size and every at, parent in parents {
     (if parent is some(outer) { outer < groups.size })
       and lister_in(groups, groups[at].id) == id_at(groups, parent)
@@ -76,8 +76,8 @@ spec fn are_parents(groups: [Group], parents: [Position?]) -> Bool {
 
 proof fn follows_path(
   groups: [Group],
-  parents: [Position?],
-  path: [Position],
+  parents: [GroupIndex?],
+  path: [GroupIndex],
   from: Size,
   to: Size,
 ) {
@@ -88,7 +88,7 @@ proof fn follows_path(
   if from < to { follows_path(groups, parents, path, from, to - 1) }
 }
 
-proof fn closes_cycle(groups: [Group], parents: [Position?], path: [Position], at: Position) {
+proof fn closes_cycle(groups: [Group], parents: [GroupIndex?], path: [GroupIndex], at: GroupIndex) {
   require are_parents(groups, parents) and is_climb(path, parents) and path.has(at)
   require path.size <= Size.largest() and parents[path[path.size - 1]] == at
   claim is_inside_itself(groups, groups[at].id)
@@ -100,7 +100,7 @@ proof fn closes_cycle(groups: [Group], parents: [Position?], path: [Position], a
 }
 
 // This falls with each step outward.
-spec fn rank_in(listers: Map<ObjectId, Position>, order: [Position], id: ObjectId) -> Int {
+spec fn rank_in(listers: Map<ObjectId, GroupIndex>, order: [GroupIndex], id: ObjectId) -> Int {
   if listers.get(id) is some(at) and order.find(at) is some(place) { place + 1 } else { 0 }
 }
 
@@ -116,8 +116,8 @@ spec fn Nesting.rank_of(self, id: CodeId) -> Int {
 
 proof fn has_no_cycle(
   groups: [Group],
-  listers: Map<ObjectId, Position>,
-  order: [Position],
+  listers: Map<ObjectId, GroupIndex>,
+  order: [GroupIndex],
   id: ObjectId,
   steps: Size,
 ) {
@@ -155,7 +155,7 @@ spec fn Nesting.are_tops(self, tops: [Int], kind: Kind) -> Bool {
   }
 }
 
-pub spec fn Nesting.is_outer_of(self, found: Position?, id: ObjectId, kind: Kind) -> Bool {
+pub spec fn Nesting.is_outer_of(self, found: GroupIndex?, id: ObjectId, kind: Kind) -> Bool {
   if found is some(at) {
     at < @groups.size and @outer_of_kind(id, kind) == @groups[at].id
   } else {
@@ -163,12 +163,12 @@ pub spec fn Nesting.is_outer_of(self, found: Position?, id: ObjectId, kind: Kind
   }
 }
 
-spec fn Nesting.is_climb_from(self, path: [Position], id: ObjectId) -> Bool {
+spec fn Nesting.is_climb_from(self, path: [GroupIndex], id: ObjectId) -> Bool {
   is_climb(path, @parents) and (path.is_empty() or @listers.get(id) == path[0])
 }
 
 // The last id that a climb has reached.
-spec fn Nesting.end_of(self, path: [Position], id: ObjectId) -> ObjectId {
+spec fn Nesting.end_of(self, path: [GroupIndex], id: ObjectId) -> ObjectId {
   id_at(@groups, path.last()) else id
 }
 
@@ -181,7 +181,7 @@ pub proof fn is_in_group(nesting: Nesting, id: CodeId, outer: CodeId) {
   if nesting.group_of(id) is some(group) { is_in_group(nesting, group, outer) }
 }
 
-pub proof fn is_in_a_member(nesting: Nesting, id: CodeId, at: Position) {
+pub proof fn is_in_a_member(nesting: Nesting, id: CodeId, at: GroupIndex) {
   require at < nesting.groups.size
   decreases nesting.rank_of(id)
   claim nesting.is_in(id, nesting.groups[at].id)
@@ -200,7 +200,7 @@ pub proof fn are_nested(nesting: Nesting, id: CodeId, one: CodeId, other: CodeId
   if nesting.group_of(id) is some(group) { are_nested(nesting, group, one, other) }
 }
 
-pub proof fn members_are_apart(nesting: Nesting, id: CodeId, at: Position, i: Size, j: Size) {
+pub proof fn members_are_apart(nesting: Nesting, id: CodeId, at: GroupIndex, i: Size, j: Size) {
   require at < nesting.groups.size and i < j < nesting.groups[at].members.size
   claim not (nesting.is_in(id, nesting.groups[at].members[i])
     and nesting.is_in(id, nesting.groups[at].members[j]))
