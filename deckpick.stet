@@ -11,6 +11,7 @@ import ./src/compositor { Layer, are_clipped, top_owner }
 import ./src/grid {
   Bounds, count_is_bounded, count_is_positive, count_pixels, counts_add_up, counts_agree,
 }
+import ./src/ids { CodeId }
 import ./src/nearest { Candidate, TapCoordinate, squared_distance }
 import ./src/nesting { Nesting, GroupIndex, are_valid, has_fault, kind_in, lister_in }
 import ./src/regions { Region, are_in_order, has_pixel }
@@ -32,7 +33,7 @@ pub type ShapeError = shapes.ShapeError
 pub type Span = regions.Span
 
 // The caller's own number for an object, such as a cabin number. Any Int will do, even 0.
-pub type ObjectId = Int
+pub type ObjectId = ids.ObjectId
 
 pub type Role =
   | selectable

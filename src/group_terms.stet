@@ -48,10 +48,6 @@ pub spec fn are_valid(groups: [Group], owners: Map<ObjectId, Owner>) -> Bool {
   }
 }
 
-// An id that code can hold, since in a proof an Int has no limit. A proof needs one to call code
-// such as `group_of`. Stet infers that when it proves this package, but not for an importer.
-pub type CodeId = ObjectId where Int.min_value() <= it <= Int.max_value()
-
 // The id is `outer` itself, or a member of it at any depth.
 pub spec fn Nesting.is_in(self, id: CodeId, outer: ObjectId) -> Bool {
   decreases @rank_of(id)
@@ -64,9 +60,8 @@ pub spec fn Nesting.is_in_any(self, id: CodeId, selection: [ObjectId]) -> Bool {
 }
 
 // The outermost group of this kind around an id.
-pub spec fn Nesting.outer_of_kind(self, id: CodeId, kind: Kind) -> ObjectId? {
+pub spec fn Nesting.outer_of_kind(self, id: CodeId, kind: Kind) -> CodeId? {
   decreases @rank_of(id)
-  claim if result is some(outer) { Int.min_value() <= outer <= Int.max_value() }
   claim if result is some(outer) { @kind_of(outer) == kind and @is_in(id, outer) }
 
   group = try @group_of(id)

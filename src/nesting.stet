@@ -1,5 +1,5 @@
 // Which ids are in which groups. Nothing here recurses, since groups may be nested to any depth.
-import ../deckpick { ObjectId }
+import ./ids { CodeId, ObjectId }
 import ./rows { Owner }
 
 part group_terms, proofs/nesting

@@ -65,7 +65,7 @@ proof fn counts_shown(buffer: PickBuffer, id: ObjectId) {
   )
 }
 
-proof fn counts_object(buffer: PickBuffer, nested: Nesting, id: nesting.CodeId) {
+proof fn counts_object(buffer: PickBuffer, nested: Nesting, id: CodeId) {
   claim if nested.kind_of(id) is none {
     buffer.pixels_of(nested, id)
       == count_pixels(buffer.width, buffer.height, (x, y) => buffer.object_at(x, y) == id)
