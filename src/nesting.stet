@@ -231,14 +231,14 @@ pub fn Nesting.answer_for(self, id: ObjectId, kind: Kind) -> ObjectId {
 pub fn Nesting.outermost_of_each(self, ids: [ObjectId], kind: Kind) -> List<GroupIndex?> {
   claim result.size == ids.size and every i, id in ids { @is_outer_of(result[i], id, kind) }
 
-  var tops = List.filled(@groups.size, unknown)  // The index that each group answers as.
+  var tops = List.filled(@groups.size, Top.unknown)
   var outers = List<GroupIndex?>(), path = List<GroupIndex>()
   for done, id in ids {
     invariant path.is_empty() and @are_tops(tops, kind)
     invariant outers.size == done and every i in 0..done { @is_outer_of(outers[i], ids[i], kind) }
 
     var next = @listers.get(id)
-    while next is some(at) and tops[at] == unknown {
+    while next is some(at) and tops[at] is :unknown {
       decreases @rank_of(@end_of(path, id))
       invariant @is_climb_from(path, id) and next == @listers.get(@end_of(path, id))
 
@@ -247,13 +247,13 @@ pub fn Nesting.outermost_of_each(self, ids: [ObjectId], kind: Kind) -> List<Grou
     }
 
     var found: GroupIndex? = none
-    if next is some(at) and @groups[tops[at]].kind == kind { found = tops[at] }
+    if next is some(at) and tops[at] is :group(top) { found = top }
     while path.pop() is some(at) {
       invariant @is_climb_from(path, id) and @are_tops(tops, kind)
       invariant @is_outer_of(found, @end_of(path, id), kind)
 
       if found is none and @groups[at].kind == kind { found = at }
-      tops[at] = found else at
+      tops[at] = if found is some(top) { :group(top) } else { :no_group }
     }
 
     outers.push(found)
@@ -262,4 +262,5 @@ pub fn Nesting.outermost_of_each(self, ids: [ObjectId], kind: Kind) -> List<Grou
   outers
 }
 
-const unknown = -1
+// The outermost group of some kind, of a group itself and those around it.
+type Top = unknown | no_group | group(GroupIndex)

@@ -148,10 +148,15 @@ proof fn has_all_within(nesting: Nesting, ids: [ObjectId], id: CodeId, outer: Ob
 }
 
 // Each entry that's known is right.
-spec fn Nesting.are_tops(self, tops: [Int], kind: Kind) -> Bool {
-  tops.size == @groups.size and every at, top in tops {
-    top == unknown
-      or (0 <= top < @groups.size and @groups[top].id == @answers_as(@groups[at].id, kind))
+spec fn Nesting.are_tops(self, tops: [Top], kind: Kind) -> Bool {
+  tops.size == @groups.size and every at, group in @groups {
+    match tops[at] {
+      :unknown => true
+      :no_group => group.kind != kind and @outer_of_kind(group.id, kind) is none
+      :group(top) => top < @groups.size
+        and @groups[top].kind == kind
+        and @groups[top].id == @answers_as(group.id, kind)
+    }
   }
 }
 
