@@ -116,7 +116,7 @@ fn PickBuffer.tally_inside(self, lasso: Shape) -> Tally fails ShapeError {
 }
 
 // Adds each touched object's count to that of the group that it answers as, which is in `outers`.
-fn PickBuffer.sum_by_group(
+inline fn PickBuffer.sum_by_group(
   self,
   inside: Tally,
   touched: [Owner],
@@ -141,7 +141,7 @@ fn PickBuffer.sum_by_group(
 }
 
 // Lists what the selectable ones of the touched objects answer as, once each.
-fn PickBuffer.list_answers(
+inline fn PickBuffer.list_answers(
   self,
   inside: Tally,
   touched: [Owner],
