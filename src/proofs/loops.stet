@@ -46,25 +46,34 @@ proof fn pixel_is_counted(buffer: PickBuffer, lasso: Shape, column: Pixels, row:
   count_is_positive(buffer.width, buffer.height, (x, y) => buffer.is_inside_at(lasso, owner, x, y))
 }
 
-// An owner's counts are those of its object's id.
+// An owner's count is that of its object's id.
+proof fn counts_visible(buffer: PickBuffer, owner: Owner, id: ObjectId) {
+  require 0 < owner < buffer.objects.size and id == buffer.objects[owner].id
+  claim buffer.counts[owner]
+    == count_pixels(buffer.width, buffer.height, (x, y) => buffer.object_at(x, y) == id)
+
+  counts_agree(
+    buffer.width,
+    buffer.height,
+    (x, y) => buffer.object_at(x, y) == id,
+    (x, y) => is_owner(buffer.rows, owner, x, y),
+  )
+}
+
 proof fn owner_is_enclosed(buffer: PickBuffer, owner: Owner, count: Int, lasso: Shape) {
   require buffer.is_selectable(owner)
   require count == buffer.owner_inside(lasso, owner) and 0 < count <= Int.max_value()
   claim buffer.is_enclosed(buffer.enclosed_object(owner, count), lasso)
 
   (width, height, id) = (buffer.width, buffer.height, buffer.objects[owner].id)
-  counts_agree(
-    width,
-    height,
-    (x, y) => buffer.object_at(x, y) == id,
-    (x, y) => is_owner(buffer.rows, owner, x, y),
-  )
+  counts_visible(buffer, owner, id)
   counts_agree(
     width,
     height,
     (x, y) => lasso.covers(x, y) and buffer.object_at(x, y) == id,
     (x, y) => buffer.is_inside_at(lasso, owner, x, y),
   )
+  unfold buffer.owner_inside(lasso, owner)
   count_is_positive(width, height, (x, y) => lasso.covers(x, y) and buffer.object_at(x, y) == id)
 }
 
@@ -317,13 +326,15 @@ proof fn object_is_enclosed(
   (width, height, owner, id) = (buffer.width, buffer.height, touched[done], found.id)
   prove buffer.nesting.kind_of(id) is none
   counts_object(buffer, buffer.nesting, id)
-  owner_is_enclosed(buffer, owner, count, lasso)
+  counts_visible(buffer, owner, id)
   counts_agree(
     width,
     height,
     (x, y) => buffer.is_gathered(touched, touched.size, lasso, id, kind, x, y),
     (x, y) => buffer.is_inside_at(lasso, owner, x, y),
   )
+  unfold buffer.gathered(touched, touched.size, lasso, id, kind)
+  unfold buffer.owner_inside(lasso, owner)
   answer_is_enclosed(buffer, touched, done, found, lasso, kind)
 }
 
