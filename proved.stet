@@ -12,6 +12,8 @@ pub data Plan { width: Pixels, height: Pixels, items: List<Item> }
 
 fn Plan.draw(self) -> PickBuffer { PickBuffer.new(@width, @height, @items) }
 
+fn Plan.draw_with(self, groups: [Group]) -> PickBuffer { @draw().with_groups(groups) }
+
 // The item at this position covers the pixel, and anything over it there is see-through.
 spec fn Plan.shows(self, at: Int, x: Int, y: Int) -> Bool {
   0 <= x < @width
@@ -32,11 +34,118 @@ spec fn Plan.offers(self, at: Int, x: Int, y: Int) -> Bool {
   @shows(at, x, y) and @items[at].role == :selectable
 }
 
+// ---- Drawing ----
+
+proof fn buffer_shows_plan(plan: Plan, x: Int, y: Int) {
+  claim if plan.draw() returns buffer {
+    every at, item in plan.items {
+      if plan.shows(at, x, y) {
+        buffer.object_at(x, y) == item.id
+          and buffer.is_selectable_at(x, y) == (item.role == :selectable)
+      }
+    }
+  }
+
+  claim if plan.draw() returns buffer and buffer.object_at(x, y) is some(id) {
+    plan.shows_object(id, x, y)
+  }
+}
+
+proof fn grouped_shows_plan(plan: Plan, groups: [Group], x: Int, y: Int) {
+  claim if plan.draw_with(groups) returns buffer {
+    every at, item in plan.items {
+      if plan.shows(at, x, y) {
+        buffer.object_at(x, y) == item.id
+          and buffer.is_selectable_at(x, y) == (item.role == :selectable)
+      }
+    }
+  }
+
+  claim if plan.draw_with(groups) returns buffer and buffer.object_at(x, y) is some(id) {
+    plan.shows_object(id, x, y)
+  }
+
+  buffer_shows_plan(plan, x, y)
+}
+
+pub proof fn groups_change_no_pixel(buffer: PickBuffer, groups: [Group], x: Int, y: Int) {
+  claim if buffer.with_groups(groups) returns grouped {
+    grouped.object_at(x, y) == buffer.object_at(x, y)
+      and grouped.is_selectable_at(x, y) == buffer.is_selectable_at(x, y)
+  }
+}
+
+// ---- Counts ----
+
+pub proof fn counts_are_exact(plan: Plan, id: ObjectId) {
+  claim if plan.draw() returns buffer {
+    buffer.visible_pixels(id)
+      == count_pixels(plan.width, plan.height, (x, y) => plan.shows_object(id, x, y))
+  }
+
+  if plan.draw() returns buffer {
+    counts_agree(
+      plan.width,
+      plan.height,
+      (x, y) => plan.shows_object(id, x, y),
+      (x, y) => buffer.object_at(x, y) == id,
+    )
+  }
+}
+
+spec fn Plan.shows_member(self, buffer: PickBuffer, id: ObjectId, x: Int, y: Int) -> Bool {
+  any at, item in @items { buffer.is_in(item.id, id) and @shows(at, x, y) }
+}
+
+pub proof fn a_group_has_its_objects_pixels(plan: Plan, groups: [Group], id: ObjectId) {
+  claim if plan.draw_with(groups) returns buffer {
+    buffer.visible_pixels(id)
+      == count_pixels(plan.width, plan.height, (x, y) => plan.shows_member(buffer, id, x, y))
+  }
+
+  if plan.draw_with(groups) returns buffer {
+    prove every y in 0..plan.height {
+      every x in 0..plan.width {
+        plan.shows_member(buffer, id, x, y) == buffer.is_shown_at(id, x, y)
+      }
+    } by {
+      grouped_shows_plan(plan, groups, x, y)
+    }
+
+    counts_agree(
+      plan.width,
+      plan.height,
+      (x, y) => plan.shows_member(buffer, id, x, y),
+      (x, y) => buffer.is_shown_at(id, x, y),
+    )
+  }
+}
+
+// ---- Taps ----
+
 pub proof fn a_direct_hit_wins(plan: Plan, at: Size, x: Pixels, y: Pixels, reach: Pixels) {
   require plan.offers(at, x, y)
   claim if plan.draw() returns buffer {
     buffer.pick(x, y, reach) == Hit { id: plan.items[at].id, x, y }
   }
+}
+
+// However many cabins are favored, one that isn't can still be picked.
+pub proof fn a_direct_hit_beats_favorites(
+  plan: Plan,
+  groups: [Group],
+  at: Size,
+  x: Pixels,
+  y: Pixels,
+  reach: Pixels,
+  favorites: [ObjectId],
+) {
+  require plan.offers(at, x, y)
+  claim if plan.draw_with(groups) returns buffer {
+    buffer.pick(x, y, reach, favorites) == Hit { id: plan.items[at].id, x, y }
+  }
+
+  grouped_shows_plan(plan, groups, x, y)
 }
 
 // Whatever see-through items lie over a selectable pixel in reach, or over the tap, the tap picks
@@ -105,21 +214,130 @@ pub proof fn a_tie_goes_to_the_higher(
   }
 }
 
-pub proof fn counts_are_exact(plan: Plan, id: ObjectId) {
-  claim if plan.draw() returns buffer {
-    buffer.visible_pixels(id)
-      == count_pixels(plan.width, plan.height, (x, y) => plan.shows_object(id, x, y))
+pub proof fn groups_move_no_tap(
+  buffer: PickBuffer,
+  groups: [Group],
+  x: Int,
+  y: Int,
+  reach: Pixels,
+  kind: Kind,
+) {
+  claim if buffer.with_groups(groups) returns grouped {
+    grouped.pick(x, y, reach) == buffer.pick(x, y, reach)
   }
 
-  if plan.draw() returns buffer {
-    counts_agree(
-      plan.width,
-      plan.height,
-      (x, y) => plan.shows_object(id, x, y),
-      (x, y) => buffer.object_at(x, y) == id,
-    )
+  claim if buffer.with_groups(groups) returns grouped {
+    grouped.pick_by_kind(x, y, reach, kind).map(hit => (hit.x, hit.y))
+      == buffer.pick(x, y, reach).map(hit => (hit.x, hit.y))
   }
 }
+
+// A tap gives its object or a group of the kind around it, and no such group is further out.
+pub proof fn a_tap_gives_the_outermost(
+  buffer: PickBuffer,
+  x: Int,
+  y: Int,
+  reach: Pixels,
+  kind: Kind,
+  favorites: [ObjectId],
+  group: ObjectId,
+) {
+  claim if buffer.pick(x, y, reach, favorites) is some(plain) {
+    buffer.pick_by_kind(x, y, reach, kind, favorites) is some(hit)
+      and buffer.is_in(plain.id, hit.id)
+      and (hit.id == plain.id or buffer.kind_of(hit.id) == kind)
+      and if buffer.is_in(plain.id, group) and buffer.kind_of(group) == kind {
+        buffer.kind_of(hit.id) == kind and buffer.is_in(group, hit.id)
+      }
+  }
+
+  if buffer.pick(x, y, reach, favorites) is some(plain) {
+    is_outermost(buffer, plain.id, group, kind)
+  }
+}
+
+// ---- Taps with favorites ----
+
+// Unless a tap is a direct hit, a favorite in reach gets it a favorite that's at least as near.
+pub proof fn a_favorite_in_reach_wins(
+  plan: Plan,
+  groups: [Group],
+  x: Int,
+  y: Int,
+  reach: Pixels,
+  favorites: [ObjectId],
+  at: Size,
+  column: Pixels,
+  row: Pixels,
+) {
+  require every other in 0..plan.items.size { not plan.offers(other, x, y) }
+  require plan.offers(at, column, row) and squared_distance(column, row, x, y) <= reach * reach
+  claim if plan.draw_with(groups) returns buffer
+      and any id in favorites { buffer.is_in(plan.items[at].id, id) } {
+    buffer.pick(x, y, reach, favorites) is some(hit)
+      and squared_distance(hit.x, hit.y, x, y) <= squared_distance(column, row, x, y)
+      and any id in favorites { buffer.is_in(hit.id, id) }
+  }
+
+  grouped_shows_plan(plan, groups, x, y)
+  grouped_shows_plan(plan, groups, column, row)
+}
+
+pub proof fn favorites_never_change_whether_a_tap_finds(
+  buffer: PickBuffer,
+  x: Int,
+  y: Int,
+  reach: Pixels,
+  kind: Kind,
+  favorites: [ObjectId],
+) {
+  claim (buffer.pick(x, y, reach, favorites) is none) == (buffer.pick(x, y, reach) is none)
+  claim (buffer.pick_by_kind(x, y, reach, kind, favorites) is none)
+    == (buffer.pick_by_kind(x, y, reach, kind) is none)
+}
+
+pub proof fn favorites_out_of_reach_change_nothing(
+  buffer: PickBuffer,
+  x: Int,
+  y: Int,
+  reach: Pixels,
+  kind: Kind,
+  favorites: [ObjectId],
+) {
+  require every row in 0..buffer.height {
+    every column in 0..buffer.width {
+      if buffer.is_favored_at(favorites, column, row) {
+        squared_distance(column, row, x, y) > reach * reach
+      }
+    }
+  }
+
+  claim buffer.pick(x, y, reach, favorites) == buffer.pick(x, y, reach)
+  claim buffer.pick_by_kind(x, y, reach, kind, favorites) == buffer.pick_by_kind(x, y, reach, kind)
+}
+
+// Two lists that stand for the same objects give the same tap, whatever their order, repeats or
+// groups, and even if one of them is given to the plan as it was before it had these groups.
+pub proof fn only_the_favored_objects_matter(
+  buffer: PickBuffer,
+  groups: [Group],
+  x: Int,
+  y: Int,
+  reach: Pixels,
+  favorites: [ObjectId],
+  others: [ObjectId],
+) {
+  claim if buffer.with_groups(groups) returns grouped
+      and (every row in 0..buffer.height {
+        every column in 0..buffer.width {
+          grouped.is_favored_at(favorites, column, row) == buffer.is_favored_at(others, column, row)
+        }
+      }) {
+    grouped.pick(x, y, reach, favorites) == buffer.pick(x, y, reach, others)
+  }
+}
+
+// ---- Loops ----
 
 // An object is called whole just when the loop has every pixel that shows it.
 pub proof fn whole_means_all_inside(buffer: PickBuffer, lasso: Shape, at: Size) {
@@ -140,6 +358,79 @@ pub proof fn whole_means_all_inside(buffer: PickBuffer, lasso: Shape, at: Size) 
     )
   }
 }
+
+// A group is called whole just when the loop has every pixel that shows any of its objects.
+pub proof fn a_whole_group_is_all_inside(buffer: PickBuffer, lasso: Shape, kind: Kind, at: Size) {
+  claim if buffer.enclosed_by_kind(lasso, kind) returns found and found.get(at) is some(group) {
+    group.is_whole() == every y in 0..buffer.height {
+      every x in 0..buffer.width {
+        if buffer.is_shown_at(group.id, x, y) { lasso.covers(x, y) }
+      }
+    }
+  }
+
+  if buffer.enclosed_by_kind(lasso, kind) returns found and found.get(at) is some(group) {
+    count_of_part(
+      buffer.width,
+      buffer.height,
+      (x, y) => lasso.covers(x, y) and buffer.is_shown_at(group.id, x, y),
+      (x, y) => buffer.is_shown_at(group.id, x, y),
+    )
+  }
+}
+
+// No object, and so no pixel, is in two of the ids that a loop lists.
+pub proof fn no_pixel_is_counted_twice(
+  buffer: PickBuffer,
+  lasso: Shape,
+  kind: Kind,
+  object: ObjectId,
+  first: Size,
+  second: Size,
+) {
+  claim if buffer.enclosed_by_kind(lasso, kind) returns found and first < second < found.size {
+    not (buffer.is_in(object, found[first].id) and buffer.is_in(object, found[second].id))
+  }
+
+  if buffer.enclosed_by_kind(lasso, kind) returns found and first < second < found.size {
+    // An object in both would answer as both, and their ids differ.
+    listed_has_its_objects(buffer, found[first], lasso, kind, object)
+    listed_has_its_objects(buffer, found[second], lasso, kind, object)
+  }
+}
+
+// ---- Outlines ----
+
+// A generic function is proved for the types that it's called with, so this covers 32-bit colors.
+pub fn painting_spares_the_selection(
+  buffer: PickBuffer,
+  edit image: [u32],
+  selection: [ObjectId],
+  color: u32,
+  thickness: Pixels,
+) {
+  require image.size == buffer.width * buffer.height
+  claim every y in 0..buffer.height {
+    every x in 0..buffer.width {
+      if buffer.object_at(x, y) is some(id) and selection.has(id) {
+        image[y * buffer.width + x] == (old image)[y * buffer.width + x]
+      }
+    }
+  }
+
+  // Nor does it touch any object in a selected group.
+  claim every y in 0..buffer.height {
+    every x in 0..buffer.width {
+      if any id in selection { buffer.is_shown_at(id, x, y) } {
+        image[y * buffer.width + x] == (old image)[y * buffer.width + x]
+      }
+    }
+  }
+
+  buffer.paint_outline(edit image, selection, color, thickness)
+}
+
+// ---- Covered objects and groups ----
 
 // Wherever a part of the object has a pixel, another object that isn't see-through is over it.
 spec fn Plan.hides(self, id: ObjectId) -> Bool {
@@ -212,154 +503,6 @@ pub proof fn a_covered_object_has_no_pixel(plan: Plan, id: ObjectId) {
   count_is_positive(plan.width, plan.height, (x, y) => plan.shows_object(id, x, y))
 }
 
-// A generic function is proved for the types that it's called with, so this covers 32-bit colors.
-pub fn painting_spares_the_selection(
-  buffer: PickBuffer,
-  edit image: [u32],
-  selection: [ObjectId],
-  color: u32,
-  thickness: Pixels,
-) {
-  require image.size == buffer.width * buffer.height
-  claim every y in 0..buffer.height {
-    every x in 0..buffer.width {
-      if buffer.object_at(x, y) is some(id) and selection.has(id) {
-        image[y * buffer.width + x] == (old image)[y * buffer.width + x]
-      }
-    }
-  }
-
-  // Nor does it touch any object in a selected group.
-  claim every y in 0..buffer.height {
-    every x in 0..buffer.width {
-      if any id in selection { buffer.is_shown_at(id, x, y) } {
-        image[y * buffer.width + x] == (old image)[y * buffer.width + x]
-      }
-    }
-  }
-
-  buffer.paint_outline(edit image, selection, color, thickness)
-}
-
-fn Plan.draw_with(self, groups: [Group]) -> PickBuffer { @draw().with_groups(groups) }
-
-pub proof fn groups_change_no_pixel(buffer: PickBuffer, groups: [Group], x: Int, y: Int) {
-  claim if buffer.with_groups(groups) returns grouped {
-    grouped.object_at(x, y) == buffer.object_at(x, y)
-      and grouped.is_selectable_at(x, y) == buffer.is_selectable_at(x, y)
-  }
-}
-
-pub proof fn groups_move_no_tap(
-  buffer: PickBuffer,
-  groups: [Group],
-  x: Int,
-  y: Int,
-  reach: Pixels,
-  kind: Kind,
-) {
-  claim if buffer.with_groups(groups) returns grouped {
-    grouped.pick(x, y, reach) == buffer.pick(x, y, reach)
-  }
-
-  claim if buffer.with_groups(groups) returns grouped {
-    grouped.pick_by_kind(x, y, reach, kind).map(hit => (hit.x, hit.y))
-      == buffer.pick(x, y, reach).map(hit => (hit.x, hit.y))
-  }
-}
-
-// A tap gives its object or a group of the kind around it, and no such group is further out.
-pub proof fn a_tap_gives_the_outermost(
-  buffer: PickBuffer,
-  x: Int,
-  y: Int,
-  reach: Pixels,
-  kind: Kind,
-  favorites: [ObjectId],
-  group: ObjectId,
-) {
-  claim if buffer.pick(x, y, reach, favorites) is some(plain) {
-    buffer.pick_by_kind(x, y, reach, kind, favorites) is some(hit)
-      and buffer.is_in(plain.id, hit.id)
-      and (hit.id == plain.id or buffer.kind_of(hit.id) == kind)
-      and if buffer.is_in(plain.id, group) and buffer.kind_of(group) == kind {
-        buffer.kind_of(hit.id) == kind and buffer.is_in(group, hit.id)
-      }
-  }
-
-  if buffer.pick(x, y, reach, favorites) is some(plain) {
-    is_outermost(buffer, plain.id, group, kind)
-  }
-}
-
-spec fn Plan.shows_member(self, buffer: PickBuffer, id: ObjectId, x: Int, y: Int) -> Bool {
-  any at, item in @items { buffer.is_in(item.id, id) and @shows(at, x, y) }
-}
-
-pub proof fn a_group_has_its_objects_pixels(plan: Plan, groups: [Group], id: ObjectId) {
-  claim if plan.draw_with(groups) returns buffer {
-    buffer.visible_pixels(id)
-      == count_pixels(plan.width, plan.height, (x, y) => plan.shows_member(buffer, id, x, y))
-  }
-
-  if plan.draw_with(groups) returns buffer {
-    prove every y in 0..plan.height {
-      every x in 0..plan.width {
-        plan.shows_member(buffer, id, x, y) == buffer.is_shown_at(id, x, y)
-      }
-    } by {
-      grouped_shows_plan(plan, groups, x, y)
-    }
-
-    counts_agree(
-      plan.width,
-      plan.height,
-      (x, y) => plan.shows_member(buffer, id, x, y),
-      (x, y) => buffer.is_shown_at(id, x, y),
-    )
-  }
-}
-
-// No object, and so no pixel, is in two of the ids that a loop lists.
-pub proof fn no_pixel_is_counted_twice(
-  buffer: PickBuffer,
-  lasso: Shape,
-  kind: Kind,
-  object: ObjectId,
-  first: Size,
-  second: Size,
-) {
-  claim if buffer.enclosed_by_kind(lasso, kind) returns found and first < second < found.size {
-    not (buffer.is_in(object, found[first].id) and buffer.is_in(object, found[second].id))
-  }
-
-  if buffer.enclosed_by_kind(lasso, kind) returns found and first < second < found.size {
-    // An object in both would answer as both, and their ids differ.
-    listed_has_its_objects(buffer, found[first], lasso, kind, object)
-    listed_has_its_objects(buffer, found[second], lasso, kind, object)
-  }
-}
-
-// A group is called whole just when the loop has every pixel that shows any of its objects.
-pub proof fn a_whole_group_is_all_inside(buffer: PickBuffer, lasso: Shape, kind: Kind, at: Size) {
-  claim if buffer.enclosed_by_kind(lasso, kind) returns found and found.get(at) is some(group) {
-    group.is_whole() == every y in 0..buffer.height {
-      every x in 0..buffer.width {
-        if buffer.is_shown_at(group.id, x, y) { lasso.covers(x, y) }
-      }
-    }
-  }
-
-  if buffer.enclosed_by_kind(lasso, kind) returns found and found.get(at) is some(group) {
-    count_of_part(
-      buffer.width,
-      buffer.height,
-      (x, y) => lasso.covers(x, y) and buffer.is_shown_at(group.id, x, y),
-      (x, y) => buffer.is_shown_at(group.id, x, y),
-    )
-  }
-}
-
 // None of the group's selectable items shows anywhere, though its walls may.
 spec fn Plan.hides_group(self, buffer: PickBuffer, id: ObjectId) -> Bool {
   every y in 0..@height {
@@ -406,134 +549,5 @@ pub proof fn a_hidden_group_is_never_picked(
         listed_is_showing(buffer, each, lasso, kind)
       }
     }
-  }
-}
-
-// However many cabins are favored, one that isn't can still be picked.
-pub proof fn a_direct_hit_beats_favorites(
-  plan: Plan,
-  groups: [Group],
-  at: Size,
-  x: Pixels,
-  y: Pixels,
-  reach: Pixels,
-  favorites: [ObjectId],
-) {
-  require plan.offers(at, x, y)
-  claim if plan.draw_with(groups) returns buffer {
-    buffer.pick(x, y, reach, favorites) == Hit { id: plan.items[at].id, x, y }
-  }
-
-  grouped_shows_plan(plan, groups, x, y)
-}
-
-pub proof fn favorites_never_change_whether_a_tap_finds(
-  buffer: PickBuffer,
-  x: Int,
-  y: Int,
-  reach: Pixels,
-  kind: Kind,
-  favorites: [ObjectId],
-) {
-  claim (buffer.pick(x, y, reach, favorites) is none) == (buffer.pick(x, y, reach) is none)
-  claim (buffer.pick_by_kind(x, y, reach, kind, favorites) is none)
-    == (buffer.pick_by_kind(x, y, reach, kind) is none)
-}
-
-pub proof fn favorites_out_of_reach_change_nothing(
-  buffer: PickBuffer,
-  x: Int,
-  y: Int,
-  reach: Pixels,
-  kind: Kind,
-  favorites: [ObjectId],
-) {
-  require every row in 0..buffer.height {
-    every column in 0..buffer.width {
-      if buffer.is_favored_at(favorites, column, row) {
-        squared_distance(column, row, x, y) > reach * reach
-      }
-    }
-  }
-
-  claim buffer.pick(x, y, reach, favorites) == buffer.pick(x, y, reach)
-  claim buffer.pick_by_kind(x, y, reach, kind, favorites) == buffer.pick_by_kind(x, y, reach, kind)
-}
-
-// Two lists that stand for the same objects give the same tap, whatever their order, repeats or
-// groups, and even if one of them is given to the plan as it was before it had these groups.
-pub proof fn only_the_favored_objects_matter(
-  buffer: PickBuffer,
-  groups: [Group],
-  x: Int,
-  y: Int,
-  reach: Pixels,
-  favorites: [ObjectId],
-  others: [ObjectId],
-) {
-  claim if buffer.with_groups(groups) returns grouped
-      and (every row in 0..buffer.height {
-        every column in 0..buffer.width {
-          grouped.is_favored_at(favorites, column, row) == buffer.is_favored_at(others, column, row)
-        }
-      }) {
-    grouped.pick(x, y, reach, favorites) == buffer.pick(x, y, reach, others)
-  }
-}
-
-// Unless a tap is a direct hit, a favorite in reach gets it a favorite that's at least as near.
-pub proof fn a_favorite_in_reach_wins(
-  plan: Plan,
-  groups: [Group],
-  x: Int,
-  y: Int,
-  reach: Pixels,
-  favorites: [ObjectId],
-  at: Size,
-  column: Pixels,
-  row: Pixels,
-) {
-  require every other in 0..plan.items.size { not plan.offers(other, x, y) }
-  require plan.offers(at, column, row) and squared_distance(column, row, x, y) <= reach * reach
-  claim if plan.draw_with(groups) returns buffer
-      and any id in favorites { buffer.is_in(plan.items[at].id, id) } {
-    buffer.pick(x, y, reach, favorites) is some(hit)
-      and squared_distance(hit.x, hit.y, x, y) <= squared_distance(column, row, x, y)
-      and any id in favorites { buffer.is_in(hit.id, id) }
-  }
-
-  grouped_shows_plan(plan, groups, x, y)
-  grouped_shows_plan(plan, groups, column, row)
-}
-
-proof fn grouped_shows_plan(plan: Plan, groups: [Group], x: Int, y: Int) {
-  claim if plan.draw_with(groups) returns buffer {
-    every at, item in plan.items {
-      if plan.shows(at, x, y) {
-        buffer.object_at(x, y) == item.id
-          and buffer.is_selectable_at(x, y) == (item.role == :selectable)
-      }
-    }
-  }
-
-  claim if plan.draw_with(groups) returns buffer and buffer.object_at(x, y) is some(id) {
-    plan.shows_object(id, x, y)
-  }
-
-  buffer_shows_plan(plan, x, y)
-}
-
-proof fn buffer_shows_plan(plan: Plan, x: Int, y: Int) {
-  claim if plan.draw() returns buffer {
-    every at, item in plan.items {
-      if plan.shows(at, x, y) {
-        buffer.object_at(x, y) == item.id
-          and buffer.is_selectable_at(x, y) == (item.role == :selectable)
-      }
-    }
-  }
-
-  claim if plan.draw() returns buffer and buffer.object_at(x, y) is some(id) {
-    plan.shows_object(id, x, y)
   }
 }
