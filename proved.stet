@@ -36,34 +36,22 @@ spec fn Plan.offers(self, at: Int, x: Int, y: Int) -> Bool {
 
 // ---- Drawing ----
 
-proof fn buffer_shows_plan(plan: Plan, x: Int, y: Int) {
-  claim if plan.draw() returns buffer {
-    every at, item in plan.items {
-      if plan.shows(at, x, y) {
-        buffer.object_at(x, y) == item.id
-          and buffer.is_selectable_at(x, y) == (item.role == :selectable)
-      }
+// The buffer's pixel has the id and role of the item that shows there, and is empty if none does.
+spec fn Plan.agrees_with(self, buffer: PickBuffer, x: Int, y: Int) -> Bool {
+  (every at, item in @items {
+    if @shows(at, x, y) {
+      buffer.object_at(x, y) == item.id
+        and buffer.is_selectable_at(x, y) == (item.role == :selectable)
     }
-  }
+  }) and if buffer.object_at(x, y) is some(id) { @shows_object(id, x, y) }
+}
 
-  claim if plan.draw() returns buffer and buffer.object_at(x, y) is some(id) {
-    plan.shows_object(id, x, y)
-  }
+proof fn buffer_shows_plan(plan: Plan, x: Int, y: Int) {
+  claim if plan.draw() returns buffer { plan.agrees_with(buffer, x, y) }
 }
 
 proof fn grouped_shows_plan(plan: Plan, groups: [Group], x: Int, y: Int) {
-  claim if plan.draw_with(groups) returns buffer {
-    every at, item in plan.items {
-      if plan.shows(at, x, y) {
-        buffer.object_at(x, y) == item.id
-          and buffer.is_selectable_at(x, y) == (item.role == :selectable)
-      }
-    }
-  }
-
-  claim if plan.draw_with(groups) returns buffer and buffer.object_at(x, y) is some(id) {
-    plan.shows_object(id, x, y)
-  }
+  claim if plan.draw_with(groups) returns buffer { plan.agrees_with(buffer, x, y) }
 
   buffer_shows_plan(plan, x, y)
 }
@@ -123,15 +111,8 @@ pub proof fn a_group_has_its_objects_pixels(plan: Plan, groups: [Group], id: Obj
 
 // ---- Taps ----
 
-pub proof fn a_direct_hit_wins(plan: Plan, at: Size, x: Pixels, y: Pixels, reach: Pixels) {
-  require plan.offers(at, x, y)
-  claim if plan.draw() returns buffer {
-    buffer.pick(x, y, reach) == Hit { id: plan.items[at].id, x, y }
-  }
-}
-
-// However many cabins are favored, one that isn't can still be picked.
-pub proof fn a_direct_hit_beats_favorites(
+// However many cabins are favored, one that isn't can still be picked, with groups or without.
+pub proof fn a_direct_hit_wins(
   plan: Plan,
   groups: [Group],
   at: Size,
@@ -141,10 +122,13 @@ pub proof fn a_direct_hit_beats_favorites(
   favorites: [ObjectId],
 ) {
   require plan.offers(at, x, y)
-  claim if plan.draw_with(groups) returns buffer {
-    buffer.pick(x, y, reach, favorites) == Hit { id: plan.items[at].id, x, y }
-  }
 
+  spec hit = Hit { id: plan.items[at].id, x, y }
+
+  claim if plan.draw() returns buffer { buffer.pick(x, y, reach, favorites) == hit }
+  claim if plan.draw_with(groups) returns buffer { buffer.pick(x, y, reach, favorites) == hit }
+
+  buffer_shows_plan(plan, x, y)
   grouped_shows_plan(plan, groups, x, y)
 }
 
