@@ -88,7 +88,7 @@ test "fewer than three corners cover nothing" {
 
 const probe = Point { x: 0.5 + F64(2).powi(-16), y: 0.5 + F64(2).powi(-28) }
 
-test "a center is on an edge if it's within 2^-16 across, or 2^-28 down" {
+test "a pixel's probe is exactly 2^-16 to the right of its center, and 2^-28 below it" {
   expect picture(:rect(probe.x, 0, 1, 1), 2, 1) == "#."
   expect picture(:rect(probe.x.nextafter(1), 0, 1, 1), 2, 1) == ".#"
   expect picture(:rect(0, probe.y, 1, 1), 1, 2) == "# ."

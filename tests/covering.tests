@@ -3,9 +3,11 @@
 // The claims and the plain picture say what's covered one point at a time. These tests' answers
 // don't depend on any such rule, since their shapes are known to be covered from how they were
 // built.
-import deckpick { Item, PickBuffer, Point, Shape }
+import deckpick { Group, Hit, Item, PickBuffer, Point, Role, Shape }
 import math { tau }
 import random { Rng }
+
+import ./plans { rect }
 
 fn zoomed(corners: [(F64, F64)], zoom: F64) -> Shape {
   :polygon(corners.map(((x, y)) => Point { x: x * zoom, y: y * zoom }))
@@ -32,6 +34,79 @@ test "an icon whose corners touch a pillar's rim can't be picked through the pil
   ])
 
   expect buffer.pick(10, 10, 8) is none and buffer.visible_pixels(1) == 0
+}
+
+fn polygon(id: Int, corners: [(F64, F64)], role: Role = :selectable) -> Item {
+  Item { id, shape: :polygon(corners.map(((x, y)) => Point { x, y })), role }
+}
+
+// The cover's top side drops 1 pixel in 4,000, which takes it within a hair of some pixel's probe.
+fn under_long_cover(items: [Item]) -> PickBuffer {
+  cover = polygon(9, [(0.5, 10), (4000.5, 11), (4000.5, 30), (0.5, 30)], :solid)
+  PickBuffer(3840, 2160, items + [cover])
+}
+
+fn flush_cabin() -> Item {
+  polygon(1, [(1963.5, 10.49075), (2003.5, 10.50075), (2003.5, 25), (1963.5, 25)])
+}
+
+test "a cabin doesn't show along a nearly level side of its cover" {
+  buffer = under_long_cover([flush_cabin()])
+  expect buffer.visible_pixels(1) == 0 and buffer.pick(2000, 18, 8) is none
+}
+
+test "nor is it found through its group, by a loop or by an outline" {
+  buffer = under_long_cover([flush_cabin()]).with_groups([Group { id: 101, kind: 1, members: [1] }])
+  expect buffer.visible_pixels(101) == 0 and buffer.pick_by_kind(2000, 18, 8, 1) is none
+  expect buffer.enclosed_by(:rect(1900, 0, 200, 40)).is_empty()
+  expect buffer.enclosed_by_kind(:rect(1900, 0, 200, 40), 1).is_empty()
+  expect buffer.outline([1]).is_empty()
+}
+
+test "a cabin doesn't show where two covers meet" {
+  buffer = under_long_cover([
+    rect(1, 1990, 5, 12, 10),
+    polygon(8, [(1963.5, 0), (2003.5, 0), (2003.5, 10.50075), (1963.5, 10.49075)], :solid),
+  ])
+
+  expect buffer.visible_pixels(1) == 0 and buffer.pick(2000, 18, 8) is none
+}
+
+test "a cabin doesn't show along an ordinary slope" {
+  buffer = PickBuffer(60, 60, [
+    polygon(1, [(20, 19.4499984779), (41, 21.5499984779), (41, 35), (20, 35)]),
+    polygon(9, [(0, 17.4499984779), (60, 23.4499984779), (60, 50), (0, 50)], :solid),
+  ])
+
+  expect buffer.visible_pixels(1) == 0 and buffer.pick(30, 25, 20) is none
+}
+
+// Here the view's own rounding leaves slivers, which are far too thin to reach a probe.
+test "cabins all along a nearly level side stay covered in ordinary views" {
+  length = each(4000.0, 4100.0, 4200.0)
+  pan = each(0.0, 0.5)
+  for percent in 50..=150 {
+    zoom = F64(percent) / 100.0
+    cabins = List.filled_by(100, i => strip(1, F64(40 * i), F64(40 * i + 40), length, zoom, pan))
+    buffer = PickBuffer(3840, 50, cabins + [strip(9, 0, length, length, zoom, pan)])
+    expect buffer.visible_pixels(1) == 0 and buffer.visible_pixels(9) > 0
+  }
+}
+
+// Its top side is on a line that drops 1 pixel in `length`.
+fn strip(id: Int, left: F64, right: F64, length: F64, zoom: F64, pan: F64) -> Item {
+  corners = [
+    (left, 10.0 + left / length),
+    (right, 10.0 + right / length),
+    (right, 30.0),
+    (left, 30.0),
+  ]
+  polygon(id, corners.map(((x, y)) => (x * zoom + pan, y * zoom + pan)))
+}
+
+test "a cabin that sticks out by one pixel can be picked" {
+  buffer = under_long_cover([rect(1, 1960, 9, 1, 16)])
+  expect buffer.visible_pixels(1) == 1 and buffer.pick(1960, 12, 8) == Hit { id: 1, x: 1960, y: 9 }
 }
 
 test "what a plan covers stays covered, at any pan, zoom or angle" (seed: u32) {

@@ -10,6 +10,14 @@ test "later shapes cover earlier ones" {
   expect buffer.visible_pixels(7) == 90 and buffer.visible_pixels(0) == 20
 }
 
+test "a center on a left or top edge is inside, and one on a right or bottom edge isn't" {
+  circle = Item { id: 2, shape: :circle(20.5, 10.5, 5) }
+  buffer = PickBuffer(30, 20, [rect(1, 2.5, 2.5, 3, 2), circle])
+  expect buffer.visible_pixels(1) == 6 and buffer.visible_pixels(2) == 75
+  for (x, y, id) in [(2, 2, 1), (15, 10, 2), (20, 5, 2)] { expect buffer.pick(x, y, 0)?.id == id }
+  for (x, y) in [(5, 2), (25, 10), (20, 15)] { expect buffer.pick(x, y, 0) is none }
+}
+
 test "overlapping parts of one object are counted once" {
   expect PickBuffer(9, 9, [rect(1, 0, 0, 4, 4), rect(1, 2, 2, 4, 4)]).visible_pixels(1) == 28
 }
