@@ -1,5 +1,7 @@
 // A ship with more cabins than any afloat, and all of its decks on one 4K screen.
-import deckpick { Group, Item, ObjectId, Point, Shape }
+import deckpick { Group, Item, ObjectId }
+
+import ../tests/polygons { polygon }
 
 pub const width = 3840
 pub const height = 2160
@@ -71,5 +73,3 @@ fn hull(y: F64) -> Item {
   shape = polygon([(20, y + 2), (3500, y + 2), (3830, y + 54), (3500, y + 106), (20, y + 106)])
   Item { id: hull_id, shape, role: :solid }
 }
-
-pub fn polygon(corners: [(F64, F64)]) -> Shape { :polygon(corners.map(((x, y)) => Point { x, y })) }

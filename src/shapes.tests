@@ -1,3 +1,5 @@
+import ../tests/polygons { polygon, ring }
+
 // Draws a shape as rows of text with a space between them. A pixel that's visited twice shows as 2.
 fn picture(shape: Shape, width: Pixels, height: Pixels) -> Text {
   figure = Figure.new(shape, Bounds.of_size(width, height))
@@ -53,23 +55,21 @@ test "numbers that can't be drawn are refused" {
   expect picture(:rect(bad, 0, 1, 1), 1, 1) fails :out_of_range
   expect picture(:rect(0, 0, 1, bad), 1, 1) fails :out_of_range
   expect picture(:circle(0, 0, bad.abs()), 1, 1) fails :out_of_range
-  expect picture(:polygon(ring([(0, 0), (0, bad), (1, 1)])), 1, 1) fails :out_of_range
+  expect picture(polygon([(0, 0), (0, bad), (1, 1)]), 1, 1) fails :out_of_range
   expect picture(:circle(0, 0, -1), 1, 1) fails :negative_radius
 }
 
-fn ring(corners: [(F64, F64)]) -> List<Point> { corners.map(((x, y)) => Point { x, y }) }
-
 test "triangles that share an edge split its pixels between them" {
-  expect picture(:polygon(ring([(0, 0), (3, 0), (3, 3)])), 3, 3) == "### .## ..#"
-  expect picture(:polygon(ring([(0, 0), (0, 3), (3, 3)])), 3, 3) == "... #.. ##."
+  expect picture(polygon([(0, 0), (3, 0), (3, 3)]), 3, 3) == "### .## ..#"
+  expect picture(polygon([(0, 0), (0, 3), (3, 3)]), 3, 3) == "... #.. ##."
 }
 
 test "the longest edge is placed exactly" {
-  expect picture(:polygon(ring([(-4e6, -4e6), (4e6, -4e6), (4e6, 4e6)])), 3, 3) == "### .## ..#"
+  expect picture(polygon([(-4e6, -4e6), (4e6, -4e6), (4e6, 4e6)]), 3, 3) == "### .## ..#"
 }
 
 test "a polygon may cross itself or go around twice" {
-  expect picture(:polygon(ring([(0, 0), (6, 3), (6, 0), (0, 3)])), 6, 3) == "#....# ###### #....#"
+  expect picture(polygon([(0, 0), (6, 3), (6, 0), (0, 3)]), 6, 3) == "#....# ###### #....#"
   square = ring([(0, 0), (2, 0), (2, 2), (0, 2)])
   expect picture(:polygon(square + square), 3, 2) == "##. ##."
 }
@@ -101,7 +101,7 @@ test "a shape has a probe that it reaches by a hair, and not one that it misses 
   for (shift, mark) in [(-tiny, "."), (0.0, "."), (tiny, "#")] {
     expect picture(:rect(shift, 0, x, 1), 1, 1) == mark
     expect picture(:rect(0, shift, 1, y), 1, 1) == mark
-    expect picture(:polygon(ring([(shift, 0), (2 * x, 2 * y), (0, 2 * y)])), 1, 1) == mark
+    expect picture(polygon([(shift, 0), (2 * x, 2 * y), (0, 2 * y)]), 1, 1) == mark
     expect picture(:circle(shift, y, x), 1, 1) == mark
   }
 }
@@ -113,5 +113,5 @@ test "a probe on a circle's rim is inside if it's to the left of the center" {
 
 test "a side that's all but level crosses a row where it should" {
   (above, below) = (probe.y.nextafter(0), probe.y.nextafter(1))
-  expect picture(:polygon(ring([(0, above), (10, below), (10, 1), (0, 1)])), 10, 1) == "#####....."
+  expect picture(polygon([(0, above), (10, below), (10, 1), (0, 1)]), 10, 1) == "#####....."
 }

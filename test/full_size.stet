@@ -2,6 +2,7 @@
 import deckpick { Enclosed, Group, Hit, Item, ObjectId, PickBuffer, Point }
 
 import ../bench/ship
+import ../tests/polygons { polygon }
 
 fn main() {
   check_ship()
@@ -156,11 +157,11 @@ fn check_many_objects() {
 fn check_close_calls() {
   (x, y) = (0.5 + F64(2).powi(-16), 0.5 + F64(2).powi(-28))
   (above, below) = (y.nextafter(0), y.nextafter(1))
-  wedge = ship.polygon([(-2e6, above), (4e6, below), (4e6, 1), (-2e6, 1)])
+  wedge = polygon([(-2e6, above), (4e6, below), (4e6, 1), (-2e6, 1)])
   widest = PickBuffer(4_000_000, 1, [Item { id: 1, shape: wedge }])
   check(widest.visible_pixels(1) == 1_000_000, "a long side that's all but level")
 
-  column = ship.polygon([(x, 0), (x + 1.0, 0), (x + 1.0, 4e6), (x, 4e6)])
+  column = polygon([(x, 0), (x + 1.0, 0), (x + 1.0, 4e6), (x, 4e6)])
   tall = PickBuffer(2, 400_000, [Item { id: 1, shape: column }])
   check(tall.visible_pixels(1) == 400_000 and tall.object_at(0, 399_999) == 1, "sides on probes")
 }

@@ -3,14 +3,15 @@
 // The claims and the plain picture say what's covered one point at a time. These tests' answers
 // don't depend on any such rule, since their shapes are known to be covered from how they were
 // built.
-import deckpick { Group, Hit, Item, PickBuffer, Point, Role, Shape }
+import deckpick { Group, Hit, Item, PickBuffer, Point, Shape }
 import math { tau }
 import random { Rng }
 
 import ./plans { rect }
+import ./polygons { polygon }
 
-fn zoomed(corners: [(F64, F64)], zoom: F64) -> Shape {
-  :polygon(corners.map(((x, y)) => Point { x: x * zoom, y: y * zoom }))
+fn zoomed(corners: [(F64, F64)], zoom: F64, pan: F64 = 0) -> Shape {
+  polygon(corners.map(((x, y)) => (x * zoom + pan, y * zoom + pan)))
 }
 
 test "cabins along a slanted hull can't be picked through their cover, at any zoom" {
@@ -27,7 +28,7 @@ test "cabins along a slanted hull can't be picked through their cover, at any zo
 }
 
 test "an icon whose corners touch a pillar's rim can't be picked through the pillar" {
-  diamond = zoomed([(5.5, 10.5), (10.5, 5.5), (15.5, 10.5), (10.5, 15.5)], 1)
+  diamond = polygon([(5.5, 10.5), (10.5, 5.5), (15.5, 10.5), (10.5, 15.5)])
   buffer = PickBuffer(20, 20, [
     Item { id: 1, shape: each(diamond, Shape.rect(7.5, 6.5, 6, 8)) },
     Item { id: 9, shape: :circle(10.5, 10.5, 5), role: :solid },
@@ -36,18 +37,22 @@ test "an icon whose corners touch a pillar's rim can't be picked through the pil
   expect buffer.pick(10, 10, 8) is none and buffer.visible_pixels(1) == 0
 }
 
-fn polygon(id: Int, corners: [(F64, F64)], role: Role = :selectable) -> Item {
-  Item { id, shape: :polygon(corners.map(((x, y)) => Point { x, y })), role }
-}
-
 // The cover's top side drops 1 pixel in 4,000, which takes it within a hair of some pixel's probe.
 fn under_long_cover(items: [Item]) -> PickBuffer {
-  cover = polygon(9, [(0.5, 10), (4000.5, 11), (4000.5, 30), (0.5, 30)], :solid)
+  cover = Item {
+    id: 9,
+    shape: polygon([(0.5, 10), (4000.5, 11), (4000.5, 30), (0.5, 30)]),
+    role: :solid,
+  }
+
   PickBuffer(3840, 2160, items + [cover])
 }
 
 fn flush_cabin() -> Item {
-  polygon(1, [(1963.5, 10.49075), (2003.5, 10.50075), (2003.5, 25), (1963.5, 25)])
+  Item {
+    id: 1,
+    shape: polygon([(1963.5, 10.49075), (2003.5, 10.50075), (2003.5, 25), (1963.5, 25)]),
+  }
 }
 
 test "a cabin doesn't show along a nearly level side of its cover" {
@@ -66,7 +71,11 @@ test "nor is it found through its group, by a loop or by an outline" {
 test "a cabin doesn't show where two covers meet" {
   buffer = under_long_cover([
     rect(1, 1990, 5, 12, 10),
-    polygon(8, [(1963.5, 0), (2003.5, 0), (2003.5, 10.50075), (1963.5, 10.49075)], :solid),
+    Item {
+      id: 8,
+      shape: polygon([(1963.5, 0), (2003.5, 0), (2003.5, 10.50075), (1963.5, 10.49075)]),
+      role: :solid,
+    },
   ])
 
   expect buffer.visible_pixels(1) == 0 and buffer.pick(2000, 18, 8) is none
@@ -74,8 +83,12 @@ test "a cabin doesn't show where two covers meet" {
 
 test "a cabin doesn't show along an ordinary slope" {
   buffer = PickBuffer(60, 60, [
-    polygon(1, [(20, 19.4499984779), (41, 21.5499984779), (41, 35), (20, 35)]),
-    polygon(9, [(0, 17.4499984779), (60, 23.4499984779), (60, 50), (0, 50)], :solid),
+    Item { id: 1, shape: polygon([(20, 19.4499984779), (41, 21.5499984779), (41, 35), (20, 35)]) },
+    Item {
+      id: 9,
+      shape: polygon([(0, 17.4499984779), (60, 23.4499984779), (60, 50), (0, 50)]),
+      role: :solid,
+    },
   ])
 
   expect buffer.visible_pixels(1) == 0 and buffer.pick(30, 25, 20) is none
@@ -101,7 +114,7 @@ fn strip(id: Int, left: F64, right: F64, length: F64, zoom: F64, pan: F64) -> It
     (right, 30.0),
     (left, 30.0),
   ]
-  polygon(id, corners.map(((x, y)) => (x * zoom + pan, y * zoom + pan)))
+  Item { id, shape: zoomed(corners, zoom, pan) }
 }
 
 test "a cabin that sticks out by one pixel can be picked" {

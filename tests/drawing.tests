@@ -1,7 +1,8 @@
-import deckpick { Item, PickBuffer, PlanError, Point }
+import deckpick { Item, PickBuffer, PlanError }
 import random
 
 import ./plans { id_count, random_plan, rect }
+import ./polygons { polygon }
 
 test "later shapes cover earlier ones" {
   buffer = PickBuffer(20, 10, [rect(7, 0, 0, 10, 10), rect(0, 8, 0, 4, 5, :solid)])
@@ -56,10 +57,10 @@ test "an item that's out of range gets the plan refused, even far off the buffer
 }
 
 test "a polygon with two corners has no pixel, and is only refused for a bad coordinate" {
-  line = Item { id: 1, shape: :polygon([Point { x: 1, y: 1 }, Point { x: 5, y: 5 }]) }
+  line = Item { id: 1, shape: polygon([(1, 1), (5, 5)]) }
   expect PickBuffer(200, 100, [line]).visible_pixels(1) == 0
 
-  bad = Item { id: 1, shape: :polygon([Point { x: 1, y: 1 }, Point { x: F64.nan(), y: 5 }]) }
+  bad = Item { id: 1, shape: polygon([(1, 1), (F64.nan(), 5)]) }
   expect PickBuffer(200, 100, [bad]) fails :bad_shape(1, :out_of_range)
 }
 

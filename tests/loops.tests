@@ -1,7 +1,8 @@
-import deckpick { Enclosed, PickBuffer, Point, Shape }
+import deckpick { Enclosed, PickBuffer }
 import random
 
 import ./plans { random_plan, random_shape, rect }
+import ./polygons { polygon }
 
 // Three cabins in a row. A pillar hides 4 pixels of the first.
 fn cabins() -> PickBuffer {
@@ -12,8 +13,6 @@ fn cabins() -> PickBuffer {
   ]
   PickBuffer(30, 10, rooms + [rect(9, 4, 4, 2, 2, :solid)])
 }
-
-fn drag(positions: [(F64, F64)]) -> Shape { :polygon(positions.map(((x, y)) => Point { x, y })) }
 
 test "a loop reports whole and cut cabins, and no pillars" {
   found = cabins().enclosed_by(:rect(13, 12, -20, -20))
@@ -38,7 +37,7 @@ test "a cabin that's mostly off the buffer is whole if the loop has the rest" {
 
 test "circling twice counts each pixel once" {
   lap = [(10.0, 0.0), (20.0, 0.0), (20.0, 10.0), (10.0, 10.0)]
-  expect cabins().enclosed_by(drag(lap.repeat(2)))
+  expect cabins().enclosed_by(polygon(lap.repeat(2)))
     == [Enclosed { id: 2, pixels_inside: 100, visible_pixels: 100 }]
 }
 
@@ -46,18 +45,18 @@ test "circling a cabin again drops it, but only if the second lap goes the other
   buffer = PickBuffer(200, 100, [rect(1, 40, 30, 40, 30)])
   first: List<(F64, F64)> = [(0, 0), (120, 0), (120, 90), (0, 90), (0, 0)]
   other_way: List<(F64, F64)> = [(20, 20), (20, 70), (100, 70), (100, 20), (20, 20)]
-  expect buffer.enclosed_by(drag(first + other_way)).is_empty()
-  expect buffer.enclosed_by(drag(first + other_way.reversed()))
+  expect buffer.enclosed_by(polygon(first + other_way)).is_empty()
+  expect buffer.enclosed_by(polygon(first + other_way.reversed()))
     == [Enclosed { id: 1, pixels_inside: 1200, visible_pixels: 1200 }]
 }
 
 test "a drag that has only just begun encloses nothing" {
   positions = [(5.0, 5.0), (25.0, 6.0)]
-  expect cabins().enclosed_by(drag(positions[..each(0..3)])).is_empty()
+  expect cabins().enclosed_by(polygon(positions[..each(0..3)])).is_empty()
 }
 
 test "a loop with a position that isn't a number is refused" {
-  expect cabins().enclosed_by(drag([(0, 0), (9, 0), (F64.nan(), 9)])) fails :out_of_range
+  expect cabins().enclosed_by(polygon([(0, 0), (9, 0), (F64.nan(), 9)])) fails :out_of_range
 }
 
 test "loops agree with asking about every pixel" (seed: u32) {
