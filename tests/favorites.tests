@@ -1,26 +1,7 @@
-import deckpick { Group, Hit, Item, ObjectId, PickBuffer }
+import deckpick { Hit, PickBuffer }
 import random
 
-import ./plans { group_id_count, random_grouped, rect }
-
-// A suite of two cabins with a wall between them, then a label and a lift, and any more in front.
-fn deck(more: [Item] = []) -> PickBuffer {
-  items: List<Item> = [
-    rect(11, 2, 2, 8, 6),
-    rect(21, 11, 2, 8, 6),
-    rect(13, 10, 2, 1, 6, :solid),
-    rect(12, 5, 4, 2, 2),
-    rect(22, 14, 7, 2, 2),
-    rect(30, 22, 3, 3, 3),
-    rect(50, 19, 2, 3, 6, :see_through),
-  ]
-
-  PickBuffer(30, 10, items + more).with_groups([
-    Group { id: 101, kind: 1, members: [11, 12, 13] },
-    Group { id: 102, kind: 1, members: [21, 22] },
-    Group { id: 500, kind: 2, members: [101, 102] },
-  ])
-}
+import ./plans { deck, group_id_count, random_grouped, rect }
 
 const lift = Hit { id: 30, x: 22, y: 4 }
 
@@ -51,7 +32,7 @@ test "a group stands for its selectable objects, and not for its wall" {
 }
 
 test "a favorite that's solid, see-through or absent adds nothing" {
-  expect deck().pick(21, 4, 30, favorites: [13, 50, 99]) == lift
+  expect deck().pick(21, 4, 30, favorites: [13, 50, 98, 99]) == lift
 }
 
 test "a favorite that's covered or off the buffer adds nothing" {

@@ -1,53 +1,35 @@
-import deckpick { Enclosed, Group, GroupError, Hit, Item, ObjectId, PickBuffer, Shape }
+import deckpick { Enclosed, Group, GroupError, Hit, ObjectId, PickBuffer, Shape }
 import random
 
 import ./plain { groups_around }
-import ./plans { group_id_count, random_grouped, random_groups, random_plan, random_shape, rect }
+import ./plans {
+  deck, deck_groups, deck_items, group_id_count, random_grouped, random_groups, random_plan,
+  random_shape, rect,
+}
 
 fn group(id: ObjectId, kind: Int, take members: List<ObjectId>) -> Group {
   Group { id, kind, members }
 }
 
-// Two cabins and a lift. The first has a wall, an icon and a label, and the second has a door.
-fn items() -> List<Item> {
-  [
-    rect(11, 2, 2, 8, 6),
-    rect(21, 11, 2, 8, 6),
-    rect(13, 10, 2, 1, 6, :solid),
-    rect(12, 5, 4, 2, 2),
-    rect(22, 14, 7, 2, 2),
-    rect(30, 22, 3, 3, 3),
-    rect(101, 2, 2, 8, 6, :see_through),
-  ]
-}
-
-fn groups() -> List<Group> {
-  [group(500, 2, [101, 102]), group(101, 1, [11, 12, 13]), group(102, 1, [21, 22, 22, 99])]
-}
-
-fn suite(more: [Group] = []) -> PickBuffer {
-  PickBuffer(30, 10, items()).with_groups(groups() + more)
-}
-
-// The same, with a solid cover over the first cabin's floor, at this place in the stack.
-fn covered_suite(level: Size) -> PickBuffer {
-  var covered = items()
+// The deck, with a solid cover over the first cabin's floor, at this place in the stack.
+fn covered_deck(level: Size) -> PickBuffer {
+  var covered = deck_items()
   covered.insert(level, rect(40, 2, 2, 8, 6, :solid))
-  PickBuffer(30, 10, covered).with_groups(groups())
+  PickBuffer(30, 10, covered).with_groups(deck_groups())
 }
 
-const in_front = 7
+const in_front = 8
 const under_icon = 3
 
 test "any id can be asked for its kind and its group" {
-  buffer = suite()
+  buffer = deck()
   expect [101, 500, 12, 99].map(id => buffer.kind_of(id)) == [1, 2, none, none]
   expect [12, 101, 99, 500, 30].map(id => buffer.group_of(id)) == [101, 500, 102, none, none]
   expect buffer.object_at(5, 4) == 12
 }
 
 test "new groups take the place of the old" {
-  buffer = suite().with_groups([group(101, 3, [30])])
+  buffer = deck().with_groups([group(101, 3, [30])])
   expect buffer.kind_of(101) == 3 and buffer.kind_of(500) is none
   expect buffer.group_of(30) == 101 and buffer.group_of(12) is none
   expect buffer.visible_pixels(101) == 9 and buffer.visible_pixels(500) == 0
@@ -55,7 +37,7 @@ test "new groups take the place of the old" {
 
 test "a group can't have the id of an object or of another group" {
   id = each(30, 13, 102)
-  expect suite([group(id, 1, [])]) fails GroupError.id_taken(id)
+  expect deck(groups: [group(id, 1, [])]) fails GroupError.id_taken(id)
 }
 
 test "an object's id is taken even if it's off the buffer, but the background has none" {
@@ -66,12 +48,12 @@ test "an object's id is taken even if it's off the buffer, but the background ha
 
 test "two groups can't list the same id, even an absent one" {
   id = each(22, 99, 101)
-  expect suite([group(103, 1, [id])]) fails GroupError.in_two_groups(id)
+  expect deck(groups: [group(103, 1, [id])]) fails GroupError.in_two_groups(id)
 }
 
 test "a group can't be inside itself, and one that hangs from the cycle isn't blamed" {
-  expect suite([group(7, 1, [7])]) fails :inside_itself(7)
-  expect suite([group(7, 1, [8]), group(8, 1, [7, 500])]) fails :inside_itself(7 | 8)
+  expect deck(groups: [group(7, 1, [7])]) fails :inside_itself(7)
+  expect deck(groups: [group(7, 1, [8]), group(8, 1, [7, 500])]) fails :inside_itself(7 | 8)
 }
 
 test "a refusal gives its reason and the id" {
@@ -121,11 +103,11 @@ test "groups are refused just when a plain search finds the fault" (seed: u32) {
 }
 
 test "a group has the visible pixels of all its objects, solid ones too" {
-  buffer = suite([group(700, 1, [])])
+  buffer = deck(groups: [group(700, 1, [])])
   expect [11, 12, 101, 102, 500, 99, 700].map(id => buffer.visible_pixels(id))
     == [44, 4, 54, 50, 104, 0, 0]
-  expect covered_suite(in_front).visible_pixels(101) == 6
-  expect covered_suite(under_icon).visible_pixels(101) == 10
+  expect covered_deck(in_front).visible_pixels(101) == 6
+  expect covered_deck(under_icon).visible_pixels(101) == 10
 }
 
 test "groups' counts agree with asking about every pixel" (seed: u32) {
@@ -137,22 +119,22 @@ test "groups' counts agree with asking about every pixel" (seed: u32) {
 }
 
 // The pixels that painting an outline changes, in reading order.
-fn painted(selection: [ObjectId]) -> List<(Int, Int)> {
+fn outline_pixels(selection: [ObjectId]) -> List<(Int, Int)> {
   var image = List.filled(30 * 10, false)
-  suite().paint_outline(edit image, selection, true)
+  deck().paint_outline(edit image, selection, true)
   List.filled_by(image.size, at => (at % 30, at / 30)).filter(((x, y)) => image[y * 30 + x])
 }
 
 test "a group is outlined as one, and not over its own icon" {
-  cabin = painted([101])
+  cabin = outline_pixels([101])
   expect cabin.size == 34
   expect cabin.all(((x, y)) => 1 <= x <= 11 and 1 <= y <= 8 and (x is 1 | 11 or y is 1 | 8))
-  expect painted([101, 12]) == cabin
-  expect painted([500]).size == 52
+  expect outline_pixels([101, 12]) == cabin
+  expect outline_pixels([500]).size == 52
 }
 
 test "a member is still outlined alone" {
-  floor = painted([11])
+  floor = outline_pixels([11])
   expect floor.size == 36 and floor.count(((x, y)) => x is 5 | 6 and y is 4 | 5) == 4
 }
 
@@ -166,7 +148,7 @@ test "outlines of groups and objects agree with stamping around every pixel" (se
 }
 
 test "a tap gives the group of the kind that's asked for, or else the object" {
-  buffer = suite()
+  buffer = deck()
   expect buffer.pick(5, 4, 0) == Hit { id: 12, x: 5, y: 4 }
   for (kind, id) in [(1, 101), (2, 500), (7, 12)] {
     expect buffer.pick_by_kind(5, 4, 0, kind) == Hit { id, x: 5, y: 4 }
@@ -176,17 +158,17 @@ test "a tap gives the group of the kind that's asked for, or else the object" {
 }
 
 test "a group's wall can't be tapped, and a tie is still between objects" {
-  expect suite().pick_by_kind(10, 4, 0, kind: 1) is none
-  expect suite().pick_by_kind(10, 4, 2, kind: 1) == Hit { id: 102, x: 11, y: 4 }
+  expect deck().pick_by_kind(10, 4, 0, kind: 1) is none
+  expect deck().pick_by_kind(10, 4, 2, kind: 1) == Hit { id: 102, x: 11, y: 4 }
 }
 
 test "a group can only be tapped where a selectable object of it shows" {
-  expect covered_suite(in_front).pick_by_kind(5, 4, 8, kind: 1) == Hit { id: 102, x: 11, y: 4 }
-  expect covered_suite(under_icon).pick_by_kind(5, 4, 8, kind: 1) == Hit { id: 101, x: 5, y: 4 }
+  expect covered_deck(in_front).pick_by_kind(5, 4, 8, kind: 1) == Hit { id: 102, x: 11, y: 4 }
+  expect covered_deck(under_icon).pick_by_kind(5, 4, 8, kind: 1) == Hit { id: 101, x: 5, y: 4 }
 }
 
 test "a tap gives the outermost group of its kind" {
-  buffer = suite([group(600, 1, [500])])
+  buffer = deck(groups: [group(600, 1, [500])])
   expect [1, 2].map(kind => buffer.pick_by_kind(5, 4, 0, kind)?.id) == [600, 500]
 }
 
@@ -210,12 +192,12 @@ fn counts(found: [Enclosed]) -> Text {
 }
 
 test "a loop by kind lists groups, and the objects that are in none" {
-  found = suite().enclosed_by_kind(everything, 1)
+  found = deck().enclosed_by_kind(everything, 1)
   expect counts(found) == "30 9/9, 101 54/54, 102 50/50" and found.all(one => one.is_whole())
 }
 
 test "a wall in the loop counts for its group, but doesn't get it listed" {
-  (buffer, wall, strip) = (suite(), Shape.rect(10, 0, 1, 10), Shape.rect(10, 0, 3, 10))
+  (buffer, wall, strip) = (deck(), Shape.rect(10, 0, 1, 10), Shape.rect(10, 0, 3, 10))
   expect counts(buffer.enclosed_by(strip)) == "21 12/46"
   expect counts(buffer.enclosed_by_kind(strip, 1)) == "102 12/50"
   expect counts(buffer.enclosed_by_kind(strip, 2)) == "500 18/104"
@@ -223,13 +205,13 @@ test "a wall in the loop counts for its group, but doesn't get it listed" {
 }
 
 test "a loop only lists a group if a selectable object of it shows" {
-  expect counts(covered_suite(in_front).enclosed_by_kind(everything, 1)) == "30 9/9, 102 50/50"
-  expect counts(covered_suite(under_icon).enclosed_by_kind(everything, 1))
+  expect counts(covered_deck(in_front).enclosed_by_kind(everything, 1)) == "30 9/9, 102 50/50"
+  expect counts(covered_deck(under_icon).enclosed_by_kind(everything, 1))
     == "30 9/9, 101 10/10, 102 50/50"
 }
 
 test "a loop lists just the outermost group of its kind" {
-  buffer = suite([group(600, 1, [500])])
+  buffer = deck(groups: [group(600, 1, [500])])
   expect counts(buffer.enclosed_by_kind(everything, 1)) == "30 9/9, 600 104/104"
 }
 
@@ -239,7 +221,7 @@ test "an object numbered 0 brings none of the background into its group" {
 }
 
 test "a bad loop is refused by kind too" {
-  expect suite().enclosed_by_kind(:rect(F64.nan(), 0, 1, 1), 1) fails :out_of_range
+  expect deck().enclosed_by_kind(:rect(F64.nan(), 0, 1, 1), 1) fails :out_of_range
 }
 
 test "loops with groups agree with asking about every pixel" (seed: u32) {

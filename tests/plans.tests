@@ -15,6 +15,36 @@ pub fn rect(
   Item { id, shape: :rect(x, y, width, height), role }
 }
 
+// Two cabins, 11 and 21, and a lift, 30. The first cabin has a wall, an icon and a label, and the
+// second has a door. Another label is between it and the lift.
+pub fn deck_items() -> List<Item> {
+  [
+    rect(11, 2, 2, 8, 6),
+    rect(21, 11, 2, 8, 6),
+    rect(13, 10, 2, 1, 6, :solid),
+    rect(12, 5, 4, 2, 2),
+    rect(22, 14, 7, 2, 2),
+    rect(30, 22, 3, 3, 3),
+    rect(101, 2, 2, 8, 6, :see_through),
+    rect(50, 19, 2, 3, 6, :see_through),
+  ]
+}
+
+// The cabins make a suite. The first has its label's id, and the second lists its door twice, and
+// an id that's absent.
+pub fn deck_groups() -> List<Group> {
+  [
+    Group { id: 500, kind: 2, members: [101, 102] },
+    Group { id: 101, kind: 1, members: [11, 12, 13] },
+    Group { id: 102, kind: 1, members: [21, 22, 22, 99] },
+  ]
+}
+
+// Those items with any more in front, and those groups with any more.
+pub fn deck(items: [Item] = [], groups: [Group] = []) -> PickBuffer {
+  PickBuffer(30, 10, deck_items() + items).with_groups(deck_groups() + groups)
+}
+
 pub data Plan { width: Pixels, height: Pixels, items: List<Item> }
 
 pub fn Plan.buffer(self) -> PickBuffer { PickBuffer.new(@width, @height, @items) }
