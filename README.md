@@ -177,6 +177,6 @@ The proofs say nothing of time or memory, and rely on the claims of Stet's own l
 
 **Only tested:** that an object stays covered through your own pan, zoom or turn, or where it only touches its cover's edge (tests/covering.tests), that the claims read a float's value rightly from its bits (src/exact.tests), and a refusal's wording. The tests also compare random plans, groups and favorites with a plain version that paints every pixel (tests/plain.tests), which is a check on the claims' own definitions. test/full_size.stet checks the whole ship, with and without groups and favorites, 280,000 objects, groups that are 100,000 deep, long edges that all but touch their probes, and the widest and tallest buffers, against answers that were worked out by hand.
 
-The scripts test/release_*.sh add the package to new projects, then prove and release them, and check what the release and an ordinary build print. They cover the examples above, the demo, and two programs in importers/ that rest their own claims on every call. An importer's proofs follow stricter rules than the package's own, so after changing or pruning a proof, run `stet test --scripts` too.
+The scripts test/release_*.sh add the package to new projects, then prove and release them, and check what the release and an ordinary build print. They cover the examples above, the demo, and two programs in tests/importers/ that rest their own claims on every call. An importer's proofs follow stricter rules than the package's own, so after changing or pruning a proof, run `stet test --scripts` too.
 
 **Checked at run time:** a size, reach or thickness that's out of range panics. So does an image that's larger or smaller than the buffer, and a plan with too many items.

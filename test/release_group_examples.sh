@@ -2,9 +2,9 @@
 # Someone who imports the package can release the examples that have groups.
 set -eu
 
-importers/readme_example.sh 2 | importers/release.sh '101 has 54 visible pixels
+tests/importers/readme_example.sh 2 | tests/importers/release.sh '101 has 54 visible pixels
 500 has 18 of 102'
 
 # demo/main.tests checks what it prints here.
 printed=$(stet run demo/main.stet)
-importers/release.sh "$printed" < demo/main.stet
+tests/importers/release.sh "$printed" < demo/main.stet

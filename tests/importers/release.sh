@@ -1,5 +1,5 @@
 #!/bin/sh
-# Usage, from the package's folder: importers/release.sh WHAT_IT_PRINTS < PROGRAM
+# Usage, from the package's folder: tests/importers/release.sh WHAT_IT_PRINTS < PROGRAM
 #
 # Makes the program a project of its own, as a user would, and proves and releases it there. Its
 # release and its ordinary build both have to print what's given.
