@@ -1,10 +1,10 @@
 # deckpick
 
-A Stet package for picking the right cabin on a crowded deck plan. It draws each shape's number into a hidden run-length buffer, in the stacking order of your visible plan. From that buffer alone, it resolves imprecise taps, counts what a dragged loop encloses, and outlines what's visible of a selection.
+deckpick is a Stet package for picking the right cabin on a crowded deck plan. You give it the shapes that you draw on the screen, each with a number, and it draws those numbers into a hidden buffer. From that buffer, it tells you which object an imprecise tap means, counts what a dragged loop encloses, and outlines what's visible of a selection.
 
-## Using it
+## Draw a plan and resolve a tap
 
-Add this folder to your program with `stet add DIR ship/deckpick`.
+Add this folder to your program with `stet add DIR ship/deckpick`. This example then runs as shown.
 
 ```stet
 import ship/deckpick { Item, PickBuffer }
@@ -33,35 +33,33 @@ fn main() {
 }
 ```
 
-Your program proves and releases with the ordinary commands, and its own claims can rest on the package's. The first `stet prove` takes up to a minute or so, since it proves again those that you rely on. To rule out panics, put `claim never panics` on your functions that call the package, because `must not panic` doesn't use the package's claims, and is refused.
+A buffer never changes, so draw a new one after an edit, a pan or a zoom.
 
 demo/main.stet is a longer example, with polygons, a freehand loop and groups, which prints its plan and outline as text. Build it with `stet build demo/main.stet -o tmp/demo`, and run `tmp/demo`.
 
+## Plans
+
+A plan is a list of items from back to front, and each item has an id, a shape and a role. Items with the same id are parts of one object, which can't be both selectable and solid.
+
+**Roles.** An item is `:selectable` unless you say otherwise. A `:solid` one, such as a wall, hides what's under it but can't be picked. A `:see_through` one, such as a label, is ignored, so it never blocks a tap, and its pixels count for whatever shows through it.
+
+**Shapes** are `:rect(x, y, width, height)`, `:circle(x, y, radius)`, `:polygon(points)` and `:path(rings)`. The last two are filled by the nonzero winding rule, as in SVG, so a ring has to run the other way to cut a hole. Pass curves and thick lines as polygons.
+
+**Coordinates** are floats, in pixels from the top left. Apply your own pan and zoom first, in F64. A shape covers a pixel if the pixel's center is inside it, and a center on its left or top edge counts as inside, even for a circle. [Edges and slivers](#edges-and-slivers) has the exact rule.
+
+## Calls
+
 | Call | What it does |
 |-|-|
-| `PickBuffer(width, height, items)` | Draws the plan. A buffer never changes, so draw a new one after an edit, a pan or a zoom. |
-| `pick(x, y, reach, favorites)` | Returns the selectable object at that pixel, or else the nearest within `reach` pixels. A tie goes to the one that's higher in the stack. Favorites are optional, and come before other nearby objects. |
-| `object_at(x, y)` | Returns the object at exactly that pixel, selectable or not. |
-| `visible_pixels(id)` | Counts the pixels that show an object, or any object in a group. |
-| `enclosed_by(shape)` | Lists the selectable objects with a pixel in a loop, in order of id, with how many of their pixels are in it. |
-| `outline(selection, thickness)` | Returns the spans of pixels just outside what's visible of the selection. A group stands for all of its objects. Corners are square, and selected objects that touch share an outline. |
-| `paint_outline(edit image, selection, color, thickness)` | Fills those spans in an image of the buffer's size, with pixels of any plain type. |
-| `with_groups(groups)` | Returns the buffer with these groups, in place of any that it had. |
-| `kind_of(id)`, `group_of(id)` | Return a group's kind, and the group that lists an id, or none. |
-| `pick_by_kind(x, y, reach, kind, favorites)` | Finds the same pixel as `pick`, and gives the id that its object answers as. |
-| `enclosed_by_kind(shape, kind)` | Lists what the selectable objects with a pixel in a loop answer as, once each and in order of id. A group's counts take in its solid objects too. |
+| `PickBuffer(width, height, items)` | It draws the plan. Each pixel goes to the topmost item that covers it and isn't see-through. |
+| `pick(x, y, reach, favorites)` | It returns the selectable object at that pixel, or else the nearest within `reach` pixels, or else none. The hit also has the object's nearest pixel. [Favorites](#favorites) are optional. |
+| `object_at(x, y)` | It returns the object at exactly that pixel, selectable or not. |
+| `visible_pixels(id)` | It counts the pixels that show an object. |
+| `enclosed_by(shape)` | It lists the selectable objects that show inside a loop, once each and in order of id. Each has a count of its pixels inside and of all its visible ones, and `is_whole()` says whether the loop has them all. |
+| `outline(selection, thickness)` | It returns the unselected pixels that are within `thickness` of a visible, selected one, as spans that are on the buffer, are in reading order and don't touch. Corners are square, and selected objects that touch share an outline. |
+| `paint_outline(edit image, selection, color, thickness)` | It fills those spans, and no other pixel, in an image of the buffer's size. The pixels may be of any plain type. |
 
-**Roles.** An item is `:selectable` unless you say otherwise. A `:solid` one hides what's under it but can't be picked. A `:see_through` one has no pixels in the buffer. Items with the same id are parts of one object, which can't be both selectable and solid.
-
-**Shapes** are `:rect(x, y, width, height)`, `:circle(x, y, radius)`, `:polygon(points)` and `:path(rings)`. The last two are filled by the nonzero winding rule, as in SVG, so a ring that runs the other way cuts a hole. Apply your own pan and zoom first, and pass curves and thick lines as polygons.
-
-**Pixels.** Coordinates are floats, in pixels from the top left. A shape covers a pixel if the pixel's center is inside it, and a center on its left or top edge counts as inside, even for a circle. To be exact, the point that's tested, called the *probe*, is 2⁻¹⁶ to the right of the center and 2⁻²⁸ below it. It's tested against just the numbers that you pass, with no rounding, even of a rectangle's `x + width`. So an object that's completely covered, by one shape or several, has no pixel, whatever the slope or position of its sides.
-
-**Slivers.** Your own pan, zoom or turn rounds, and may leave a sliver of an object sticking out of a cover that it was meant to fit. The same rule holds: **a sliver shows just where it has a probe in it.** Edges often pass right through centers, but they miss the probes by far more than F64 rounds, so such a sliver hardly ever shows. Two limits remain:
-- Do your pan, zoom and turn in F64. The slivers that F32 leaves are wide enough to show.
-- If a side drops exactly 1 pixel in 4,096 to the right, and passes through a center, it passes through that pixel's probe too, so even the thinnest sliver may show there. So may one that meets a probe by chance. To rule that out, make the cover a little larger than what it hides.
-
-**Limits.** To keep the arithmetic exact, coordinates and radii have to be within ±4,000,000, and so does a rectangle's far corner. A plan or a loop fails if it has one that isn't, a NaN or a negative radius. A width, height, reach or thickness is from 0 to 4,000,000, and a plan has fewer than 2^32 items.
+If two objects are equally near a tap, it picks the one that's higher in the stack. If several of that object's pixels are equally near, the hit has the first in reading order. An object that's completely covered has no visible pixel, so no tap or loop picks it.
 
 ## Groups
 
@@ -97,11 +95,16 @@ fn main() {
 }
 ```
 
-**Members** are objects, selectable or solid, or other groups, to any depth. One that's repeated counts once, and one that's absent or only see-through adds nothing. Groups may come in any order, and have no shape or place in the stack.
+**Members** are objects, selectable or solid, or other groups, to any depth. One that's repeated counts once, and one that's absent or only see-through adds nothing. Groups may come in any order, and have no shape or place in the stack. In `visible_pixels` and in an outline, a group's id stands for all of its objects.
 
 **By kind,** an object answers as the outermost group of that kind that it's in, or as itself if there's none. `pick`, `enclosed_by` and `object_at` always give objects.
 
-**Refusals.** `with_groups` fails with a `GroupError` that names an id at fault. It's `:id_taken` if a group's id is also another group's or that of an item that isn't see-through, `:in_two_groups` if two groups list the same id, even an absent one, and `:inside_itself` for a group on a cycle.
+| Call | What it does |
+|-|-|
+| `with_groups(groups)` | It returns the buffer with these groups, in place of any that it had. |
+| `kind_of(id)`, `group_of(id)` | They return a group's kind, and the group that lists an id, or none. |
+| `pick_by_kind(x, y, reach, kind, favorites)` | It finds the same pixel as `pick`, so a tie is between objects and not their groups. It gives the id that the pixel's object answers as. |
+| `enclosed_by_kind(shape, kind)` | It lists what the selectable objects that show inside a loop answer as, once each and in order of id. A group's solid objects add to its counts, but don't get it listed. |
 
 ## Favorites
 
@@ -133,6 +136,25 @@ fn main() {
 
 **A group** is short for each of its objects, at any depth. A repeated id counts once, and one that's absent, solid, see-through or has no visible pixel adds nothing. `pick_by_kind` takes favorites too, and finds the same pixel as `pick` does with them.
 
+## Limits and refusals
+
+**Drawing fails** with a `PlanError`, which names an object at fault, if it has a bad shape or is both selectable and solid. A shape is bad if it has a NaN or a negative radius, or if a coordinate, a radius or a rectangle's far corner isn't within ±4,000,000, which keeps the arithmetic exact. That holds even for an item that's far off the buffer, but see-through items are never read. A loop with a bad shape fails too, with a `ShapeError`.
+
+**`with_groups` fails** with a `GroupError` that names an id at fault, for one of three reasons.
+- It's `:id_taken` if a group's id is also another group's, or that of an item that isn't see-through, even one that's covered or off the buffer.
+- It's `:in_two_groups` if two groups list the same id, even an absent one.
+- It's `:inside_itself` for a group that's on a cycle, and never for one that only hangs from it.
+
+**A call panics** if a width, height, reach or thickness isn't from 0 to 4,000,000, if an image is larger or smaller than the buffer, or if a plan has 2^32 items or more. These are checked at run time.
+
+## Edges and slivers
+
+To decide whether a shape covers a pixel, the package tests one point, called the *probe*, which is 2⁻¹⁶ to the right of the pixel's center and 2⁻²⁸ below it. It's tested against just the numbers that you pass, with no rounding, even of a rectangle's `x + width`. So an object that's completely covered, by one shape or several, has no pixel, whatever the slope or position of its sides. Nor has an object that shows only between probes, so it can't be picked.
+
+Your own pan, zoom or turn rounds, and may leave a sliver of an object sticking out of a cover that it was meant to fit. The same rule holds: **a sliver shows just where it has a probe in it.** Edges often pass right through centers, but they miss the probes by far more than F64 rounds, so such a sliver hardly ever shows. Two limits remain:
+- Do your pan, zoom and turn in F64. The slivers that F32 leaves are wide enough to show.
+- If a side drops exactly 1 pixel in 4,096 to the right, and passes through a center, it passes through that pixel's probe too, so even the thinnest sliver may show there. So may one that meets a probe by chance. To rule that out, make the cover a little larger than what it hides.
+
 ## Speed
 
 bench/main.stet draws a ship of 8,000 cabins, with their walls, doors, icons and labels: 40,020 shapes on 3840 by 2160 pixels. With groups, each cabin is grouped with its door and its icon, each pair is a suite, and taps and loops are by kind. These times are for one x86-64 core, and the whole benchmark peaks at 46 MB.
@@ -152,31 +174,32 @@ Where an edge all but touches a probe, it takes big integers to tell which side 
 
 It's meant for buffers about the size of a screen. Drawing takes time for the buffer's area even if it's empty, and a polygon or a path takes time for its corners times its height. An empty buffer of 400,000 by 400,000 takes 6 s, so the largest would take about ten minutes, and a path of 640,000 corners down 1,280,000 rows takes 27 s.
 
-## What's proved, and what's tested
+## Proving your own program
+
+Your program proves and releases with the ordinary commands, and its own claims can rest on the package's. The first `stet prove` takes up to a minute or so, since it proves again those that you rely on. To rule out panics, put `claim never panics` on your functions that call the package, because `must not panic` doesn't use the package's claims, and is refused.
+
+## What's proved, and what's only tested
 
 These are **proved** for every plan, tap, loop and selection:
-- **Drawing.** Each pixel has the id and role of the topmost item that covers it and isn't see-through, and is empty if there's none. That holds for all four kinds of shape, by the rule under Pixels, for the exact values of their coordinates.
-- **Taps.** A tap on a selectable object picks it, whatever it favors. Any other tap picks the nearest pixel of a selectable favorite in reach, or else the nearest selectable pixel in reach, and picks nothing if there's none. A tie goes to the higher object, and then to its first pixel in reading order.
-- **Favorites** never change whether a tap finds something, plain or by kind. With no favorite in reach, a tap answers as it would without the list. A favored group stands for its objects, at any depth.
-- **Covered and see-through things.** If every point of an object that's on the buffer is under some other object that isn't see-through, it has no visible pixel, and no tap or loop picks it. The same goes if just its pixels are all covered. A see-through item never blocks a tap.
-- **Counts.** `visible_pixels` is exactly the number of pixels that show the object, or any object in the group.
-- **Loops.** A loop lists just the selectable objects that show inside it, once each and in order of id, and both counts are exact. `is_whole` is true just when the loop has every pixel that shows the object.
-- **Outlines.** An outline has just the unselected pixels that are within its thickness of a visible, selected one. Its spans are on the buffer, in reading order, and don't touch. Painting it changes no other pixel.
-- **Refusals.** A plan or a loop fails if, and only if, it has a bad coordinate or radius, or an id that's both selectable and solid. The object and the reason that it gives really are at fault. See-through items are ignored.
-- **Groups.** `kind_of` and `group_of` give just what your groups say. Groups are refused if, and only if, they have one of the three faults, and the id that's named has the fault that's named. A group's count and its outline are those of its objects taken together.
-- **Taps by kind.** Adding groups never changes what's at a pixel, or the answer to a plain tap with no favorites. A tap by kind finds the same pixel as the plain tap with the same favorites, and gives the outermost group of that kind around its object, or else the object.
-- **Loops by kind.** For each selectable object that shows inside it, a loop lists the outermost group of that kind around the object, or else the object. It lists just those, once each and in order of id. Both counts are exact, no pixel is counted twice, and `is_whole` is true just when the loop has every pixel that shows the group.
-- **Hidden groups.** No tap or loop by kind gives a group unless one of its selectable objects is showing.
-- **No panics or hangs.** Each call in the table under Using it ends without a panic, if its arguments pass the run-time checks below.
+- **Drawing** gives each pixel the right id and role, or leaves it empty, for all four kinds of shape and the exact values of their coordinates.
+- **A tap** gives just the hit that's described above, ties included, with or without favorites, and plain or by kind. Favorites never change whether it finds something.
+- **A loop** lists just what's described above, plain or by kind. `is_whole` is right, and a loop by kind counts no pixel twice.
+- **Every count** is exact, for an object or a group.
+- **An outline** has just the pixels that are described above, and painting it changes no others.
+- **What's hidden is never picked.** That covers an object whose every point on the buffer, or just its every pixel, is under other objects that aren't see-through. It also covers a group with no selectable object showing.
+- **Groups** are just as you gave them, and adding them never changes what's at a pixel, or a plain tap with no favorites.
+- **A refusal** of a plan, a loop or groups happens if, and only if, there's one of the faults above, and the fault that it names is real.
+- **Every call in the two tables ends,** and doesn't panic if its arguments pass the run-time checks.
 
-proved.stet states the main promises in SPEC.md and NOTES.md. The other claims are on the calls in deckpick.stet, in words that src/terms.stet, src/group_terms.stet, src/geometry.stet and src/exact.stet define. src/proofs/ only helps the prover.
+Painting is proved for pixels of type `u8` and `u32`. The proofs say nothing of time or memory, and rely on the claims of Stet's own library. They count a point that's right on an edge as part of a shape if the shape is just to its right, or for a level side, just below it.
 
-**Where the proofs stop.** They count a point that's right on an edge as part of a shape if the shape is just to its right, or for a level side, just below it. That this rule opens no gap along a shared edge is only tested. An object that shows only between probes has no pixel, so it can't be picked.
+These are **only tested**:
+- That rule for a point on an edge opens no gap where two shapes share the edge.
+- An object stays covered through your own pan, zoom or turn, and where it only touches its cover's edge.
+- The claims read a float's value rightly from its bits.
+- A refusal is worded rightly.
+- A program that imports the package proves and releases, and its release prints what an ordinary build does. That's tried on the examples above, the demo, and programs that rest their own claims on every call.
 
-The proofs say nothing of time or memory, and rely on the claims of Stet's own library. Painting is proved for pixels of type `u8` and `u32`.
+As a check on the claims' own definitions, tests also compare random plans, groups and favorites with a plain version that paints every pixel. Others check the whole ship, 280,000 objects, groups that are 100,000 deep, long edges that all but touch their probes, and the widest and tallest buffers, against answers that were worked out by hand.
 
-**Only tested:** that an object stays covered through your own pan, zoom or turn, or where it only touches its cover's edge (tests/covering.tests), that the claims read a float's value rightly from its bits (src/exact.tests), and a refusal's wording. The tests also compare random plans, groups and favorites with a plain version that paints every pixel (tests/plain.tests), which is a check on the claims' own definitions. test/full_size.stet checks the whole ship, with and without groups and favorites, 280,000 objects, groups that are 100,000 deep, long edges that all but touch their probes, and the widest and tallest buffers, against answers that were worked out by hand.
-
-The scripts test/release_*.sh add the package to new projects, then prove and release them, and check what the release and an ordinary build print. They cover the examples above, the demo, and two programs in tests/importers/ that rest their own claims on every call. An importer's proofs follow stricter rules than the package's own, so after changing or pruning a proof, run `stet test --scripts` too.
-
-**Checked at run time:** a size, reach or thickness that's out of range panics. So does an image that's larger or smaller than the buffer, and a plan with too many items.
+AGENTS.md says where the claims and the tests are, for anyone who changes the package.
