@@ -129,7 +129,6 @@ pub proof fn a_direct_hit_wins(
   claim if plan.draw_with(groups) returns buffer { buffer.pick(x, y, reach, favorites) == hit }
 
   buffer_shows_plan(plan, x, y)
-  grouped_shows_plan(plan, groups, x, y)
 }
 
 // Whatever see-through items lie over a selectable pixel in reach, or over the tap, the tap picks

@@ -101,6 +101,7 @@ pub inline fn Row.last_where(self, from: Int, to: Int, is_wanted: fn(Owner) -> B
   }
 
   for index in reverse 0..min(@index_at(to) + 1, @runs.size) {
+    // The runs that it has passed have no wanted pixel in range.
     invariant every other in 0..@width() {
       if other <= to and is_wanted(@owner_at(other)) { @index_at(other) < index }
     }

@@ -131,6 +131,7 @@ inline fn PickBuffer.sum_by_group(
   var sums = List.filled(@group_counts.size, 0)
   proof sums_start(self, sums, touched, lasso, kind)
   for done, owner in touched {
+    // Each group has the pixels inside the loop of the objects so far that answer as it.
     invariant @are_sums(sums, touched, done, lasso, kind)
 
     proof one_more_owner(self, sums, outers, touched, done, lasso, kind)

@@ -189,6 +189,8 @@ proof fn gathers_one(
   claim 0 <= after <= Int.max_value()
 
   (width, height, owner) = (buffer.width, buffer.height, touched[done])
+
+  // The sum fits in an Int, since it's a count of pixels.
   count_is_bounded(
     width,
     height,
@@ -334,7 +336,6 @@ proof fn object_is_enclosed(
     (x, y) => buffer.is_inside_at(lasso, owner, x, y),
   )
   unfold buffer.gathered(touched, touched.size, lasso, id, kind)
-  unfold buffer.owner_inside(lasso, owner)
   answer_is_enclosed(buffer, touched, done, found, lasso, kind)
 }
 

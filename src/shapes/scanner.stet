@@ -192,6 +192,7 @@ fn Scratch.find_crossings(edit self, edges: [Edge], window: Bounds) {
     if edge.bottom <= window.top or edge.top >= window.bottom { continue }
 
     for y in max(edge.top, window.top)..min(edge.bottom, window.bottom) {
+      // This edge has been added to each of its rows above y.
       invariant every row in 0..row_count {
         are_crossings(
           @crossings[row],
