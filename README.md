@@ -138,7 +138,7 @@ fn main() {
 
 ## Limits and refusals
 
-**Drawing fails** with a `PlanError`, which names an object at fault, if it has a bad shape or is both selectable and solid. A shape is bad if it has a NaN or a negative radius, or if a coordinate, a radius or a rectangle's far corner isn't within ±4,000,000, which keeps the arithmetic exact. That holds even for an item that's far off the buffer, but see-through items are never read. A loop with a bad shape fails too, with a `ShapeError`.
+**Drawing fails** with a `PlanError`, which names an object at fault, if any object has a bad shape or is both selectable and solid. A shape is bad if it has a NaN or a negative radius, or if a coordinate, a radius or a rectangle's far corner isn't within ±4,000,000, which keeps the arithmetic exact. That holds even for an item that's far off the buffer, but see-through items are never read. A loop with a bad shape fails too, with a `ShapeError`.
 
 **`with_groups` fails** with a `GroupError` that names an id at fault, for one of three reasons.
 - It's `:id_taken` if a group's id is also another group's, or that of an item that isn't see-through, even one that's covered or off the buffer.
@@ -149,7 +149,7 @@ fn main() {
 
 ## Edges and slivers
 
-To decide whether a shape covers a pixel, the package tests one point, called the *probe*, which is 2⁻¹⁶ to the right of the pixel's center and 2⁻²⁸ below it. It's tested against just the numbers that you pass, with no rounding, even of a rectangle's `x + width`. So an object that's completely covered, by one shape or several, has no pixel, whatever the slope or position of its sides. Nor has an object that shows only between probes, so it can't be picked.
+To decide whether a shape covers a pixel, the package tests one point, called the *probe*, which is 2⁻¹⁶ to the right of the pixel's center and 2⁻²⁸ below it. It's tested against just the numbers that you pass, with no rounding, even of a rectangle's `x + width`. So an object that's completely covered, by one shape or several, has no pixel, whatever the slope or position of its sides. An object that shows only between probes has no pixel either, so it can't be picked.
 
 Your own pan, zoom or turn rounds, and may leave a sliver of an object sticking out of a cover that it was meant to fit. The same rule holds: **a sliver shows just where it has a probe in it.** Edges often pass right through centers, but they miss the probes by far more than F64 rounds, so such a sliver hardly ever shows. Two limits remain:
 - Do your pan, zoom and turn in F64. The slivers that F32 leaves are wide enough to show.

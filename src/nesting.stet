@@ -262,5 +262,5 @@ pub fn Nesting.outermost_of_each(self, ids: [ObjectId], kind: Kind) -> List<Grou
   outers
 }
 
-// The outermost group of some kind, of a group itself and those around it.
+// Among a group and those around it, the outermost one of the kind that's asked for.
 type Top = unknown | no_group | group(GroupIndex)
